@@ -1,28 +1,64 @@
-// Signing up and logging in.
-import server/http { Anyone, NoLimit, Request, Response, SignedIn }
+// The routes for accounts. Nobody signs up: the admin gives each person an account and a role.
+import error
+import json { Json }
+import server/http { Anyone, NoLimit, Request, Response, SignedIn, Staff }
 import server/members
 import server/verbs { Verbs }
+import ./access { Role }
 import ./state { database }
 
 pub fn add_routes(edit router: http.Router<Text>) {
   router.write("POST /logout", log_out)
+  router.write("DELETE /people/:name", shut_out)
 
   // These hash a password, so they get a longer time limit.
   router.with(members.slow, group => {
-    group.write("POST /join", join)
     group.write("POST /login", log_in)
+    group.write("PUT /people/:name", set_person)
   })
 }
 
-// server/members limits these two itself.
-fn join(_: Anyone<NoLimit>, request: Request) -> Response {
-  members.sign_up_by_name(request, database)
-}
-
+// server/members limits logins itself.
 fn log_in(_: Anyone<NoLimit>, request: Request) -> Response {
   members.log_in_by_name(request, database)
 }
 
 fn log_out(caller: SignedIn<Text>, request: Request) -> Response {
   members.log_out(request, caller, database)
+}
+
+data Person is Json { password: Text, role: Role }
+
+// Adds an account, or gives an existing one this password and role and lets it back in.
+fn set_person(admin: Staff<Text>, request: Request, name: Str, person: Person) -> Response {
+  password = members.hash_password(person.password, database)
+  database.write(request, admin, (_, tx) => {
+    permission = members.as_staff(admin)
+    id = if tx.members.by_name(name) is some(member) {
+      members.set_password(edit tx, member.id, password, permission, database)
+      members.enable(edit tx, member.id, permission, database)
+      copy member.id
+    } else {
+      added = members.add_account(edit tx, name, password, database)
+
+      // `by_name` wouldn't find an email address that isn't confirmed.
+      if added.unconfirmed {
+        members.confirm_address(edit tx, added.id, name, permission, database)
+      }
+
+      copy added.id
+    }
+
+    members.set_role(edit tx, id, person.role.number, permission, database)
+    http.empty(204)
+  })
+}
+
+// The account is disabled and not removed, since units' records name the people who built them.
+fn shut_out(admin: Staff<Text>, request: Request, name: Str) -> Response {
+  database.write(request, admin, (_, tx) => {
+    member = error.found(tx.members.by_name(name))
+    members.disable(edit tx, member.id, members.as_staff(admin), database)
+    http.empty(204)
+  })
 }
