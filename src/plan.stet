@@ -1,0 +1,58 @@
+// A set of station instructions, as an engineer drafts it.
+import json { Json }
+import server/store
+import ./names { Name, Station }
+
+pub type Instruction = Text
+  where not it.is_blank() and it.size <= 4_000, "must have 1 to 4,000 bytes, and not be blank"
+
+pub type Prerequisites = List<Name> where it.size <= 20
+pub type CatchUpStations = List<Station> where it.size <= 10
+
+// A piece of work. It's the same work in every version that has its `id`.
+pub data Operation {
+  id: Name,
+  station: Station,
+  instruction: Instruction,
+  after: Prerequisites = [],          // the operations that a unit has to have had first
+  catch_up_at: CatchUpStations = [],  // later stations that can do it for a unit that missed it
+}
+
+pub Operation is Json
+
+// `operations` is by id, in the order that a new unit has them.
+pub type Plan { pub readonly stations: Station, pub readonly operations: Map<Text, Operation> }
+pub Plan is store.Row, Equal
+
+pub table Flaw         | words: Literal {
+  duplicate_id         | "has the id of an earlier operation"
+  unknown_station      | "names a station that the line doesn't have"
+  out_of_station_order | "is listed after an operation at a later station"
+  unmet_prerequisite   | "has a prerequisite that isn't listed before it"
+  early_catch_up       | "has a catch-up station that doesn't come after its own"
+}
+
+pub data InvalidPlan { index: Int, flaw: Flaw }
+
+// Fails unless a unit could be built on a line of this many stations by following the list.
+pub fn Plan.new(stations: Station, listed: [Operation]) -> Plan {
+  var operations = Map<Text, Operation>()
+  for index, operation in listed {
+    if index > 0 and operation.station < listed[index - 1].station {
+      fail InvalidPlan { index, flaw: :out_of_station_order }
+    }
+
+    if operation.flaw(stations, operations) is some(flaw) { fail InvalidPlan { index, flaw } }
+    operations[operation.id] = operation
+  }
+
+  Plan { stations, operations }
+}
+
+fn Operation.flaw(self, stations: Station, earlier: Map<Text, Operation>) -> Flaw? {
+  if earlier.has(@id) { return :duplicate_id }
+  if @station > stations or @catch_up_at.any(other => other > stations) { return :unknown_station }
+  if @after.any(id => not earlier.has(id)) { return :unmet_prerequisite }
+  if @catch_up_at.any(other => other <= @station) { return :early_catch_up }
+  none
+}
