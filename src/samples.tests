@@ -1,4 +1,5 @@
 // The instructions for a pump, which is built on a line of six stations.
+import random
 import ./names { Name, Station }
 import ./plan { CatchUpStations, Operation, Prerequisites }
 
@@ -29,4 +30,29 @@ pub fn pump_with_early_screw(take catch_up_at: CatchUpStations) -> List<Operatio
     operation("motor", 3, after: ["base"]),
     operation("cover", 6, after: ["motor", "screw"]),
   ]
+}
+
+// Most of five operations, in any order and at any stations, so that two lists overlap.
+pub fn random_operations(edit rng: random.Rng) -> List<Operation> {
+  var ids: List<Name> = ["base", "motor", "screw", "seal", "cover"]
+  rng.shuffle(edit ids)
+  stations = ids.map(_ => 1 + rng.below(6)).sorted()
+
+  var listed = List<Operation>()
+  for index, id in ids {
+    if rng.below(8) == 0 { continue }
+
+    var after = List<Name>(), catch_up_at = List<Station>()
+    for earlier in listed {
+      if rng.below(3) == 0 { after.push(earlier.id) }
+    }
+
+    for later in stations[index] + 1..=6 {
+      if rng.below(2) == 0 { catch_up_at.push(later) }
+    }
+
+    listed.push(operation(id, stations[index], after, catch_up_at))
+  }
+
+  listed
 }
