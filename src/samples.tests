@@ -2,6 +2,9 @@
 import random
 import ./names { Name, Station }
 import ./plan { CatchUpStations, Operation, Prerequisites }
+import ./stamp { Stamp }
+
+pub fn by_ann() -> Stamp { Stamp { by: "ann", at: Moment.epoch() } }
 
 pub fn operation(
   take id: Name,

@@ -1,8 +1,9 @@
 // Helpers for the tests that run the real server on a simulated network, disk and clock.
 import json
-import server/scenarios { TestClient, anonymous, as_user }
+import server/scenarios { Reply, TestClient, anonymous, as_user }
 import ./access { Role }
 import ./main
+import ./plan { Operation }
 
 pub data Crew { engineer: TestClient, supervisor: TestClient, operator: TestClient }
 
@@ -28,4 +29,16 @@ pub fn hire_crew(shift: Str = "day") -> Crew {
     supervisor: hire(admin, "{shift}-supervisor", :supervisor),
     operator: hire(admin, "{shift}-operator", :operator),
   }
+}
+
+// Adds the line "pumps", which has six stations, and returns its crew.
+pub fn open_line() -> Crew {
+  crew = hire_crew()
+  expect crew.engineer.post("/lines", `{"name":"pumps","stations":6}`).status() == 201
+  crew
+}
+
+pub fn post_draft(crew: Crew, based_on: Int, operations: [Operation]) -> Reply {
+  body = json.object().put("based_on", based_on).put("operations", operations).finish()
+  crew.engineer.post("/lines/pumps/drafts", body)
 }

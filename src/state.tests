@@ -1,16 +1,22 @@
 // These tests break each rule in `State.rules` on purpose. The routes never do, so nothing else
 // would notice if a rule were weakened or removed.
+import ./samples { by_ann, pump }
+
+fn a_draft() -> Draft {
+  Draft { based_on: 0, note: "", drafted: by_ann(), plan: Plan(6, pump()) }
+}
 
 fn factory() -> State {
   var state = State {}
   state.lines.insert("pumps", Line { stations: 6 })
+  state.drafts.insert(("pumps", "a"), a_draft())
   state
 }
 
 // Returns the name of the rule that this edit of `factory` breaks, if it breaks one.
-fn broken_by(make_edit: fn(edit State)) -> Text? {
+fn broken_by(role: access.Role, make_edit: fn(edit State)) -> Text? {
   before = factory()
-  var after = copy before, tx = saved_state.fake_tx("ann", Moment.epoch())
+  var after = copy before, tx = saved_state.fake_tx("ann", Moment.epoch(), role.number)
   make_edit(edit after)
   saved_state.run_rules(before, after, edit tx)
   tx.broken_rule.map(rule => "{rule.text()}")
@@ -18,7 +24,16 @@ fn broken_by(make_edit: fn(edit State)) -> Text? {
 
 test "a line never changes" {
   rule = "a line never changes"
-  expect broken_by(state => state.lines.insert("fans", Line { stations: 2 })) is none
-  expect broken_by(state => state.lines.put("pumps", Line { stations: 2 })) == rule
-  expect broken_by(state => state.lines.remove("pumps")) == rule
+  expect broken_by(:engineer, state => state.lines.insert("fans", Line { stations: 2 })) is none
+  expect broken_by(:engineer, state => state.lines.put("pumps", Line { stations: 2 })) == rule
+  expect broken_by(:engineer, state => state.lines.remove("pumps")) == rule
+}
+
+test "only an engineer adds a draft, and nobody edits one" {
+  (rule, role) = ("only an engineer adds a draft, and nobody edits one", each(access.Role.all))
+  added = broken_by(role, state => state.drafts.insert(("pumps", "b"), a_draft()))
+  expect if role is :engineer { added is none } else { added == rule }
+
+  edited = Draft { ..a_draft(), note: "edited" }
+  expect broken_by(role, state => state.drafts.put(("pumps", "a"), edited)) == rule
 }
