@@ -49,6 +49,7 @@ fn create(caller: SignedIn<Text>, request: Request, line: Str, new: NewDraft) ->
       )
     }
 
+    state.check_is_current(line, new.based_on)
     if state.drafts.count_under(line) >= max_drafts_per_line {
       fail error.conflict("The line has too many drafts.", code: "too_many_drafts")
     }

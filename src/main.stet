@@ -12,12 +12,16 @@ import ./access { Role }
 import ./accounts
 import ./drafts
 import ./lines
+import ./releases
 import ./state { database }
+import ./versions
 
 fn add_routes(edit router: http.Router<Text>) {
   accounts.add_routes(edit router)
   lines.add_routes(edit router)
   drafts.add_routes(edit router)
+  releases.add_routes(edit router)
+  versions.add_routes(edit router)
   router.health("/healthz", () => true)
 }
 

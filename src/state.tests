@@ -6,10 +6,15 @@ fn a_draft() -> Draft {
   Draft { based_on: 0, note: "", drafted: by_ann(), plan: Plan(6, pump()) }
 }
 
+fn a_version() -> Version {
+  Version { note: "", drafted: by_ann(), released: by_ann(), plan: Plan(6, pump()) }
+}
+
 fn factory() -> State {
   var state = State {}
   state.lines.insert("pumps", Line { stations: 6 })
   state.drafts.insert(("pumps", "a"), a_draft())
+  state.versions.insert(("pumps", 1), a_version())
   state
 }
 
@@ -36,4 +41,16 @@ test "only an engineer adds a draft, and nobody edits one" {
 
   edited = Draft { ..a_draft(), note: "edited" }
   expect broken_by(role, state => state.drafts.put(("pumps", "a"), edited)) == rule
+}
+
+test "only a supervisor releases a version" {
+  (rule, role) = ("only a supervisor releases a version", each(access.Role.all))
+  added = broken_by(role, state => state.versions.insert(("pumps", 2), a_version()))
+  expect if role is :supervisor { added is none } else { added == rule }
+}
+
+test "a version is never changed or removed" {
+  (rule, edited) = ("a version is never changed or removed", Version { ..a_version(), note: "new" })
+  expect broken_by(:supervisor, state => state.versions.put(("pumps", 1), edited)) == rule
+  expect broken_by(:supervisor, state => state.versions.remove(("pumps", 1))) == rule
 }
