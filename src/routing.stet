@@ -36,9 +36,7 @@ pub spec fn is_in_order(steps: [Step], plan: Plan) -> Bool {
 
 // The unit never has to go back up the line.
 pub spec fn only_moves_forward(steps: [Step]) -> Bool {
-  every i in 0..steps.size {
-    every j in 0..i { steps[j].station <= steps[i].station }
-  }
+  every i in 1..steps.size { steps[i - 1].station <= steps[i].station }
 }
 
 // The step is at its operation's own station, or else is marked as a catch-up and is at a station

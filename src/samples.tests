@@ -1,8 +1,9 @@
 // The instructions for a pump, which is built on a line of six stations.
 import random
 import ./names { Name, Station }
-import ./plan { CatchUpStations, Operation, Prerequisites }
+import ./plan { CatchUpStations, Operation, Plan, Prerequisites }
 import ./stamp { Stamp }
+import ./unit { Unit }
 
 pub fn by_ann() -> Stamp { Stamp { by: "ann", at: Moment.epoch() } }
 
@@ -58,4 +59,15 @@ pub fn random_operations(edit rng: random.Rng) -> List<Operation> {
   }
 
   listed
+}
+
+// A unit on version 1 of `pump`, which has had all of its work up to and including this station.
+pub fn pump_after(last: Int) -> Unit {
+  var unit = Unit("pumps", Plan(6, pump()), 1)
+  for station in 1..=last {
+    unit.scan(station)
+    for index in unit.sign_offs.size..unit.issued { unit.sign_off(index + 1, by_ann()) }
+  }
+
+  unit
 }

@@ -1,0 +1,88 @@
+// One unit's instructions, and its progress through them.
+import server/store
+import ./names { Station }
+import ./plan { Plan }
+import ./routing { Position, Step, has_each_once, is_in_order, only_moves_forward }
+import ./stamp { Stamp }
+
+// The first `issued` of `steps` have been shown to an operator by a scan, and may be under way.
+// `sign_offs` has an entry for each of those that's done, in the same order.
+pub type Unit {
+  pub readonly line: Text,
+  pub readonly last_station: Station,
+  pub readonly version: Int,
+  pub readonly steps: List<Step>,
+  pub readonly reached: Position = 0,
+  pub readonly issued: Size = 0,
+  pub readonly sign_offs: List<Stamp> = [],
+}
+  claim @sign_offs.size <= @issued <= @steps.size
+  claim only_moves_forward(@steps)
+  claim @reached <= @last_station and every step in @steps { step.station <= @last_station }
+  // A step is issued when the unit reaches its station.
+  claim every i in 0..@steps.size { (i < @issued) == (@steps[i].station <= @reached) }
+  // No work is left behind at a station that the unit has passed.
+  claim every i in @sign_offs.size..@steps.size { @steps[i].station >= @reached }
+
+pub Unit is store.Row, Equal
+
+pub table Refusal  | words: Literal {
+  wrong_station    | "Scan the unit at the station where it is, or at the next one."
+  work_left        | "The unit has work left before it can move on."
+  already_recorded | "That work has already been recorded."
+  not_issued       | "No scan has issued that step."
+  out_of_turn      | "An earlier step has to be recorded first."
+}
+
+// A unit that's waiting for the first station.
+pub fn Unit.new(line: Str, plan: Plan, version: Int) -> Unit {
+  claim has_each_once(result.steps, plan) and is_in_order(result.steps, plan)
+  claim result.line == line and result.version == version and result.reached == 0
+
+  steps = routing.route([], 0, plan, version) catch _ { panic("a new unit can follow any plan") }
+  Unit { line, last_station: plan.stations, version, steps }
+}
+
+fn Unit.has_work_here(self) -> Bool { @sign_offs.size < @issued }
+
+pub fn Unit.is_finished(self) -> Bool {
+  claim if result { @sign_offs.size == @steps.size }
+
+  @reached == @last_station and not @has_work_here()
+}
+
+// Moves the unit on to the next station, and issues its steps there. Scanning it again where it is
+// changes nothing. No station can be skipped, even an idle one, since a release has to know which
+// stations are still ahead.
+pub fn Unit.scan(edit self, station: Station) {
+  claim succeeds
+    == (station == old @reached
+      or (station == old @reached + 1
+        and station <= @last_station
+        and not (old self).has_work_here()))
+  claim if fails { self == old self }
+  claim if succeeds { @reached == station }
+  claim @steps == old @steps and @sign_offs == old @sign_offs
+
+  if station == @reached { return }
+  if station != @reached + 1 or station > @last_station { fail Refusal.wrong_station }
+  if @has_work_here() { fail Refusal.work_left }
+
+  @issued = @steps.find_where(step => step.station > station) else @steps.size
+  @reached = station
+}
+
+// Records that a step is done. Steps are numbered from 1.
+pub fn Unit.sign_off(edit self, number: Int, stamp: Stamp) {
+  claim succeeds == (number == (old @sign_offs).size + 1 and number <= @issued)
+  claim if fails { self == old self }
+  claim if succeeds {
+    @sign_offs == old @sign_offs + [stamp] and @steps[number - 1].station == @reached
+  }
+
+  if number < 1 or number > @issued { fail Refusal.not_issued }
+  if number <= @sign_offs.size { fail Refusal.already_recorded }
+  if number > @sign_offs.size + 1 { fail Refusal.out_of_turn }
+
+  @sign_offs.push(stamp)
+}
