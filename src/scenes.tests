@@ -54,3 +54,26 @@ pub fn draft_and_release(crew: Crew, based_on: Int, operations: [Operation]) -> 
   expect reply.status() == 201
   reply
 }
+
+pub fn start_unit(crew: Crew, serial: Str) -> Reply {
+  crew.operator.post("/lines/pumps/units", json.object().put("serial", serial).finish())
+}
+
+pub fn scan_at(crew: Crew, serial: Str, station: Int) -> Reply {
+  crew.operator.post("/units/{serial}/scan", json.object().put("station", station).finish())
+}
+
+// Does whatever the scans say from one station through another, and returns what that was.
+pub fn build(crew: Crew, serial: Str, first: Int, last: Int) -> List<Text> {
+  var work = List<Text>()
+  for station in first..=last {
+    reply = scan_at(crew, serial, station)
+    for index in 0..reply.int_at("steps.size") {
+      number = reply.int_at("steps.{index}.number")
+      expect crew.operator.post("/units/{serial}/steps/{number}/done", "").status() == 204
+      work.push(reply.text_at("steps.{index}.operation") + "@{station}")
+    }
+  }
+
+  work
+}

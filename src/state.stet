@@ -6,6 +6,7 @@ import ./access
 import ./names { Station }
 import ./plan { Plan }
 import ./stamp { Stamp }
+import ./unit { Unit }
 
 pub data Line { stations: Station }
 
@@ -15,10 +16,21 @@ pub data Draft { based_on: Int, note: Text, drafted: Stamp, plan: Plan }
 // Released instructions. A line's versions are numbered from 1.
 pub data Version { note: Text, drafted: Stamp, released: Stamp, plan: Plan }
 
+// `on_line` finds a line's unfinished units.
+pub data UnitIndexes { on_line: store.Index<Text> }
+
+pub UnitIndexes is store.Indexes<Text, Unit> {
+  fn add_keys(edit self, _serial: Text, unit: Unit) {
+    if not unit.is_finished() { @on_line.add(unit.line) }
+  }
+}
+
 pub type State {
   pub lines: store.Table<Text, Line> = store.Table(),               // by name
   pub drafts: store.Table<(Text, Text), Draft> = store.Table(),     // by line and id
   pub versions: store.Table<(Text, Int), Version> = store.Table(),  // by line and number
+  // By serial number. They're on disk because a finished unit's record is kept for good.
+  pub units: store.Table<Text, Unit, store.OnDisk, UnitIndexes> = store.Table(),
 }
 
 pub State is store.Tables
@@ -36,12 +48,20 @@ pub fn State.check_is_current(self, line: Str, based_on: Int) {
   }
 }
 
+// The wording of an operation in the version that a unit's step names.
+pub fn State.instruction(self, line: Str, number: Int, id: Str) -> Text {
+  @versions.read((line, number), version => {
+    operation = version.plan.operations.get(id) else panic("a step's version has its operation")
+    copy operation.instruction
+  }) else panic("a version is never removed")
+}
+
 pub State is saved_state.Stored {
   keeps_members = true
 
   fn rules(before: State, after: State, edit tx: Tx) {
     // A new table won't compile until it's listed here.
-    State { lines, drafts, versions } = after
+    State { lines, drafts, versions, units } = after
 
     tx.guard_rule("a line never changes", lines.all_old_rows(before.lines, _ => false))
 
@@ -56,5 +76,12 @@ pub State is saved_state.Stored {
 
     versions_stay = versions.all_old_rows(before.versions, _ => false)
     tx.guard_rule("a version is never changed or removed", versions_stay)
+
+    history_stays = units.all_changes(before.units, (_, was, now) => {
+      earlier = was else return true
+      now is some(later) and later.has_history_of(earlier)
+    })
+
+    tx.guard_rule("work that was issued or recorded never changes", history_stays)
   }
 }

@@ -1,6 +1,6 @@
 // These tests break each rule in `State.rules` on purpose. The routes never do, so nothing else
 // would notice if a rule were weakened or removed.
-import ./samples { by_ann, pump }
+import ./samples { by_ann, pump, pump_after }
 
 fn a_draft() -> Draft {
   Draft { based_on: 0, note: "", drafted: by_ann(), plan: Plan(6, pump()) }
@@ -15,6 +15,7 @@ fn factory() -> State {
   state.lines.insert("pumps", Line { stations: 6 })
   state.drafts.insert(("pumps", "a"), a_draft())
   state.versions.insert(("pumps", 1), a_version())
+  state.units.insert("P1", pump_after(3))
   state
 }
 
@@ -53,4 +54,15 @@ test "a version is never changed or removed" {
   (rule, edited) = ("a version is never changed or removed", Version { ..a_version(), note: "new" })
   expect broken_by(:supervisor, state => state.versions.put(("pumps", 1), edited)) == rule
   expect broken_by(:supervisor, state => state.versions.remove(("pumps", 1))) == rule
+}
+
+test "work that was issued or recorded never changes" {
+  rule = "work that was issued or recorded never changes"
+  expect broken_by(:operator, state => state.units.put("P1", pump_after(5))) is none
+  expect broken_by(:operator, state => state.units.put("P1", pump_after(2))) == rule
+  expect broken_by(:operator, state => state.units.remove("P1")) == rule
+
+  var unsigned = pump_after(2)
+  unsigned.scan(3)
+  expect broken_by(:operator, state => state.units.put("P1", unsigned)) == rule
 }

@@ -86,3 +86,11 @@ pub fn Unit.sign_off(edit self, number: Int, stamp: Stamp) {
 
   @sign_offs.push(stamp)
 }
+
+// Whether everything that had been issued or recorded for `earlier` is still here, as it was.
+pub fn Unit.has_history_of(self, earlier: Unit) -> Bool {
+  @line == earlier.line
+    and @reached >= earlier.reached
+    and @steps[..@issued].first_items(earlier.issued) == earlier.steps[..earlier.issued]
+    and @sign_offs.first_items(earlier.sign_offs.size) == earlier.sign_offs
+}

@@ -1,0 +1,77 @@
+// What callers are shown of a unit.
+import json { Json }
+import ./stamp { Stamp }
+import ./state { State }
+import ./unit { Unit }
+
+// A unit's whole record.
+pub data UnitView {
+  serial: Text,
+  line: Text,
+  version: Int,
+  station: Int,
+  is_finished: Bool,
+  steps: List<StepView>,
+}
+
+pub UnitView is Json
+
+pub data StepView {
+  number: Int,
+  operation: Text,
+  station: Int,
+  version: Int,
+  is_catch_up: Bool,
+  done: Stamp?,
+}
+
+pub fn UnitView.new(serial: Str, unit: Unit) -> UnitView {
+  var steps = List<StepView>()
+  for index, step in unit.steps {
+    steps.push(StepView {
+      number: index + 1,
+      operation: step.operation,
+      station: step.station,
+      version: step.version,
+      is_catch_up: step.is_catch_up,
+      done: unit.sign_offs.get(index),
+    })
+  }
+
+  UnitView {
+    serial,
+    line: unit.line,
+    version: unit.version,
+    station: unit.reached,
+    is_finished: unit.is_finished(),
+    steps,
+  }
+}
+
+// The reply to a scan, which is what's left to do at the unit's station.
+pub data WorkView { serial: Text, line: Text, station: Int, steps: List<StepToDo> }
+pub WorkView is Json
+
+pub data StepToDo {
+  number: Int,
+  operation: Text,
+  version: Int,
+  is_catch_up: Bool,
+  instruction: Text,
+}
+
+pub fn WorkView.new(state: State, serial: Str, unit: Unit) -> WorkView {
+  var steps = List<StepToDo>()
+  for index in unit.sign_offs.size..unit.issued {
+    step = unit.steps[index]
+    steps.push(StepToDo {
+      number: index + 1,
+      operation: step.operation,
+      version: step.version,
+      is_catch_up: step.is_catch_up,
+      instruction: state.instruction(unit.line, step.version, step.operation),
+    })
+  }
+
+  WorkView { serial, line: unit.line, station: unit.reached, steps }
+}

@@ -1,0 +1,50 @@
+import tasks
+import server/scenarios
+import ./samples { pump }
+import ./scenes { build, draft_and_release, open_line, scan_at, start_unit, with_server }
+
+test "a unit is built by scanning it at each station" with scenarios {
+  with_server(() => {
+    crew = open_line()
+    expect start_unit(crew, "P1").text_at("error") == "no_version"
+    _ = draft_and_release(crew, 0, pump())
+    expect start_unit(crew, "P1").status() == 201
+    expect build(crew, "P1", 1, 6) == ["base@1", "motor@3", "screw@5", "cover@6"]
+
+    record = crew.engineer.get("/units/P1")
+    expect record.json_at("is_finished") == "true"
+    expect record.text_at("steps.3.done.by") == "day-operator"
+    expect start_unit(crew, "P1").text_at("error") == "taken"
+  })
+}
+
+test "a scan shows only the work that's left, and only at the right station" with scenarios {
+  with_server(() => {
+    var crew = open_line()
+    _ = draft_and_release(crew, 0, pump())
+    _ = start_unit(crew, "P1")
+    expect scan_at(crew, "P2", 1).status() == 404
+    expect scan_at(crew, "P1", 2).text_at("error") == "wrong_station"
+
+    crew.operator = crew.operator.with_header("idempotency-key", "same")
+    expect scan_at(crew, "P1", 1).text_at("steps.0.instruction") == "Fit the base at station 1."
+    expect scan_at(crew, "P1", 2).text_at("error") == "work_left"
+    expect crew.supervisor.post("/units/P1/steps/1/done", "").status() == 204
+    expect scan_at(crew, "P1", 1).int_at("steps.size") == 0
+  })
+}
+
+test "when two people record the same step, only one succeeds" with scenarios {
+  with_server(() => {
+    crew = open_line()
+    _ = draft_and_release(crew, 0, pump())
+    _ = start_unit(crew, "P1")
+    _ = scan_at(crew, "P1", 1)
+    people = [crew.operator, crew.supervisor]
+    statuses = simulate(only: [], () => {
+      tasks.map_index(2, i => people[i].post("/units/P1/steps/1/done", "").status())
+    })
+
+    expect statuses.has(204) and statuses.has(409)
+  })
+}
