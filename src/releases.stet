@@ -1,33 +1,91 @@
-// The route that releases a draft.
+// The routes that say what a draft would do to the units on the line, and that release it.
 import error
 import json { Json }
 import server/http { Created, Reply, Request, Response, SignedIn }
 import server/verbs { Verbs }
 import ./access
+import ./plan { Plan }
+import ./routing { Obstacle }
 import ./stamp { Stamp }
-import ./state { database, Version }
+import ./state { database, Draft, State, Version }
+import ./unit { Unit }
 
 pub fn add_routes(edit router: http.Router<Text>) {
-  router.write("POST /lines/:line/drafts/:id/release", release)
+  router.with(http.Options { cpu: 10s }, group => {
+    group.read("GET /lines/:line/drafts/:id/impact", preview)
+    group.write("POST /lines/:line/drafts/:id/release", release)
+  })
 }
 
-data Impact is Json { version: Int }
+// Each unfinished unit is in one of the three lists.
+data Impact is Json {
+  version: Int,
+  switches: List<Switch> = [],
+  catches_up: List<SwitchWithCatchUp> = [],
+  stays: List<Stay> = [],
+}
 
+data Switch { serial: Text, station: Int }
+data SwitchWithCatchUp { serial: Text, station: Int, catch_ups: List<CatchUp> }
+data CatchUp { operation: Text, station: Int }
+data Stay { serial: Text, station: Int, version: Int, obstacle: Obstacle }
+
+// Switches the unit if it can be switched, lists the outcome, and returns whether it switched.
+fn Impact.try_switch(edit self, serial: Str, edit unit: Unit, plan: Plan) -> Bool {
+  station = unit.reached
+  unit.switch_to(plan, @version) catch obstacle {
+    @stays.push(Stay { serial, station, version: unit.version, obstacle })
+    return false
+  }
+
+  catch_ups = unit.steps[unit.issued..]
+    .filter(step => step.is_catch_up)
+    .map(step => CatchUp { operation: step.operation, station: step.station })
+  if catch_ups.is_empty() {
+    @switches.push(Switch { serial, station })
+  } else {
+    @catches_up.push(SwitchWithCatchUp { serial, station, catch_ups })
+  }
+
+  true
+}
+
+fn releasable_draft(state: State, line: Str, id: Str) -> Draft {
+  draft = error.found(state.drafts.get((line, id)))
+  state.check_is_current(line, draft.based_on)
+  draft
+}
+
+// This switches copies of the units, so it reports just what a release would do at this moment.
+fn preview(_: SignedIn<Text>, request: Request, line: Str, id: Str) -> Impact {
+  database.read(request, state => {
+    draft = releasable_draft(state, line, id)
+    var impact = Impact { version: draft.based_on + 1 }
+    for serial in state.serials_on(line) {
+      var unit = state.units.get(serial) else panic("an indexed unit exists")
+      _ = impact.try_switch(serial, edit unit, draft.plan)
+    }
+
+    impact
+  })
+}
+
+// The version and all of its switches are one change, so no scan can fall between them.
 fn release(caller: SignedIn<Text>, request: Request, line: Str, id: Str) -> Response {
   database.write(request, caller, (state, tx) => {
     access.permit(tx, :release)
-    draft = error.found(state.drafts.get((line, id)))
-    state.check_is_current(line, draft.based_on)
-    version = state.current_version(line) + 1
-
+    draft = releasable_draft(state, line, id)
+    number = draft.based_on + 1
+    Draft { note, drafted, plan, .. } = draft
     state.drafts.remove((line, id))
-    state.versions.insert((line, version), Version {
-      note: draft.note,
-      drafted: draft.drafted,
-      released: Stamp(tx),
-      plan: draft.plan,
-    })
+    state.versions.insert((line, number), Version { note, drafted, released: Stamp(tx), plan })
 
-    Created(Impact { version }).respond()
+    var impact = Impact { version: number }
+    for serial in state.serials_on(line) {
+      var unit = state.units.get(serial) else panic("an indexed unit exists")
+      if impact.try_switch(serial, edit unit, plan) { state.units.put(serial, unit) }
+    }
+
+    Created(impact).respond()
   })
 }

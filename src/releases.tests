@@ -1,7 +1,11 @@
 import tasks
 import server/scenarios
+import ./names { Station }
 import ./samples { pump, pump_with_early_screw }
-import ./scenes { draft_path, open_line, post_draft, draft_and_release, with_server }
+import ./scenes {
+  Crew, build, scan_at, start_unit, draft_path, open_line, post_draft, draft_and_release,
+  with_server,
+}
 
 test "an old version can still be read after a new one is released" with scenarios {
   with_server(() => {
@@ -43,5 +47,93 @@ test "of two revisions of the same version, only one is released" with scenarios
     for based_on in [-1, 0, 2] {
       expect post_draft(crew, based_on, pump()).text_at("error") == "stale_draft"
     }
+  })
+}
+
+// Releases `pump`, and starts the units P0 to P6, each built as far as the station in its name.
+fn busy_line() -> Crew {
+  crew = open_line()
+  _ = draft_and_release(crew, 0, pump())
+  for last in 0..=6 {
+    _ = start_unit(crew, "P{last}")
+    _ = build(crew, "P{last}", 1, last)
+  }
+
+  crew
+}
+
+test "units between the screw's new station and its old one catch up" with scenarios {
+  with_server(() => {
+    crew = busy_line()
+    path = draft_path(crew, 1, pump_with_early_screw([5]))
+    previewed = crew.engineer.get("{path}/impact")
+    expect crew.operator.get("/units/P1").int_at("version") == 1
+    expect crew.supervisor.post("{path}/release", "").body == previewed.body
+
+    impact = json.decode<Impact>(previewed.body)
+    expect impact.switches.map(it => copy it.serial) == ["P0", "P1", "P5"]
+    expect impact.catches_up.map(it => copy it.serial) == ["P2", "P3", "P4"]
+    expect impact.catches_up[0].catch_ups == [CatchUp { operation: "screw", station: 5 }]
+    expect impact.stays.is_empty()
+
+    expect scan_at(crew, "P4", 5).json_at("steps.0.is_catch_up") == "true"
+    expect build(crew, "P1", 2, 6) == ["screw@2", "motor@3", "cover@6"]
+    expect build(crew, "P2", 3, 6) == ["motor@3", "screw@5", "cover@6"]
+    expect build(crew, "P5", 6, 6) == ["cover@6"]
+    expect crew.operator.get("/units/P6").int_at("version") == 1
+    expect start_unit(crew, "P7").int_at("version") == 2
+  })
+}
+
+test "with no catch-up station, those units finish under the old version" with scenarios {
+  with_server(() => {
+    crew = busy_line()
+    impact = json.decode<Impact>(draft_and_release(crew, 1, pump_with_early_screw([])).body)
+    expect impact.stays.map(it => copy it.serial) == ["P2", "P3", "P4"]
+    expect impact.stays[0].obstacle == Obstacle { reason: :no_catch_up, operation: "screw" }
+
+    // They're looked at again for each release.
+    expect draft_and_release(crew, 2, pump_with_early_screw([4])).text_at("stays.0.serial") == "P4"
+    expect build(crew, "P3", 4, 6) == ["screw@4", "cover@6"]
+
+    scanned = scan_at(crew, "P4", 5)
+    expect scanned.int_at("steps.0.version") == 1
+    expect scanned.text_at("steps.0.instruction") == "Fit the screw at station 5."
+  })
+}
+
+test "an operator who is partway through a station keeps their instructions" with scenarios {
+  with_server(() => {
+    crew = busy_line()
+    scanned = scan_at(crew, "P4", 5)
+    _ = draft_and_release(crew, 1, pump_with_early_screw([6]))
+
+    expect crew.operator.get("/units/P4").int_at("version") == 2
+    expect scan_at(crew, "P4", 5).body == scanned.body
+    expect build(crew, "P4", 5, 6) == ["screw@5", "cover@6"]
+  })
+}
+
+test "each unit gets one screw, however a release falls among the scans" with scenarios {
+  catch_up_at: List<Station> = if each(true, false) { [5] } else { [] }
+  with_server(() => {
+    crew = open_line()
+    _ = draft_and_release(crew, 0, pump())
+    for i in 0..3 {
+      _ = start_unit(crew, "P{i}")
+      _ = build(crew, "P{i}", 1, i)
+    }
+
+    path = draft_path(crew, 1, pump_with_early_screw(catch_up_at))
+    (released, work) = simulate(
+      only: [],
+      () => tasks.all(
+        () => crew.supervisor.post("{path}/release", ""),
+        () => tasks.map_index(3, i => build(crew, "P{i}", i + 1, 6)),
+      ),
+    )
+
+    expect released.status() == 201
+    for done in work { expect done.count(it => it.starts_with("screw")) == 1 }
   })
 }

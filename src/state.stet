@@ -48,6 +48,11 @@ pub fn State.check_is_current(self, line: Str, based_on: Int) {
   }
 }
 
+// The serial numbers of the line's unfinished units, in order.
+pub fn State.serials_on(self, line: Str) -> List<Text> {
+  @units.all_with_key(it => it.on_line, line).keys()
+}
+
 // The wording of an operation in the version that a unit's step names.
 pub fn State.instruction(self, line: Str, number: Int, id: Str) -> Text {
   @versions.read((line, number), version => {

@@ -87,6 +87,25 @@ pub fn Unit.sign_off(edit self, number: Int, stamp: Stamp) {
   @sign_offs.push(stamp)
 }
 
+// Puts the unit on another version, or fails with an Obstacle. Issued steps count as done, even if
+// they haven't been recorded, since an operator may be halfway through them.
+pub fn Unit.switch_to(edit self, plan: Plan, version: Int) {
+  require plan.stations == @last_station
+  claim if succeeds {
+    @version == version and has_each_once(@steps, plan) and is_in_order(@steps, plan)
+  }
+
+  claim if succeeds {
+    routing.continues(@steps, (old @steps)[..@issued], @reached, @last_station, plan, version)
+  }
+
+  claim if fails { self == old self }
+  claim @sign_offs == old @sign_offs and @issued == old @issued and @reached == old @reached
+
+  @steps = routing.route(@steps[..@issued], @reached, plan, version)
+  @version = version
+}
+
 // Whether everything that had been issued or recorded for `earlier` is still here, as it was.
 pub fn Unit.has_history_of(self, earlier: Unit) -> Bool {
   @line == earlier.line
