@@ -5,6 +5,11 @@ import ./plan { Plan }
 import ./routing { Position, Step, has_each_once, is_in_order, only_moves_forward }
 import ./stamp { Stamp }
 
+const max_reworks = 100
+
+// An order to do an operation again, in the wording of `version`.
+pub data Rework { operation: Text, version: Int, reason: Text, ordered: Stamp, done: Stamp? = none }
+
 // The first `issued` of `steps` have been shown to an operator by a scan, and may be under way.
 // `sign_offs` has an entry for each of those that's done, in the same order.
 pub type Unit {
@@ -15,6 +20,7 @@ pub type Unit {
   pub readonly reached: Position = 0,
   pub readonly issued: Size = 0,
   pub readonly sign_offs: List<Stamp> = [],
+  pub readonly reworks: List<Rework> = [],
 }
   claim @sign_offs.size <= @issued <= @steps.size
   claim only_moves_forward(@steps)
@@ -32,6 +38,10 @@ pub table Refusal  | words: Literal {
   already_recorded | "That work has already been recorded."
   not_issued       | "No scan has issued that step."
   out_of_turn      | "An earlier step has to be recorded first."
+  not_done         | "Only an operation that the unit has had can be reworked."
+  already_ordered  | "That operation is already waiting for rework."
+  too_many_reworks | "The unit has been reworked too often."
+  not_ordered      | "No such rework has been ordered."
 }
 
 // A unit that's waiting for the first station.
@@ -43,7 +53,9 @@ pub fn Unit.new(line: Str, plan: Plan, version: Int) -> Unit {
   Unit { line, last_station: plan.stations, version, steps }
 }
 
-fn Unit.has_work_here(self) -> Bool { @sign_offs.size < @issued }
+fn Unit.has_work_here(self) -> Bool {
+  @sign_offs.size < @issued or @reworks.any(rework => rework.done is none)
+}
 
 pub fn Unit.is_finished(self) -> Bool {
   claim if result { @sign_offs.size == @steps.size }
@@ -87,6 +99,39 @@ pub fn Unit.sign_off(edit self, number: Int, stamp: Stamp) {
   @sign_offs.push(stamp)
 }
 
+// Has an operation done again where the unit is now, and holds the unit there until it is. Rework
+// is kept apart from `steps`, so a switch can't move it or lose it.
+pub fn Unit.order_rework(edit self, operation: Str, reason: Str, stamp: Stamp) {
+  claim if succeeds {
+    @steps[..@sign_offs.size].any(step => step.operation == operation)
+  }
+
+  claim if succeeds { @has_work_here() }
+  claim if fails { self == old self }
+
+  if not @steps[..@sign_offs.size].any(step => step.operation == operation) {
+    fail Refusal.not_done
+  }
+
+  if @reworks.any(rework => rework.operation == operation and rework.done is none) {
+    fail Refusal.already_ordered
+  }
+
+  if @reworks.size >= max_reworks { fail Refusal.too_many_reworks }
+
+  @reworks.push(Rework { operation, version: @version, reason, ordered: stamp })
+}
+
+// Records that a rework is done. Reworks are numbered from 1.
+pub fn Unit.sign_off_rework(edit self, number: Int, stamp: Stamp) {
+  claim if fails { self == old self }
+
+  if number < 1 or number > @reworks.size { fail Refusal.not_ordered }
+  if @reworks[number - 1].done is not none { fail Refusal.already_recorded }
+
+  @reworks[number - 1].done = stamp
+}
+
 // Puts the unit on another version, or fails with an Obstacle. Issued steps count as done, even if
 // they haven't been recorded, since an operator may be halfway through them.
 pub fn Unit.switch_to(edit self, plan: Plan, version: Int) {
@@ -112,4 +157,9 @@ pub fn Unit.has_history_of(self, earlier: Unit) -> Bool {
     and @reached >= earlier.reached
     and @steps[..@issued].first_items(earlier.issued) == earlier.steps[..earlier.issued]
     and @sign_offs.first_items(earlier.sign_offs.size) == earlier.sign_offs
+    and @reworks.size >= earlier.reworks.size
+    and every i in 0..earlier.reworks.size {
+      earlier.reworks[i] == @reworks[i]
+        or earlier.reworks[i] == Rework { ..@reworks[i], done: none }
+    }
 }

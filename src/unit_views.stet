@@ -2,7 +2,7 @@
 import json { Json }
 import ./stamp { Stamp }
 import ./state { State }
-import ./unit { Unit }
+import ./unit { Rework, Unit }
 
 // A unit's whole record.
 pub data UnitView {
@@ -12,6 +12,7 @@ pub data UnitView {
   station: Int,
   is_finished: Bool,
   steps: List<StepView>,
+  reworks: List<ReworkView>,
 }
 
 pub UnitView is Json
@@ -24,6 +25,8 @@ pub data StepView {
   is_catch_up: Bool,
   done: Stamp?,
 }
+
+pub data ReworkView { number: Int, operation: Text, reason: Text, ordered: Stamp, done: Stamp? }
 
 pub fn UnitView.new(serial: Str, unit: Unit) -> UnitView {
   var steps = List<StepView>()
@@ -38,6 +41,12 @@ pub fn UnitView.new(serial: Str, unit: Unit) -> UnitView {
     })
   }
 
+  var reworks = List<ReworkView>()
+  for index, rework in unit.reworks {
+    Rework { operation, reason, ordered, done, .. } = rework
+    reworks.push(ReworkView { number: index + 1, operation, reason, ordered, done })
+  }
+
   UnitView {
     serial,
     line: unit.line,
@@ -45,12 +54,22 @@ pub fn UnitView.new(serial: Str, unit: Unit) -> UnitView {
     station: unit.reached,
     is_finished: unit.is_finished(),
     steps,
+    reworks,
   }
 }
 
-// The reply to a scan, which is what's left to do at the unit's station.
-pub data WorkView { serial: Text, line: Text, station: Int, steps: List<StepToDo> }
+// The reply to a scan, which is what's left to do at the unit's station. Rework comes first.
+pub data WorkView {
+  serial: Text,
+  line: Text,
+  station: Int,
+  reworks: List<ReworkToDo>,
+  steps: List<StepToDo>,
+}
+
 pub WorkView is Json
+
+pub data ReworkToDo { number: Int, operation: Text, version: Int, reason: Text, instruction: Text }
 
 pub data StepToDo {
   number: Int,
@@ -61,6 +80,15 @@ pub data StepToDo {
 }
 
 pub fn WorkView.new(state: State, serial: Str, unit: Unit) -> WorkView {
+  var reworks = List<ReworkToDo>()
+  for index, rework in unit.reworks {
+    if rework.done is not none { continue }
+
+    Rework { operation, version, reason, .. } = rework
+    instruction = state.instruction(unit.line, version, operation)
+    reworks.push(ReworkToDo { number: index + 1, operation, version, reason, instruction })
+  }
+
   var steps = List<StepToDo>()
   for index in unit.sign_offs.size..unit.issued {
     step = unit.steps[index]
@@ -73,5 +101,5 @@ pub fn WorkView.new(state: State, serial: Str, unit: Unit) -> WorkView {
     })
   }
 
-  WorkView { serial, line: unit.line, station: unit.reached, steps }
+  WorkView { serial, line: unit.line, station: unit.reached, reworks, steps }
 }

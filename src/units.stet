@@ -19,6 +19,8 @@ pub fn add_routes(edit router: http.Router<Text>) {
   router.read("GET /units/:serial", show)
   router.write("POST /units/:serial/scan", scan)
   router.write("POST /units/:serial/steps/:number/done", record_step)
+  router.write("POST /units/:serial/reworks", order_rework)
+  router.write("POST /units/:serial/reworks/:number/done", record_rework)
 }
 
 // Saves an edit of a unit and returns the result, or fails with 409 if the unit refuses it.
@@ -27,6 +29,12 @@ fn change_unit(edit state: State, serial: Str, change: fn(edit Unit) fails unit.
   change(edit changed) catch refusal { fail error.conflict("{refusal.words}", code: "{refusal}") }
   state.units.put(serial, changed)
   changed
+}
+
+fn check_not_overfull(state: State, line: Str) {
+  if state.units.count_by(it => it.on_line, line) > max_units_on_line {
+    fail error.conflict("The line has too many unfinished units.", code: "line_full")
+  }
 }
 
 data NewUnit is Json { serial: Name }
@@ -39,15 +47,12 @@ fn start(caller: SignedIn<Text>, request: Request, line: Str, new: NewUnit) -> R
       fail error.conflict("A unit has that serial number.", code: "taken")
     }
 
-    if state.units.count_by(it => it.on_line, line) >= max_units_on_line {
-      fail error.conflict("The line has too many unfinished units.", code: "line_full")
-    }
-
     number = state.current_version(line)
     version = state.versions.get((line, number))
       else fail error.conflict("The line has no released instructions.", code: "no_version")
     started = Unit(line, version.plan, number)
     state.units.insert(new.serial, started)
+    check_not_overfull(state, line)
     Created(UnitView(new.serial, started)).respond()
   })
 }
@@ -71,6 +76,30 @@ fn record_step(caller: SignedIn<Text>, request: Request, serial: Str, number: In
   database.write(request, caller, (state, tx) => {
     access.permit(tx, :build)
     _ = change_unit(edit state, serial, it => it.sign_off(number, Stamp(tx)))
+    http.empty(204)
+  })
+}
+
+type Reason = Text
+  where not it.is_blank() and it.size <= 200, "must have 1 to 200 bytes, and not be blank"
+
+data NewRework is Json { operation: Name, reason: Reason }
+data OrderedRework is Json { number: Int }
+
+fn order_rework(caller: SignedIn<Text>, request: Request, serial: Str, new: NewRework) -> Response {
+  database.write(request, caller, (state, tx) => {
+    access.permit(tx, :rework)
+    held =
+      change_unit(edit state, serial, it => it.order_rework(new.operation, new.reason, Stamp(tx)))
+    check_not_overfull(state, held.line)  // Rework puts a finished unit back on its line.
+    Created(OrderedRework { number: held.reworks.size }).respond()
+  })
+}
+
+fn record_rework(caller: SignedIn<Text>, request: Request, serial: Str, number: Int) -> Response {
+  database.write(request, caller, (state, tx) => {
+    access.permit(tx, :build)
+    _ = change_unit(edit state, serial, it => it.sign_off_rework(number, Stamp(tx)))
     http.empty(204)
   })
 }

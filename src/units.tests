@@ -1,6 +1,6 @@
 import tasks
 import server/scenarios
-import ./samples { pump }
+import ./samples { pump, pump_with_early_screw }
 import ./scenes { build, draft_and_release, open_line, scan_at, start_unit, with_server }
 
 test "a unit is built by scanning it at each station" with scenarios {
@@ -46,5 +46,25 @@ test "when two people record the same step, only one succeeds" with scenarios {
     })
 
     expect statuses.has(204) and statuses.has(409)
+  })
+}
+
+test "rework holds a unit until it's done, even across a release" with scenarios {
+  with_server(() => {
+    crew = open_line()
+    _ = draft_and_release(crew, 0, pump())
+    _ = start_unit(crew, "P1")
+    _ = build(crew, "P1", 1, 5)
+    order = `{"operation":"screw","reason":"Cross-threaded"}`
+    expect crew.operator.post("/units/P1/reworks", order).status() == 403
+    expect crew.supervisor.post("/units/P1/reworks", order).int_at("number") == 1
+    _ = draft_and_release(crew, 1, pump_with_early_screw([]))
+
+    expect scan_at(crew, "P1", 6).text_at("error") == "work_left"
+    expect scan_at(crew, "P1", 5).text_at("reworks.0.instruction") == "Fit the screw at station 5."
+    expect crew.operator.post("/units/P1/reworks/1/done", "").status() == 204
+    expect scan_at(crew, "P1", 5).int_at("reworks.size") == 0
+    expect build(crew, "P1", 6, 6) == ["cover@6"]
+    expect crew.operator.get("/units/P1").text_at("reworks.0.ordered.by") == "day-supervisor"
   })
 }
