@@ -21,7 +21,7 @@ pub data UnitIndexes { on_line: store.Index<Text> }
 
 pub UnitIndexes is store.Indexes<Text, Unit> {
   fn add_keys(edit self, _serial: Text, unit: Unit) {
-    if not unit.is_finished() { @on_line.add(unit.line) }
+    if unit.is_on_line() { @on_line.add(unit.line) }
   }
 }
 

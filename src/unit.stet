@@ -21,6 +21,7 @@ pub type Unit {
   pub readonly issued: Size = 0,
   pub readonly sign_offs: List<Stamp> = [],
   pub readonly reworks: List<Rework> = [],
+  pub readonly scrapped: Stamp? = none,
 }
   claim @sign_offs.size <= @issued <= @steps.size
   claim only_moves_forward(@steps)
@@ -42,6 +43,7 @@ pub table Refusal  | words: Literal {
   already_ordered  | "That operation is already waiting for rework."
   too_many_reworks | "The unit has been reworked too often."
   not_ordered      | "No such rework has been ordered."
+  scrapped         | "The unit has been scrapped."
 }
 
 // A unit that's waiting for the first station.
@@ -63,19 +65,30 @@ pub fn Unit.is_finished(self) -> Bool {
   @reached == @last_station and not @has_work_here()
 }
 
+fn Unit.is_scrapped(self) -> Bool { @scrapped is not none }
+
+pub fn Unit.is_on_line(self) -> Bool { not @is_finished() and not @is_scrapped() }
+
+// Takes the unit off the line for good. Its record stays.
+pub fn Unit.scrap(edit self, stamp: Stamp) {
+  if @is_scrapped() { fail Refusal.scrapped }
+
+  @scrapped = stamp
+}
+
 // Moves the unit on to the next station, and issues its steps there. Scanning it again where it is
 // changes nothing. No station can be skipped, even an idle one, since a release has to know which
 // stations are still ahead.
 pub fn Unit.scan(edit self, station: Station) {
-  claim succeeds
-    == (station == old @reached
-      or (station == old @reached + 1
-        and station <= @last_station
-        and not (old self).has_work_here()))
+  spec may_move_on = station == (old @reached) + 1
+    and station <= (old @last_station)
+    and not (old self).has_work_here()
+  claim succeeds == (not @is_scrapped() and (station == old @reached or may_move_on))
   claim if fails { self == old self }
   claim if succeeds { @reached == station }
   claim @steps == old @steps and @sign_offs == old @sign_offs
 
+  if @is_scrapped() { fail Refusal.scrapped }
   if station == @reached { return }
   if station != @reached + 1 or station > @last_station { fail Refusal.wrong_station }
   if @has_work_here() { fail Refusal.work_left }
@@ -86,12 +99,14 @@ pub fn Unit.scan(edit self, station: Station) {
 
 // Records that a step is done. Steps are numbered from 1.
 pub fn Unit.sign_off(edit self, number: Int, stamp: Stamp) {
-  claim succeeds == (number == (old @sign_offs).size + 1 and number <= @issued)
+  claim succeeds
+    == (not @is_scrapped() and number == (old @sign_offs).size + 1 and number <= @issued)
   claim if fails { self == old self }
   claim if succeeds {
     @sign_offs == old @sign_offs + [stamp] and @steps[number - 1].station == @reached
   }
 
+  if @is_scrapped() { fail Refusal.scrapped }
   if number < 1 or number > @issued { fail Refusal.not_issued }
   if number <= @sign_offs.size { fail Refusal.already_recorded }
   if number > @sign_offs.size + 1 { fail Refusal.out_of_turn }
@@ -109,6 +124,7 @@ pub fn Unit.order_rework(edit self, operation: Str, reason: Str, stamp: Stamp) {
   claim if succeeds { @has_work_here() }
   claim if fails { self == old self }
 
+  if @is_scrapped() { fail Refusal.scrapped }
   if not @steps[..@sign_offs.size].any(step => step.operation == operation) {
     fail Refusal.not_done
   }
@@ -126,6 +142,7 @@ pub fn Unit.order_rework(edit self, operation: Str, reason: Str, stamp: Stamp) {
 pub fn Unit.sign_off_rework(edit self, number: Int, stamp: Stamp) {
   claim if fails { self == old self }
 
+  if @is_scrapped() { fail Refusal.scrapped }
   if number < 1 or number > @reworks.size { fail Refusal.not_ordered }
   if @reworks[number - 1].done is not none { fail Refusal.already_recorded }
 
@@ -154,6 +171,7 @@ pub fn Unit.switch_to(edit self, plan: Plan, version: Int) {
 // Whether everything that had been issued or recorded for `earlier` is still here, as it was.
 pub fn Unit.has_history_of(self, earlier: Unit) -> Bool {
   @line == earlier.line
+    and (not earlier.is_scrapped() or self == earlier)
     and @reached >= earlier.reached
     and @steps[..@issued].first_items(earlier.issued) == earlier.steps[..earlier.issued]
     and @sign_offs.first_items(earlier.sign_offs.size) == earlier.sign_offs

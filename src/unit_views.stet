@@ -11,6 +11,7 @@ pub data UnitView {
   version: Int,
   station: Int,
   is_finished: Bool,
+  scrapped: Stamp?,
   steps: List<StepView>,
   reworks: List<ReworkView>,
 }
@@ -53,6 +54,7 @@ pub fn UnitView.new(serial: Str, unit: Unit) -> UnitView {
     version: unit.version,
     station: unit.reached,
     is_finished: unit.is_finished(),
+    scrapped: unit.scrapped,
     steps,
     reworks,
   }

@@ -21,6 +21,7 @@ pub fn add_routes(edit router: http.Router<Text>) {
   router.write("POST /units/:serial/steps/:number/done", record_step)
   router.write("POST /units/:serial/reworks", order_rework)
   router.write("POST /units/:serial/reworks/:number/done", record_rework)
+  router.write("POST /units/:serial/scrap", scrap)
 }
 
 // Saves an edit of a unit and returns the result, or fails with 409 if the unit refuses it.
@@ -100,6 +101,14 @@ fn record_rework(caller: SignedIn<Text>, request: Request, serial: Str, number: 
   database.write(request, caller, (state, tx) => {
     access.permit(tx, :build)
     _ = change_unit(edit state, serial, it => it.sign_off_rework(number, Stamp(tx)))
+    http.empty(204)
+  })
+}
+
+fn scrap(caller: SignedIn<Text>, request: Request, serial: Str) -> Response {
+  database.write(request, caller, (state, tx) => {
+    access.permit(tx, :scrap)
+    _ = change_unit(edit state, serial, it => it.scrap(Stamp(tx)))
     http.empty(204)
   })
 }

@@ -68,3 +68,19 @@ test "rework holds a unit until it's done, even across a release" with scenarios
     expect crew.operator.get("/units/P1").text_at("reworks.0.ordered.by") == "day-supervisor"
   })
 }
+
+test "a scrapped unit keeps its record, and takes no more part in anything" with scenarios {
+  with_server(() => {
+    crew = open_line()
+    _ = draft_and_release(crew, 0, pump())
+    _ = start_unit(crew, "P1")
+    _ = scan_at(crew, "P1", 1)
+    expect crew.operator.post("/units/P1/scrap", "").status() == 403
+    expect crew.supervisor.post("/units/P1/scrap", "").status() == 204
+
+    expect scan_at(crew, "P1", 1).text_at("error") == "scrapped"
+    expect crew.operator.post("/units/P1/steps/1/done", "").text_at("error") == "scrapped"
+    expect not draft_and_release(crew, 1, pump_with_early_screw([])).body.contains("P1")
+    expect crew.operator.get("/units/P1").text_at("scrapped.by") == "day-supervisor"
+  })
+}
