@@ -137,3 +137,21 @@ test "each unit gets one screw, however a release falls among the scans" with sc
     for done in work { expect done.count(it => it.starts_with("screw")) == 1 }
   })
 }
+
+test "an old version is needed until its last unit is done with it" with scenarios {
+  with_server(() => {
+    crew = busy_line()
+    _ = scan_at(crew, "P4", 5)
+    _ = draft_and_release(crew, 1, pump_with_early_screw([]))
+
+    // P2 and P3 stay. P4 switches, but is partway through a step in the old wording.
+    expect crew.engineer.get("/lines/pumps/versions/1").int_at("units_needing") == 3
+    expect crew.engineer.get("/lines/pumps/versions/2").int_at("units_needing") == 4
+
+    _ = build(crew, "P4", 5, 5)
+    _ = build(crew, "P3", 4, 6)
+    expect crew.engineer.get("/lines/pumps/versions/1").int_at("units_needing") == 1
+    _ = crew.supervisor.post("/units/P2/scrap", "")
+    expect crew.engineer.get("/lines/pumps/versions/1").int_at("units_needing") == 0
+  })
+}

@@ -16,12 +16,15 @@ pub data Draft { based_on: Int, note: Text, drafted: Stamp, plan: Plan }
 // Released instructions. A line's versions are numbered from 1.
 pub data Version { note: Text, drafted: Stamp, released: Stamp, plan: Plan }
 
-// `on_line` finds a line's unfinished units.
-pub data UnitIndexes { on_line: store.Index<Text> }
+// `on_line` finds a line's unfinished units, and `needs` finds them by line and version.
+pub data UnitIndexes { on_line: store.Index<Text>, needs: store.Index<(Text, Int)> }
 
 pub UnitIndexes is store.Indexes<Text, Unit> {
   fn add_keys(edit self, _serial: Text, unit: Unit) {
-    if unit.is_on_line() { @on_line.add(unit.line) }
+    if not unit.is_on_line() { return }
+
+    @on_line.add(unit.line)
+    for version in unit.versions_needed() { @needs.add((unit.line, version)) }
   }
 }
 
@@ -51,6 +54,10 @@ pub fn State.check_is_current(self, line: Str, based_on: Int) {
 // The serial numbers of the line's unfinished units, in order.
 pub fn State.serials_on(self, line: Str) -> List<Text> {
   @units.all_with_key(it => it.on_line, line).keys()
+}
+
+pub fn State.count_units_needing(self, line: Str, version: Int) -> Int {
+  @units.count_by(it => it.needs, (line, version))
 }
 
 // The wording of an operation in the version that a unit's step names.

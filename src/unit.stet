@@ -69,6 +69,17 @@ fn Unit.is_scrapped(self) -> Bool { @scrapped is not none }
 
 pub fn Unit.is_on_line(self) -> Bool { not @is_finished() and not @is_scrapped() }
 
+// The unit's own version, and any older one whose wording is on work that's still to be done.
+pub fn Unit.versions_needed(self) -> List<Int> {
+  var versions: List<Int> = [@version]
+  for step in @steps[@sign_offs.size..] { versions.push_unique(step.version) }
+  for rework in @reworks {
+    if rework.done is none { versions.push_unique(rework.version) }
+  }
+
+  versions
+}
+
 // Takes the unit off the line for good. Its record stays.
 pub fn Unit.scrap(edit self, stamp: Stamp) {
   if @is_scrapped() { fail Refusal.scrapped }

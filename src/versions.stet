@@ -6,7 +6,7 @@ import server/verbs { Verbs }
 import ./paging { Page, Paging }
 import ./plan { Operation }
 import ./stamp { Stamp }
-import ./state { database, Version }
+import ./state { State, database, Version }
 
 pub fn add_routes(edit router: http.Router<Text>) {
   router.read("GET /lines/:line/versions", list)
@@ -15,15 +15,17 @@ pub fn add_routes(edit router: http.Router<Text>) {
 
 data VersionView is Json {
   version: Int,
+  units_needing: Int,  // Keep an old version's tools and parts on the line until this is 0.
   note: Text,
   drafted: Stamp,
   released: Stamp,
   operations: List<Operation>? = none,
 }
 
-fn summary(number: Int, version: Version) -> VersionView {
+fn summary(state: State, line: Str, number: Int, version: Version) -> VersionView {
   VersionView {
     version: number,
+    units_needing: state.count_units_needing(line, number),
     note: version.note,
     drafted: version.drafted,
     released: version.released,
@@ -35,7 +37,11 @@ fn list(_: SignedIn<Text>, request: Request, line: Str, wanted: Paging) -> Page<
   database.read(request, state => {
     _ = error.found(state.lines.get(line))
     rows = state.versions.all().under(line).reversed()
-    page = rows.page(wanted.from, wanted.limit, ((_, number), version) => summary(number, version))
+    page = rows.page(
+      wanted.from,
+      wanted.limit,
+      ((_, number), version) => summary(state, line, number, version),
+    )
     Page { items: page.items, next: page.next }
   })
 }
@@ -43,6 +49,9 @@ fn list(_: SignedIn<Text>, request: Request, line: Str, wanted: Paging) -> Page<
 fn show(_: SignedIn<Text>, request: Request, line: Str, number: Int) -> VersionView {
   database.read(request, state => {
     version = error.found(state.versions.get((line, number)))
-    VersionView { ..summary(number, version), operations: version.plan.operations.values() }
+    VersionView {
+      ..summary(state, line, number, version),
+      operations: version.plan.operations.values(),
+    }
   })
 }
