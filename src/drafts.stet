@@ -21,7 +21,7 @@ pub fn add_routes(edit router: http.Router<Text>) {
 }
 
 type Note = Text where it.size <= 4_000
-type Operations = List<Operation> where 1 <= it.size <= 500
+type Operations = List<Operation> where 1 <= it.size <= 250
 data NewDraft is Json { based_on: Int, note: Note = "", operations: Operations }
 
 data DraftView is Json {

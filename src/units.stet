@@ -11,8 +11,9 @@ import ./state { database, State }
 import ./unit { Unit }
 import ./unit_views { UnitView, WorkView }
 
-// A release goes through all of a line's unfinished units in one change.
-const max_units_on_line = 1_000
+// A release goes through all of a line's unfinished units in one change, which the store holds to
+// about a second and 64 MiB. This many fit, with the largest plan and the longest records.
+const max_units_on_line = 500
 
 pub fn add_routes(edit router: http.Router<Text>) {
   router.write("POST /lines/:line/units", start)

@@ -1,4 +1,6 @@
-// Runs the built server, with real sockets and files.
+// Runs the built server at its limits: the largest plan is revised while its line is full, and the
+// server is then killed.
+import error
 import exec
 import json { Json }
 import settings
@@ -7,9 +9,19 @@ import web
 
 data Login is Json { name: Text, password: Text }
 data Session is Json { token: Text }
-data Line is Json { name: Text, stations: Int }
+
+data Operation is Json {
+  id: Text,
+  station: Int,
+  instruction: Text,
+  after: List<Text>,
+  catch_up_at: List<Int>,
+}
 
 const password = "a long password"
+const stations = 100
+const operations = 250
+const units = 500
 
 // Starts the server, and waits until it says that it's ready.
 fn start() -> exec.Child {
@@ -44,11 +56,98 @@ fn hire(url: Url, role: Str) -> web.Client {
   log_in(url, role)
 }
 
+fn post(client: web.Client, path: Url, body: json.Whole = `{}`) -> json.Tree {
+  client.post_json<json.Tree>(path, body)
+}
+
+fn long_name(number: Int) -> Text { number.zero_pad(64) }
+
+// Each operation but the screw needs the 20 before it.
+fn largest_plan(screw_station: Int) -> List<Operation> {
+  instruction = "x".repeat(4_000)
+  var plan = List.filled_by(operations - 1, number => {
+    station = 1 + number * stations / operations
+    Operation {
+      id: long_name(number),
+      station,
+      instruction,
+      after: List.filled_by(min(number, 20), back => long_name(number - back - 1)),
+      catch_up_at: List.filled_by(min(stations - station, 10), ahead => station + ahead + 1),
+    }
+  })
+
+  plan.push(Operation {
+    id: "screw",
+    station: screw_station,
+    instruction,
+    after: [],
+    catch_up_at: [6],
+  })
+
+  plan.sorted_by(operation => operation.station)
+}
+
+// Returns the draft's id.
+fn draft(engineer: web.Client, based_on: Int, screw_station: Int) -> Text {
+  body = json.object().put("based_on", based_on).put("operations", largest_plan(screw_station))
+  post(engineer, "/lines/pumps/drafts", body.finish()).at("id").text()
+}
+
+// Does whatever the scans say from one station through another, and returns the operations.
+fn build(operator: web.Client, serial: Str, first: Int, last: Int) -> List<Text> {
+  var done = List<Text>()
+  for station in first..=last {
+    work = post(operator, "/units/{serial}/scan", json.object().put("station", station).finish())
+    for step in work.at("steps").items() {
+      number = step.at("number").int()
+      _ = operator.request("/units/{serial}/steps/{number}/done", web.Request { method: "POST" })
+      done.push(step.at("operation").text())
+    }
+  }
+
+  done
+}
+
+fn start_unit(operator: web.Client, number: Int) {
+  _ = post(operator, "/lines/pumps/units", json.object().put("serial", long_name(number)).finish())
+}
+
+fn fill_line(operator: web.Client) {
+  for number in 0..units { start_unit(operator, number) }
+  start_unit(operator, units) catch error.Error { code: "409", .. } { return }
+  panic("a full line took another unit")
+}
+
 fn main() {
   url = settings.url("URL") else panic("URL isn't set")
-  server = start()
+  var server = start()
   engineer = hire(url, "engineer")
-  _ = engineer.post_json<Line>("/lines", json.encode(Line { name: "pumps", stations: 100 }))
+  supervisor = hire(url, "supervisor")
+  operator = hire(url, "operator")
+  _ = post(
+    engineer,
+    "/lines",
+    json.object().put("name", "pumps").put("stations", stations).finish(),
+  )
+  _ = post(supervisor, "/lines/pumps/drafts/{draft(engineer, 0, screw_station: 5)}/release")
+  fill_line(operator)
+  early_work = List.filled_by(40, number => build(operator, long_name(number), 1, 3))
+
+  id = draft(engineer, 1, screw_station: 2)
+  preview = supervisor.get_json<json.Tree>("/lines/pumps/drafts/{id}/impact")
+  began = Clock.monotonic()
+  impact = post(supervisor, "/lines/pumps/drafts/{id}/release")
+  Console.print("The release took {Clock.monotonic() - began}.")
+  if impact != preview { panic("the release isn't what was previewed") }
+  if impact.at("catches_up").items().count() != 40 { panic("40 units should catch up") }
+  if impact.at("switches").items().count() != units - 40 { panic("the rest should switch") }
+
+  _ = exec.stop(server, :kill, 0s)
+  server = start()
+  work = early_work[0] + build(operator, long_name(0), 4, stations)
+  if work.size != operations or Set.of(work).size != operations {
+    panic("an operation was missed or repeated")
+  }
 
   // On Windows, :term is a kill.
   stopped = exec.stop(server, :term, 10s)
