@@ -56,13 +56,21 @@ fn releasable_draft(state: State, line: Str, id: Str) -> Draft {
   draft
 }
 
+// Returns a unit that `serials_on` listed. A proof can't see into a disk table's index, so this
+// tests what the index promises.
+fn indexed_unit(state: State, line: Str, serial: Str) -> Unit {
+  unit = state.units.get(serial) else panic("an indexed unit exists")
+  if unit.line != line { panic("a unit is indexed under its own line") }
+  unit
+}
+
 // This switches copies of the units, so it reports just what a release would do at this moment.
 fn preview(_: SignedIn<Text>, request: Request, line: Str, id: Str) -> Impact {
   database.read(request, state => {
     draft = releasable_draft(state, line, id)
     var impact = Impact { version: draft.based_on + 1 }
     for serial in state.serials_on(line) {
-      var unit = state.units.get(serial) else panic("an indexed unit exists")
+      var unit = indexed_unit(state, line, serial)
       _ = impact.try_switch(serial, edit unit, draft.plan)
     }
 
@@ -79,13 +87,22 @@ fn release(caller: SignedIn<Text>, request: Request, line: Str, id: Str) -> Resp
     Draft { note, drafted, plan, .. } = draft
     state.drafts.remove((line, id))
     state.versions.insert((line, number), Version { note, drafted, released: Stamp(tx), plan })
-
-    var impact = Impact { version: number }
-    for serial in state.serials_on(line) {
-      var unit = state.units.get(serial) else panic("an indexed unit exists")
-      if impact.try_switch(serial, edit unit, plan) { state.units.put(serial, unit) }
-    }
-
-    Created(impact).respond()
+    Created(switch_units(edit state, line, number, plan)).respond()
   })
+}
+
+fn switch_units(edit state: State, line: Str, number: Int, plan: Plan) -> Impact {
+  proved require state.versions.row((line, number)) is some(version)
+    and identical(version.plan, plan)
+  claim if (old state).is_valid() { state.is_valid() }
+
+  var impact = Impact { version: number }
+  for serial in state.serials_on(line) {
+    invariant if (old state).is_valid() { state.is_valid() }
+
+    var unit = indexed_unit(state, line, serial)
+    if impact.try_switch(serial, edit unit, plan) { state.units.put(serial, unit) }
+  }
+
+  impact
 }

@@ -5,6 +5,7 @@ import server/store
 import ./access
 import ./names { Station }
 import ./plan { Plan }
+import ./routing { has_each_once, is_in_order }
 import ./stamp { Stamp }
 import ./unit { Unit }
 
@@ -68,6 +69,21 @@ pub fn State.instruction(self, line: Str, number: Int, id: Str) -> Text {
   }) else panic("a version is never removed")
 }
 
+// The unit's version is stored, and the unit has each of its operations once, in a valid order.
+pub spec fn follows_its_version(unit: Unit, versions: store.Table<(Text, Int), Version>) -> Bool {
+  versions.row((unit.line, unit.version)) is some(version)
+    and has_each_once(unit.steps, version.plan)
+    and is_in_order(unit.steps, version.plan)
+}
+
+pub spec fn State.is_valid(self) -> Bool {
+  every serial: Text {
+    if @units.row(serial) is some(unit) { follows_its_version(unit, @versions) }
+  }
+}
+
+pub proof fn new_state_is_valid() { claim State {}.is_valid() }
+
 pub State is saved_state.Stored {
   keeps_members = true
 
@@ -95,5 +111,9 @@ pub State is saved_state.Stored {
     })
 
     tx.guard_rule("work that was issued or recorded never changes", history_stays)
+
+    if not tx.skips_proof {
+      proved require if before.is_valid() { after.is_valid() }
+    }
   }
 }
