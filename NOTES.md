@@ -22,3 +22,28 @@
 4. No unit moves on from a station while it has work left there.
 5. Released instructions never change, and stay available while any unit needs them.
 6. Only an engineer drafts instructions, and only a supervisor releases them.
+
+## Other rules
+- A unit has to be scanned at every station in turn, even one with no work for it. A scan can't be
+  undone. Scanning again at the same station shows what's left there.
+- A release counts what a scan has issued as done, recorded or not, and adds nothing at the station
+  where the unit is. Those steps keep their old wording, even if the unit switches.
+- Every unit that can switch does. One that stays is looked at again at the next release.
+- A release works its lists out afresh, so they differ from a preview if units have moved since.
+- A draft can't be edited. It has to be `based_on` the current version (0 for the first), both when
+  it's added and when it's released, so that it can't undo a release that its author never saw.
+- Versions and units' records are kept for good. A serial number is never used again, on any line.
+- A line's number of stations is fixed. A station may have no operations.
+- Rework is for an operation that the unit has had. It's done where the unit is, in the wording of
+  the unit's version when it was ordered, and the unit can't move on until it's recorded. The
+  station's other steps can still be recorded meanwhile. Work that depends on the reworked operation
+  isn't repeated unless that's ordered too.
+- Rework puts a finished unit back on its line, where a release treats it as any other.
+- The admin manages accounts and reads, and does nothing else. They set people's passwords, and so
+  could sign in as anyone. They can't change another admin's account, or their own.
+- Lines' names, operations' ids and serial numbers are 1 to 64 ASCII letters, digits, dots, hyphens
+  or underscores, and don't begin with a dot. Case matters.
+- A line has at most 100 stations, 100 drafts and 500 unfinished units. A draft has 1 to 250
+  operations, each with at most 20 prerequisites, 10 catch-up stations and 4,000 bytes of
+  instruction, and a note of up to 4,000 bytes. A unit has at most 100 reworks, each with a reason
+  of up to 200 bytes. These let a release be saved as one change.

@@ -2,3 +2,111 @@
 
 An HTTP service that releases revised factory instructions while units are partway down the line,
 so that no unit misses or repeats an operation.
+
+Engineers draft station instructions, a supervisor releases them, and operators scan each unit at
+each station and record its steps. A release sorts the line's unfinished units into three lists:
+
+- **switches**: the unit goes on under the new version.
+- **catches_up**: it switches too, and has what it missed done at a later station.
+- **stays**: it keeps its old version. The reason is `dropped` if it has had an operation that the
+  new version lacks, `out_of_order` if it had one before a new prerequisite, or `no_catch_up` if no
+  station ahead can do one in a valid order.
+
+## Running it
+
+Build it with `stet build`, and start it with a name and password for its admin:
+
+    ADMIN_NAME=admin ADMIN_PASSWORD='a long password' tmp/main
+
+It listens on `HOST` and `PORT` (127.0.0.1:8080), and keeps its data in the folder `DATA` (data).
+This moves a screw from station 5 to station 2 while a unit is at station 3:
+
+```sh
+call() { curl -s -w '\n' -H "Authorization: Bearer $1" -X "$2" "127.0.0.1:8080$3" ${4:+--json "$4"}; }
+field() { python3 -c "import json, sys; print(json.load(sys.stdin)['$1'])"; }
+log_in() {
+  curl -s 127.0.0.1:8080/login --json '{"name": "'$1'", "password": "a long password"}' | field token
+}
+
+admin=$(log_in admin)
+call $admin PUT /people/eve '{"role": "engineer", "password": "a long password"}'
+call $admin PUT /people/sam '{"role": "supervisor", "password": "a long password"}'
+call $admin PUT /people/oli '{"role": "operator", "password": "a long password"}'
+eve=$(log_in eve) sam=$(log_in sam) oli=$(log_in oli)
+
+call $eve POST /lines '{"name": "pumps", "stations": 6}'
+draft=$(call $eve POST /lines/pumps/drafts '{"based_on": 0, "operations": [
+  {"id": "screw", "station": 5, "instruction": "Fit the M4 screw."},
+  {"id": "cover", "station": 6, "instruction": "Close the cover.", "after": ["screw"]}]}' | field id)
+call $sam POST /lines/pumps/drafts/$draft/release
+
+call $oli POST /lines/pumps/units '{"serial": "P1"}'
+for n in 1 2 3; do call $oli POST /units/P1/scan '{"station": '$n'}'; done
+
+draft=$(call $eve POST /lines/pumps/drafts '{"based_on": 1, "operations": [
+  {"id": "screw", "station": 2, "instruction": "Fit the M4 screw.", "catch_up_at": [4]},
+  {"id": "cover", "station": 6, "instruction": "Close the cover.", "after": ["screw"]}]}' | field id)
+call $sam GET /lines/pumps/drafts/$draft/impact   # P1 is listed under catches_up.
+call $sam POST /lines/pumps/drafts/$draft/release
+
+call $oli POST /units/P1/scan '{"station": 4}'    # Step 1 is the screw, as a catch-up.
+call $oli POST /units/P1/steps/1/done
+```
+
+## Routes
+
+Anyone who is signed in may read. A supervisor may also do what an operator does.
+
+| Route | Who | Body | What it does |
+|-|-|-|-|
+| `POST /login`, `POST /logout` | | `name`, `password` | Starts a session and returns its `token`, or ends one |
+| `PUT /people/:name` | admin | `role`, `password` | Adds an account, or resets one |
+| `DELETE /people/:name` | admin | | Disables an account |
+| `POST /lines` | engineer | `name`, `stations` | Adds a line |
+| `GET /lines` | | | Lists the lines, with their current versions |
+| `POST /lines/:line/drafts` | engineer | `based_on`, `operations`, optional `note` | Drafts the line's whole instructions |
+| `GET /lines/:line/drafts`, `…/drafts/:id` | | | Lists the drafts, or shows one |
+| `DELETE /lines/:line/drafts/:id` | engineer | | Discards a draft |
+| `GET /lines/:line/drafts/:id/impact` | | | Says what a release would do to each unit now |
+| `POST /lines/:line/drafts/:id/release` | supervisor | | Releases it, and says what that did to each unit |
+| `GET /lines/:line/versions`, `…/versions/:number` | | | Lists the versions or shows one, with `units_needing` it |
+| `POST /lines/:line/units` | operator | `serial` | Starts a unit on the current version |
+| `GET /units/:serial` | | | Shows a unit's steps and reworks, and who recorded each |
+| `POST /units/:serial/scan` | operator | `station` | Moves the unit there, and returns the `reworks` and `steps` to do |
+| `POST /units/:serial/steps/:number/done` | operator | | Records a step |
+| `POST /units/:serial/reworks` | supervisor | `operation`, `reason` | Orders an operation done again |
+| `POST /units/:serial/reworks/:number/done` | operator | | Records a rework |
+| `POST /units/:serial/scrap` | supervisor | | Takes a unit off the line for good |
+| `GET /healthz` | | | Says that the server is ready, with no sign-in |
+
+A draft lists its operations in the order that a new unit has them. `after` names an operation's
+prerequisites, and `catch_up_at` names later stations that can do it for a unit that missed it.
+
+A refusal looks like `{"error": "work_left", "message": "…"}`. Lines and versions come in pages:
+pass a page's `next` as `?from=`. Send an `idempotency-key` header to retry a write safely.
+
+## How it's checked
+
+**Proved**
+- Whichever routes are called, each stored unit's steps have every operation of its version exactly
+  once, nothing else, and each after its prerequisites. That version is still stored. This trusts
+  the library's store.
+- A switch keeps every step that a scan has issued, and every sign-off. It puts the rest at
+  stations ahead of the unit, each at its own station or a listed catch-up station. A switch that's
+  refused changes nothing.
+- A unit never passes a station that has one of its steps unrecorded. Steps are recorded once each,
+  in order, while the unit is at their station.
+- No role may both draft and release.
+
+**Checked at every change, and tested**
+- A released version is never changed or removed.
+- Work that was issued or recorded never changes.
+- Only an engineer adds a draft, and only a supervisor releases one.
+
+**Only tested**
+- A unit stays only if there's no way for it to switch, compared with a search of every order and
+  station. A release finds every unfinished unit, and does what the preview said.
+- A scan's reply shows the unit's stored steps, in the right version's wording.
+- Rework, scrapping, `units_needing`, the checks on a draft, and the other permissions.
+- A release is all or nothing and recorded work is kept, through crashes, disk faults and requests
+  at the same time.
