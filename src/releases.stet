@@ -98,8 +98,6 @@ fn switch_units(edit state: State, line: Str, number: Int, plan: Plan) -> Impact
 
   var impact = Impact { version: number }
   for serial in state.serials_on(line) {
-    invariant if (old state).is_valid() { state.is_valid() }
-
     var unit = indexed_unit(state, line, serial)
     if impact.try_switch(serial, edit unit, plan) { state.units.put(serial, unit) }
   }

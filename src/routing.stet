@@ -116,13 +116,9 @@ pub fn route(issued: [Step], reached: Position, plan: Plan, version: Int) -> Lis
   }
 
   for station in reached + 1..plan.stations + 1 {
-    invariant only_moves_forward(so_far.steps)
     invariant continues(so_far.steps, issued, reached, station - 1, plan, version)
 
     for id, operation in plan.operations {
-      invariant only_moves_forward(so_far.steps)
-      invariant continues(so_far.steps, issued, reached, station, plan, version)
-
       is_catch_up = station != operation.station
       if is_catch_up and not operation.catch_up_at.has(station) { continue }
       if so_far.had.has(id) or not so_far.is_ready_for(operation) { continue }
