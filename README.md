@@ -96,7 +96,7 @@ pass a page's `next` as `?from=`. Send an `idempotency-key` header to retry a wr
   refused changes nothing.
 - A unit never passes a station that has one of its steps unrecorded. Steps are recorded once each,
   in order, while the unit is at their station.
-- No role may both draft and release.
+- The table of roles lets none of them both draft and release.
 
 **Checked at every change, and tested**
 - A released version is never changed or removed.
