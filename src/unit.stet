@@ -179,11 +179,30 @@ pub fn Unit.switch_to(edit self, plan: Plan, version: Int) {
   @version = version
 }
 
+// Nothing that had been issued, ordered or recorded is lost or changed.
+pub spec fn keeps_history(earlier: Unit, later: Unit) -> Bool {
+  later.line == earlier.line
+    and (if earlier.scrapped is not none { later == earlier })
+    and later.reached >= earlier.reached
+    and later.issued >= earlier.issued
+    and (if later.reached == earlier.reached { later.issued == earlier.issued })
+    and (every i in 0..earlier.issued { later.steps[i] == earlier.steps[i] })
+    and earlier.sign_offs.is_prefix_of(later.sign_offs)
+    and later.reworks.size >= earlier.reworks.size
+    and every i, was in earlier.reworks {
+      later.reworks[i]
+        == if was.done is none { Rework { ..was, done: later.reworks[i].done } } else { was }
+    }
+}
+
 // Whether everything that had been issued or recorded for `earlier` is still here, as it was.
 pub fn Unit.has_history_of(self, earlier: Unit) -> Bool {
+  claim result == keeps_history(earlier, self)
+
   @line == earlier.line
     and (not earlier.is_scrapped() or self == earlier)
     and @reached >= earlier.reached
+    and (@reached > earlier.reached or @issued == earlier.issued)
     and @steps[..@issued].first_items(earlier.issued) == earlier.steps[..earlier.issued]
     and @sign_offs.first_items(earlier.sign_offs.size) == earlier.sign_offs
     and @reworks.size >= earlier.reworks.size

@@ -59,3 +59,64 @@ test "a finished unit can be reworked, up to 100 times" {
 
   expect unit.order_rework("screw", "loose", by_ann()) fails :too_many_reworks
 }
+
+// At station 3, with the motor issued, one rework of the base done and another still open.
+fn busy_unit() -> Unit {
+  var unit = pump_after(2)
+  unit.scan(3)
+  unit.order_rework("base", "loose", by_ann())
+  unit.sign_off_rework(1, by_ann())
+  unit.order_rework("base", "still loose", by_ann())
+  unit
+}
+
+type Tampering =
+  | move_to_other_line
+  | reword_issued_step
+  | reword_recorded_step
+  | issue_another_step_here
+  | forge_sign_off
+  | drop_rework
+  | reword_open_rework
+  | reopen_rework
+  | forge_rework_sign_off
+
+fn tampered(take unit: Unit, how: Tampering) -> Unit {
+  by_bo = Stamp { ..by_ann(), by: "bo" }
+  var (line, steps, issued) = (copy unit.line, copy unit.steps, unit.issued)
+  var (sign_offs, reworks) = (copy unit.sign_offs, copy unit.reworks)
+  match how {
+    :move_to_other_line => line = "fans"
+    :reword_issued_step => steps[1].version = 2
+    :reword_recorded_step => steps[0].version = 2
+    :issue_another_step_here => {
+      steps[2].station = 3
+      issued = 3
+    }
+    :forge_sign_off => sign_offs[0] = by_bo
+    :drop_rework => reworks.truncate(1)
+    :reword_open_rework => reworks[1].version = 2
+    :reopen_rework => reworks[0].done = none
+    :forge_rework_sign_off => reworks[0].done = by_bo
+  }
+
+  Unit { ..unit, line, steps, issued, sign_offs, reworks }
+}
+
+test "each way of tampering with a unit's history is noticed" {
+  expect busy_unit().has_history_of(busy_unit())
+  expect not tampered(busy_unit(), each(Tampering.all)).has_history_of(busy_unit())
+}
+
+test "a unit can't go back, even from a station that had no work for it" {
+  expect pump_after(4).has_history_of(pump_after(3))
+  expect not pump_after(3).has_history_of(pump_after(4))
+}
+
+test "a scrapped unit's record is final" {
+  var scrapped = pump_after(3), scrapped_later = pump_after(4)
+  scrapped.scrap(by_ann())
+  scrapped_later.scrap(by_ann())
+  expect scrapped.has_history_of(pump_after(3)) and scrapped.has_history_of(scrapped)
+  expect not pump_after(3).has_history_of(scrapped) and not scrapped_later.has_history_of(scrapped)
+}
