@@ -28,6 +28,14 @@ claim every role: Role { not (may(role, :draft) and may(role, :release)) }
 
 // Whether the person who is making this change may take the action.
 pub fn allows(tx: Tx, action: Action) -> Bool {
+  claim if action is :draft {
+    result == (tx.user_id != "" and tx.role == Role.engineer.number)
+  }
+
+  claim if action is :release {
+    result == (tx.user_id != "" and tx.role == Role.supervisor.number)
+  }
+
   tx.user_id != "" and Role.all.any(role => role.number == tx.role and may(role, action))
 }
 

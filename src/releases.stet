@@ -61,6 +61,7 @@ fn releasable_draft(state: State, line: Str, id: Str) -> Draft {
 fn indexed_unit(state: State, line: Str, serial: Str) -> Unit {
   unit = state.units.get(serial) else panic("an indexed unit exists")
   if unit.line != line { panic("a unit is indexed under its own line") }
+  if not unit.is_on_line() { panic("only an unfinished unit is indexed") }
   unit
 }
 

@@ -91,26 +91,34 @@ pub State is saved_state.Stored {
     // A new table won't compile until it's listed here.
     State { lines, drafts, versions, units } = after
 
-    tx.guard_rule("a line never changes", lines.all_old_rows(before.lines, _ => false))
+    lines_stay = lines.all_old_rows(before.lines, _ => false)
+    kept_lines_stay = tx.keeps_rule("a line never changes", lines_stay)
+    proved require kept_lines_stay
 
     by_engineer = drafts.all_changes(before.drafts, (_, was, now) => {
       now is none or (was is none and access.allows(tx, :draft))
     })
 
-    tx.guard_rule("only an engineer adds a draft, and nobody edits one", by_engineer)
+    kept_by_engineer =
+      tx.keeps_rule("only an engineer adds a draft, and nobody edits one", by_engineer)
+    proved require kept_by_engineer
 
     by_supervisor = versions.all_changes(before.versions, (_, _, _) => access.allows(tx, :release))
-    tx.guard_rule("only a supervisor releases a version", by_supervisor)
+    kept_by_supervisor = tx.keeps_rule("only a supervisor releases a version", by_supervisor)
+    proved require kept_by_supervisor
 
     versions_stay = versions.all_old_rows(before.versions, _ => false)
-    tx.guard_rule("a version is never changed or removed", versions_stay)
+    kept_versions_stay = tx.keeps_rule("a version is never changed or removed", versions_stay)
+    proved require kept_versions_stay
 
     history_stays = units.all_changes(before.units, (_, was, now) => {
       earlier = was else return true
       now is some(later) and later.has_history_of(earlier)
     })
 
-    tx.guard_rule("work that was issued or recorded never changes", history_stays)
+    kept_history_stays =
+      tx.keeps_rule("work that was issued or recorded never changes", history_stays)
+    proved require kept_history_stays
 
     if not tx.skips_proof {
       proved require if before.is_valid() { after.is_valid() }

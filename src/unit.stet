@@ -30,6 +30,7 @@ pub type Unit {
   claim every i in 0..@steps.size { (i < @issued) == (@steps[i].station <= @reached) }
   // No work is left behind at a station that the unit has passed.
   claim every i in @sign_offs.size..@steps.size { @steps[i].station >= @reached }
+  claim every method { keeps_history(old self, self) }
 
 pub Unit is store.Row, Equal
 
@@ -163,7 +164,7 @@ pub fn Unit.sign_off_rework(edit self, number: Int, stamp: Stamp) {
 // Puts the unit on another version, or fails with an Obstacle. Issued steps count as done, even if
 // they haven't been recorded, since an operator may be halfway through them.
 pub fn Unit.switch_to(edit self, plan: Plan, version: Int) {
-  require plan.stations == @last_station
+  require @is_on_line(), plan.stations == @last_station
   claim if succeeds {
     @version == version and has_each_once(@steps, plan) and is_in_order(@steps, plan)
   }
