@@ -82,6 +82,21 @@ pub spec fn State.is_valid(self) -> Bool {
   }
 }
 
+// Each new version is just what an engineer had drafted, as a revision of the version before it.
+spec fn releases_only_drafts(before: State, after: State) -> Bool {
+  every line: Text, number: Int {
+    if after.versions.row((line, number)) is some(version)
+        and before.versions.row((line, number)) is none {
+      any id: Text {
+        before.drafts.row((line, id)) is some(draft)
+          and draft.based_on + 1 == number
+          and draft.drafted == version.drafted
+          and identical(draft.plan, version.plan)
+      }
+    }
+  }
+}
+
 pub proof fn new_state_is_valid() { claim State {}.is_valid() }
 
 pub State is saved_state.Stored {
@@ -122,6 +137,7 @@ pub State is saved_state.Stored {
 
     if not tx.skips_proof {
       proved require if before.is_valid() { after.is_valid() }
+      proved require releases_only_drafts(before, after)
     }
   }
 }
