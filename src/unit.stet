@@ -31,6 +31,17 @@ pub type Unit {
   // No work is left behind at a station that the unit has passed.
   claim every i in @sign_offs.size..@steps.size { @steps[i].station >= @reached }
   claim every method { keeps_history(old self, self) }
+  // A unit moves one station at a time, and only when it has nothing left to do where it was.
+  claim every method {
+    @reached == old @reached or (@reached == (old @reached) + 1 and is_clear(old self))
+  }
+
+// Every step up to the unit's station has been recorded, and so has every rework.
+pub spec fn is_clear(unit: Unit) -> Bool {
+  (every i, step in unit.steps {
+    if step.station <= unit.reached { i < unit.sign_offs.size }
+  }) and every rework in unit.reworks { rework.done is not none }
+}
 
 pub Unit is store.Row, Equal
 
@@ -57,10 +68,13 @@ pub fn Unit.new(line: Str, plan: Plan, version: Int) -> Unit {
 }
 
 fn Unit.has_work_here(self) -> Bool {
+  claim result == not is_clear(self)
+
   @sign_offs.size < @issued or @reworks.any(rework => rework.done is none)
 }
 
 pub fn Unit.is_finished(self) -> Bool {
+  claim result == (@reached == @last_station and is_clear(self))
   claim if result { @sign_offs.size == @steps.size }
 
   @reached == @last_station and not @has_work_here()
@@ -68,7 +82,11 @@ pub fn Unit.is_finished(self) -> Bool {
 
 fn Unit.is_scrapped(self) -> Bool { @scrapped is not none }
 
-pub fn Unit.is_on_line(self) -> Bool { not @is_finished() and not @is_scrapped() }
+pub fn Unit.is_on_line(self) -> Bool {
+  claim result == (@scrapped is none and (@reached < @last_station or not is_clear(self)))
+
+  not @is_finished() and not @is_scrapped()
+}
 
 // The unit's own version, and any older one whose wording is on work that's still to be done.
 pub fn Unit.versions_needed(self) -> List<Int> {
@@ -83,6 +101,9 @@ pub fn Unit.versions_needed(self) -> List<Int> {
 
 // Takes the unit off the line for good. Its record stays.
 pub fn Unit.scrap(edit self, stamp: Stamp) {
+  claim succeeds == ((old @scrapped) is none)
+  claim self == if succeeds { Unit { ..old self, scrapped: stamp } } else { old self }
+
   if @is_scrapped() { fail Refusal.scrapped }
 
   @scrapped = stamp
@@ -92,13 +113,13 @@ pub fn Unit.scrap(edit self, stamp: Stamp) {
 // changes nothing. No station can be skipped, even an idle one, since a release has to know which
 // stations are still ahead.
 pub fn Unit.scan(edit self, station: Station) {
-  spec may_move_on = station == (old @reached) + 1
-    and station <= (old @last_station)
-    and not (old self).has_work_here()
-  claim succeeds == (not @is_scrapped() and (station == old @reached or may_move_on))
+  spec may_move_on =
+    station == (old @reached) + 1 and station <= (old @last_station) and is_clear(old self)
+  claim succeeds == (@scrapped is none and (station == old @reached or may_move_on))
   claim if fails { self == old self }
-  claim if succeeds { @reached == station }
-  claim @steps == old @steps and @sign_offs == old @sign_offs
+  claim if succeeds {
+    self == Unit { ..old self, reached: station, issued: @issued }
+  }
 
   if @is_scrapped() { fail Refusal.scrapped }
   if station == @reached { return }
@@ -112,11 +133,13 @@ pub fn Unit.scan(edit self, station: Station) {
 // Records that a step is done. Steps are numbered from 1.
 pub fn Unit.sign_off(edit self, number: Int, stamp: Stamp) {
   claim succeeds
-    == (not @is_scrapped() and number == (old @sign_offs).size + 1 and number <= @issued)
+    == (@scrapped is none and number == (old @sign_offs).size + 1 and number <= @issued)
   claim if fails { self == old self }
   claim if succeeds {
     @sign_offs == old @sign_offs + [stamp] and @steps[number - 1].station == @reached
   }
+
+  claim self == Unit { ..old self, sign_offs: @sign_offs }
 
   if @is_scrapped() { fail Refusal.scrapped }
   if number < 1 or number > @issued { fail Refusal.not_issued }
@@ -129,11 +152,16 @@ pub fn Unit.sign_off(edit self, number: Int, stamp: Stamp) {
 // Has an operation done again where the unit is now, and holds the unit there until it is. Rework
 // is kept apart from `steps`, so a switch can't move it or lose it.
 pub fn Unit.order_rework(edit self, operation: Str, reason: Str, stamp: Stamp) {
+  spec has_had_it = any i in 0..(old @sign_offs).size { (old @steps)[i].operation == operation }
+  spec is_waiting = any it in old @reworks { it.operation == operation and it.done is none }
+  claim succeeds
+    == (@scrapped is none and has_had_it and not is_waiting and (old @reworks).size < 100)
   claim if succeeds {
-    @steps[..@sign_offs.size].any(step => step.operation == operation)
+    @reworks == old @reworks + [Rework { operation, version: @version, reason, ordered: stamp }]
   }
 
-  claim if succeeds { @has_work_here() }
+  claim if succeeds { not is_clear(self) }
+  claim self == Unit { ..old self, reworks: @reworks }
   claim if fails { self == old self }
 
   if @is_scrapped() { fail Refusal.scrapped }
@@ -152,6 +180,16 @@ pub fn Unit.order_rework(edit self, operation: Str, reason: Str, stamp: Stamp) {
 
 // Records that a rework is done. Reworks are numbered from 1.
 pub fn Unit.sign_off_rework(edit self, number: Int, stamp: Stamp) {
+  spec is_open = 1 <= number <= (old @reworks).size and (old @reworks)[number - 1].done is none
+  claim succeeds == (@scrapped is none and is_open)
+  claim if succeeds {
+    @reworks == (old @reworks).with_item_at(number - 1, Rework {
+      ..(old @reworks)[number - 1],
+      done: stamp,
+    })
+  }
+
+  claim self == Unit { ..old self, reworks: @reworks }
   claim if fails { self == old self }
 
   if @is_scrapped() { fail Refusal.scrapped }
@@ -174,7 +212,7 @@ pub fn Unit.switch_to(edit self, plan: Plan, version: Int) {
   }
 
   claim if fails { self == old self }
-  claim @sign_offs == old @sign_offs and @issued == old @issued and @reached == old @reached
+  claim self == Unit { ..old self, version: @version, steps: @steps }
 
   @steps = routing.route(@steps[..@issued], @reached, plan, version)
   @version = version

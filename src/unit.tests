@@ -120,3 +120,29 @@ test "a scrapped unit's record is final" {
   expect scrapped.has_history_of(pump_after(3)) and scrapped.has_history_of(scrapped)
   expect not pump_after(3).has_history_of(scrapped) and not scrapped_later.has_history_of(scrapped)
 }
+
+test "a rework keeps the wording of the unit's version when it was ordered" {
+  var unit = pump_after(1)
+  unit.switch_to(Plan(6, pump()), 2)
+  unit.order_rework("base", "loose", by_ann())
+  unit.switch_to(Plan(6, pump()), 3)
+  expect (unit.steps[0].version, unit.reworks[0].version, unit.version) == (1, 2, 3)
+}
+
+test "a station's steps can be recorded during a rework, which still holds the unit" {
+  var unit = busy_unit()
+  unit.sign_off(2, by_ann())
+  expect unit.scan(4) fails :work_left
+  unit.sign_off_rework(2, by_ann())
+  expect unit.scan(4) succeeds
+}
+
+test "a scrapped unit refuses everything" {
+  var unit = busy_unit()
+  unit.scrap(by_ann())
+  expect unit.scan(3) fails :scrapped
+  expect unit.sign_off(2, by_ann()) fails :scrapped
+  expect unit.order_rework("base", "loose", by_ann()) fails :scrapped
+  expect unit.sign_off_rework(2, by_ann()) fails :scrapped
+  expect unit.scrap(by_ann()) fails :scrapped
+}
