@@ -7,7 +7,7 @@ import ./names { Station }
 import ./plan { Plan }
 import ./routing { has_each_once, is_in_order }
 import ./stamp { Stamp }
-import ./unit { Unit }
+import ./unit { Unit, needs_version }
 
 pub data Line { stations: Station }
 
@@ -22,10 +22,34 @@ pub data UnitIndexes { on_line: store.Index<Text>, needs: store.Index<(Text, Int
 
 pub UnitIndexes is store.Indexes<Text, Unit> {
   fn add_keys(edit self, _serial: Text, unit: Unit) {
+    claim every line: Text {
+      @on_line.has(line) == ((old @on_line).has(line) or (unit.is_on_line() and line == unit.line))
+    }
+
+    claim every line: Text, version: Int {
+      @needs.has((line, version))
+        == ((old @needs).has((line, version))
+          or (unit.is_on_line() and line == unit.line and needs_version(unit, version)))
+    }
+
     if not unit.is_on_line() { return }
 
     @on_line.add(unit.line)
-    for version in unit.versions_needed() { @needs.add((unit.line, version)) }
+
+    // The loop is counted in a spec, since an edit of its code has the store index every unit
+    // again.
+    spec versions = unit.versions_needed()
+    spec var done = 0
+    for version in unit.versions_needed() {
+      invariant every line: Text, number: Int {
+        @needs.has((line, number))
+          == ((old @needs).has((line, number))
+            or (line == unit.line and versions[..done].has(number)))
+      }
+
+      @needs.add((unit.line, version))
+      spec done += 1
+    }
   }
 }
 

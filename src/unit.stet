@@ -88,8 +88,17 @@ pub fn Unit.is_on_line(self) -> Bool {
   not @is_finished() and not @is_scrapped()
 }
 
+// The unit is on this version, or has a step or a rework still to do in its wording.
+pub spec fn needs_version(unit: Unit, version: Int) -> Bool {
+  unit.version == version
+    or (any i in unit.sign_offs.size..unit.steps.size { unit.steps[i].version == version })
+    or any rework in unit.reworks { rework.done is none and rework.version == version }
+}
+
 // The unit's own version, and any older one whose wording is on work that's still to be done.
 pub fn Unit.versions_needed(self) -> List<Int> {
+  claim every version: Int { result.has(version) == needs_version(self, version) }
+
   var versions: List<Int> = [@version]
   for step in @steps[@sign_offs.size..] { versions.push_unique(step.version) }
   for rework in @reworks {

@@ -146,3 +146,19 @@ test "a scrapped unit refuses everything" {
   expect unit.sign_off_rework(2, by_ann()) fails :scrapped
   expect unit.scrap(by_ann()) fails :scrapped
 }
+
+test "a unit needs an old version until the last work in its wording is recorded" {
+  var unit = pump_after(1)
+  unit.order_rework("base", "loose", by_ann())
+  unit.switch_to(Plan(6, pump()), 2)
+  expect unit.versions_needed() == [2, 1]
+  unit.sign_off_rework(1, by_ann())
+  expect unit.versions_needed() == [2]
+
+  unit.scan(2)
+  unit.scan(3)
+  unit.switch_to(Plan(6, pump()), 3)
+  expect unit.versions_needed() == [3, 2]
+  unit.sign_off(2, by_ann())
+  expect unit.versions_needed() == [3]
+}
