@@ -5,7 +5,7 @@ import server/store
 import ./access
 import ./names { Station }
 import ./plan { Plan }
-import ./routing { has_each_once, is_in_order }
+import ./routing { has_each_once, is_at_allowed_station, is_in_order }
 import ./stamp { Stamp }
 import ./unit { Unit, needs_version }
 
@@ -100,9 +100,25 @@ pub spec fn follows_its_version(unit: Unit, versions: store.Table<(Text, Int), V
     and is_in_order(unit.steps, version.plan)
 }
 
+// Each step and rework, however old, names a stored version that has its operation. That version
+// allows the step at its station, and is the unit's own if the step hasn't been issued.
+pub spec fn has_its_wording(unit: Unit, versions: store.Table<(Text, Int), Version>) -> Bool {
+  (every step in unit.steps {
+    versions.row((unit.line, step.version)) is some(version)
+      and is_at_allowed_station(step, version.plan)
+  })
+    and (every i in unit.issued..unit.steps.size { unit.steps[i].version == unit.version })
+    and every rework in unit.reworks {
+      versions.row((unit.line, rework.version)) is some(version)
+        and version.plan.operations.has(rework.operation)
+    }
+}
+
 pub spec fn State.is_valid(self) -> Bool {
   every serial: Text {
-    if @units.row(serial) is some(unit) { follows_its_version(unit, @versions) }
+    if @units.row(serial) is some(unit) {
+      follows_its_version(unit, @versions) and has_its_wording(unit, @versions)
+    }
   }
 }
 

@@ -2,7 +2,9 @@
 import server/store
 import ./names { Station }
 import ./plan { Plan }
-import ./routing { Position, Step, has_each_once, is_in_order, only_moves_forward }
+import ./routing {
+  Position, Step, has_each_once, is_at_allowed_station, is_in_order, only_moves_forward,
+}
 import ./stamp { Stamp }
 
 const max_reworks = 100
@@ -62,6 +64,11 @@ pub table Refusal  | words: Literal {
 pub fn Unit.new(line: Str, plan: Plan, version: Int) -> Unit {
   claim has_each_once(result.steps, plan) and is_in_order(result.steps, plan)
   claim result.line == line and result.version == version and result.reached == 0
+  claim every step in result.steps {
+    step.version == version and is_at_allowed_station(step, plan)
+  }
+
+  claim result.reworks.is_empty() and result.scrapped is none
 
   steps = routing.route([], 0, plan, version) catch _ { panic("a new unit can follow any plan") }
   Unit { line, last_station: plan.stations, version, steps }
