@@ -85,8 +85,17 @@ pub fn State.count_units_needing(self, line: Str, version: Int) -> Int {
   @units.count_by(it => it.needs, (line, version))
 }
 
+// The line's version with this number gives the operation this wording.
+pub spec fn State.words(self, line: Str, number: Int, id: Str, instruction: Str) -> Bool {
+  @versions.row((line, number)) is some(version)
+    and version.plan.operations.get(id) is some(operation)
+    and operation.instruction == instruction
+}
+
 // The wording of an operation in the version that a unit's step names.
 pub fn State.instruction(self, line: Str, number: Int, id: Str) -> Text {
+  claim @words(line, number, id, result)
+
   @versions.read((line, number), version => {
     operation = version.plan.operations.get(id) else panic("a step's version has its operation")
     copy operation.instruction

@@ -81,7 +81,49 @@ pub data StepToDo {
   instruction: Text,
 }
 
+// The list is the unit's unrecorded steps at its station, each once and in order, and each in the
+// wording of the version that the step names.
+spec fn lists_steps_left(listed: [StepToDo], state: State, unit: Unit) -> Bool {
+  (every i, step in unit.steps {
+    is_left = step.station == unit.reached and i >= unit.sign_offs.size
+    is_left == any item in listed { item.number == i + 1 }
+  })
+    and (every i in 1..listed.size { listed[i - 1].number < listed[i].number })
+    and every item in listed {
+      unit.steps.get(item.number - 1) is some(step)
+        and item.operation == step.operation
+        and item.version == step.version
+        and item.is_catch_up == step.is_catch_up
+        and state.words(unit.line, step.version, step.operation, item.instruction)
+    }
+}
+
+// The same for the unit's open reworks.
+spec fn lists_reworks_left(listed: [ReworkToDo], state: State, unit: Unit) -> Bool {
+  (every i, rework in unit.reworks {
+    (rework.done is none) == any item in listed { item.number == i + 1 }
+  })
+    and (every i in 1..listed.size { listed[i - 1].number < listed[i].number })
+    and every item in listed {
+      unit.reworks.get(item.number - 1) is some(rework)
+        and item.operation == rework.operation
+        and item.version == rework.version
+        and item.reason == rework.reason
+        and state.words(unit.line, rework.version, rework.operation, item.instruction)
+    }
+}
+
+pub spec fn WorkView.shows(self, state: State, serial: Str, unit: Unit) -> Bool {
+  @serial == serial
+    and @line == unit.line
+    and @station == unit.reached
+    and lists_steps_left(@steps, state, unit)
+    and lists_reworks_left(@reworks, state, unit)
+}
+
 pub fn WorkView.new(state: State, serial: Str, unit: Unit) -> WorkView {
+  claim result.shows(state, serial, unit)
+
   var reworks = List<ReworkToDo>()
   for index, rework in unit.reworks {
     if rework.done is not none { continue }

@@ -69,9 +69,20 @@ fn scan(caller: SignedIn<Text>, request: Request, serial: Str, scanned: Scan) ->
   // A stored reply could list work that has been done since, so a scan is never replayed.
   database.write(request, rules.caller(caller).ignore_idempotency_key(), (state, tx) => {
     access.permit(tx, :build)
-    arrived = change_unit(edit state, serial, it => it.scan(scanned.station))
-    http.json_of(200, WorkView(state, serial, arrived))
+    http.json_of(200, scan_unit(edit state, serial, scanned.station))
   })
+}
+
+fn scan_unit(edit state: State, serial: Str, station: Station) -> WorkView {
+  // An operator is shown the work of the unit as it's saved, at the station that they scanned.
+  claim if succeeds {
+    state.units.row(serial) is some(saved)
+      and saved.reached == station
+      and result.shows(state, serial, saved)
+  }
+
+  arrived = change_unit(edit state, serial, it => it.scan(station))
+  WorkView(state, serial, arrived)
 }
 
 fn record_step(caller: SignedIn<Text>, request: Request, serial: Str, number: Int) -> Response {
