@@ -22,7 +22,19 @@ pub Operation is Json
 
 // `operations` is by id, in the order that a new unit has them.
 pub type Plan { pub readonly stations: Station, pub readonly operations: Map<Text, Operation> }
+  // `route` goes through the list once for each station, and would otherwise miss some ways.
+  claim lists_prerequisites_first(@operations)
+
 pub Plan is store.Row, Equal
+
+pub spec fn lists_prerequisites_first(operations: Map<Text, Operation>) -> Bool {
+  listed = operations.entry_list()
+  every i in 0..listed.size {
+    every id in listed[i].value.after {
+      any j in 0..i { listed[j].key == id }
+    }
+  }
+}
 
 pub table Flaw         | words: Literal {
   duplicate_id         | "has the id of an earlier operation"

@@ -69,6 +69,30 @@ pub spec fn continues(
     }
 }
 
+// The steps are one way for a unit to keep what it was issued, and finish under the plan.
+pub spec fn is_way(steps: [Step], issued: [Step], reached: Int, plan: Plan, version: Int) -> Bool {
+  has_each_once(steps, plan)
+    and is_in_order(steps, plan)
+    and only_moves_forward(steps)
+    and continues(steps, issued, reached, plan.stations, plan, version)
+}
+
+// The obstacle's operation is what its reason says: had and dropped, had too soon, or still
+// missing.
+spec fn is_true_of(obstacle: Obstacle, issued: [Step], plan: Plan) -> Bool {
+  id = obstacle.operation
+  has_had_it = any step in issued { step.operation == id }
+  match obstacle.reason {
+    :dropped => has_had_it and not plan.operations.has(id)
+    :out_of_order => plan.operations.get(id) is some(operation) and any i, step in issued {
+      step.operation == id and any needed in operation.after {
+        every j in 0..i { issued[j].operation != needed }
+      }
+    }
+    :no_catch_up => plan.operations.has(id) and not has_had_it
+  }
+}
+
 // The start of a list of steps that follows the plan. `had` saves searching them.
 type Route { plan: read Plan, steps: List<Step> = [], had: Set<Text> = Set() }
   claim every id: Text {
@@ -105,9 +129,22 @@ pub fn route(issued: [Step], reached: Position, plan: Plan, version: Int) -> Lis
     continues(result, issued, reached, plan.stations, plan, version)
   }
 
+  claim if fails {
+    every way: List<Step> { not is_way(way, issued, reached, plan, version) }
+  }
+
+  claim if fails obstacle { is_true_of(obstacle, issued, plan) }
+
   var so_far = Route { plan }
   for index, step in issued {
     invariant so_far.steps == issued[..index]
+
+    prove every j in 0..index { so_far.had.has(issued[j].operation) }
+    prove every way: List<Step> {
+      if is_way(way, issued, reached, plan, version) {
+        way[index] == step and every j in 0..index { so_far.had.has(way[j].operation) }
+      }
+    }
 
     id = step.operation
     operation = plan.operations.get(id) else fail Obstacle { reason: :dropped, operation: id }
@@ -117,8 +154,29 @@ pub fn route(issued: [Step], reached: Position, plan: Plan, version: Int) -> Lis
 
   for station in reached + 1..plan.stations + 1 {
     invariant continues(so_far.steps, issued, reached, station - 1, plan, version)
+    invariant every step in issued { so_far.had.has(step.operation) }
+
+    // No way could have had an operation by now that this one hasn't.
+    invariant every way: List<Step> {
+      if is_way(way, issued, reached, plan, version) {
+        every step in way {
+          if step.station < station { so_far.had.has(step.operation) }
+        }
+      }
+    }
 
     for id, operation in plan.operations {
+      invariant every way: List<Step> {
+        if is_way(way, issued, reached, plan, version) {
+          every step in way {
+            if step.station < station
+                or (step.station == station and not _rest.has(step.operation)) {
+              so_far.had.has(step.operation)
+            }
+          }
+        }
+      }
+
       is_catch_up = station != operation.station
       if is_catch_up and not operation.catch_up_at.has(station) { continue }
       if so_far.had.has(id) or not so_far.is_ready_for(operation) { continue }
@@ -126,6 +184,7 @@ pub fn route(issued: [Step], reached: Position, plan: Plan, version: Int) -> Lis
     }
   }
 
+  prove every step in issued { so_far.had.has(step.operation) }
   for id, _ in plan.operations {
     if not so_far.had.has(id) { fail Obstacle { reason: :no_catch_up, operation: id } }
   }

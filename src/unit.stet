@@ -215,10 +215,18 @@ pub fn Unit.sign_off_rework(edit self, number: Int, stamp: Stamp) {
   @reworks[number - 1].done = stamp
 }
 
+// There's some order and choice of stations ahead that lets the unit finish under the plan.
+pub spec fn can_switch(unit: Unit, plan: Plan, version: Int) -> Bool {
+  any steps: List<Step> {
+    routing.is_way(steps, unit.steps[..unit.issued], unit.reached, plan, version)
+  }
+}
+
 // Puts the unit on another version, or fails with an Obstacle. Issued steps count as done, even if
 // they haven't been recorded, since an operator may be halfway through them.
 pub fn Unit.switch_to(edit self, plan: Plan, version: Int) {
   require @is_on_line(), plan.stations == @last_station
+  claim succeeds == can_switch(old self, plan, version)
   claim if succeeds {
     @version == version and has_each_once(@steps, plan) and is_in_order(@steps, plan)
   }
