@@ -8,7 +8,7 @@ import ./plan { Plan }
 import ./routing { Obstacle }
 import ./stamp { Stamp }
 import ./state { database, Draft, State, Version }
-import ./unit { Unit }
+import ./unit { Unit, can_switch }
 
 pub fn add_routes(edit router: http.Router<Text>) {
   router.with(http.Options { cpu: 10s }, group => {
@@ -30,8 +30,20 @@ data SwitchWithCatchUp { serial: Text, station: Int, catch_ups: List<CatchUp> }
 data CatchUp { operation: Text, station: Int }
 data Stay { serial: Text, station: Int, version: Int, obstacle: Obstacle }
 
+spec fn needs_catch_up(unit: Unit) -> Bool {
+  any step in unit.steps[unit.issued..] { step.is_catch_up }
+}
+
 // Switches the unit if it can be switched, lists the outcome, and returns whether it switched.
 fn Impact.try_switch(edit self, serial: Str, edit unit: Unit, plan: Plan) -> Bool {
+  claim result == can_switch(old unit, plan, @version)
+  claim if result { unit.version == @version } else { unit == old unit }
+
+  // The unit is added to one list, which is the one for what became of it.
+  claim @stays.size == (old @stays).size + Int(not result)
+  claim @catches_up.size == (old @catches_up).size + Int(result and needs_catch_up(unit))
+  claim @switches.size == (old @switches).size + Int(result and not needs_catch_up(unit))
+
   station = unit.reached
   unit.switch_to(plan, @version) catch obstacle {
     @stays.push(Stay { serial, station, version: unit.version, obstacle })
@@ -88,17 +100,24 @@ fn release(caller: SignedIn<Text>, request: Request, line: Str, id: Str) -> Resp
     Draft { note, drafted, plan, .. } = draft
     state.drafts.remove((line, id))
     state.versions.insert((line, number), Version { note, drafted, released: Stamp(tx), plan })
-    Created(switch_units(edit state, line, number, plan)).respond()
+    serials = state.serials_on(line)
+    Created(switch_units(edit state, line, serials, number, plan)).respond()
   })
 }
 
-fn switch_units(edit state: State, line: Str, number: Int, plan: Plan) -> Impact {
+fn switch_units(edit state: State, line: Str, serials: [Text], number: Int, plan: Plan) -> Impact {
   proved require state.versions.row((line, number)) is some(version)
     and identical(version.plan, plan)
   claim if (old state).is_valid() { state.is_valid() }
 
+  // Each of these units is saved on the new version, unless there's no way for it to switch.
+  claim every serial in serials {
+    state.units.row(serial) is some(unit)
+      and (unit.version == number or not can_switch(unit, plan, number))
+  }
+
   var impact = Impact { version: number }
-  for serial in state.serials_on(line) {
+  for serial in serials {
     var unit = indexed_unit(state, line, serial)
     if impact.try_switch(serial, edit unit, plan) { state.units.put(serial, unit) }
   }
