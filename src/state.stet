@@ -9,6 +9,10 @@ import ./routing { has_each_once, is_at_allowed_station, is_in_order }
 import ./stamp { Stamp }
 import ./unit { Unit, needs_version }
 
+// A release goes through all of a line's unfinished units in one change, which the store holds to
+// about a second and 64 MiB. This many fit, with the largest plan and the longest records.
+const max_units_on_line = 500
+
 pub data Line { stations: Station }
 
 // `based_on` is the version that it revises, or 0 for a line's first.
@@ -79,6 +83,10 @@ pub fn State.check_is_current(self, line: Str, based_on: Int) {
 // The serial numbers of the line's unfinished units, in order.
 pub fn State.serials_on(self, line: Str) -> List<Text> {
   @units.all_with_key(it => it.on_line, line).keys()
+}
+
+pub fn State.is_overfull(self, line: Str) -> Bool {
+  @units.count_by(it => it.on_line, line) > max_units_on_line
 }
 
 pub fn State.count_units_needing(self, line: Str, version: Int) -> Int {
@@ -183,6 +191,15 @@ pub State is saved_state.Stored {
     kept_history_stays =
       tx.keeps_rule("work that was issued or recorded never changes", history_stays)
     proved require kept_history_stays
+
+    // This one is only guarded, since a proof can't count by a disk table's index.
+    has_room = units.all_changes(before.units, (_, was, now) => {
+      later = now else return true
+      was_on_line = was is some(earlier) and earlier.is_on_line()
+      was_on_line or not later.is_on_line() or not after.is_overfull(later.line)
+    })
+
+    tx.guard_rule("no unit joins a line that's full", has_room)
 
     if not tx.skips_proof {
       proved require if before.is_valid() { after.is_valid() }

@@ -21,7 +21,10 @@ fn factory() -> State {
 
 // Returns the name of the rule that this edit of `factory` breaks, if it breaks one.
 fn broken_by(role: access.Role, make_edit: fn(edit State)) -> Text? {
-  before = factory()
+  broken_in(factory(), role, make_edit)
+}
+
+fn broken_in(before: State, role: access.Role, make_edit: fn(edit State)) -> Text? {
   var after = copy before, tx = saved_state.fake_tx("ann", Moment.epoch(), role.number)
   make_edit(edit after)
   saved_state.run_rules(before, after, edit tx)
@@ -65,4 +68,18 @@ test "work that was issued or recorded never changes" {
   var unsigned = pump_after(2)
   unsigned.scan(3)
   expect broken_by(:operator, state => state.units.put("P1", unsigned)) == rule
+}
+
+test "no unit joins a line that's full" {
+  var state = factory(), reworked = pump_after(6)
+  state.units.insert("finished", reworked)
+  reworked.order_rework("screw", "loose", by_ann())
+  for number in 2..500 { state.units.insert("P{number}", pump_after(0)) }
+  expect broken_in(state, :supervisor, it => it.units.put("finished", reworked)) is none
+
+  rule = "no unit joins a line that's full"
+  state.units.insert("P500", pump_after(0))
+  expect broken_in(state, :supervisor, it => it.units.put("finished", reworked)) == rule
+  expect broken_in(state, :operator, it => it.units.insert("P501", pump_after(0))) == rule
+  expect broken_in(state, :operator, it => it.units.put("P500", pump_after(1))) is none
 }

@@ -11,10 +11,6 @@ import ./state { database, State }
 import ./unit { Unit }
 import ./unit_views { UnitView, WorkView }
 
-// A release goes through all of a line's unfinished units in one change, which the store holds to
-// about a second and 64 MiB. This many fit, with the largest plan and the longest records.
-const max_units_on_line = 500
-
 pub fn add_routes(edit router: http.Router<Text>) {
   router.write("POST /lines/:line/units", start)
   router.read("GET /units/:serial", show)
@@ -34,7 +30,7 @@ fn change_unit(edit state: State, serial: Str, change: fn(edit Unit) fails unit.
 }
 
 fn check_not_overfull(state: State, line: Str) {
-  if state.units.count_by(it => it.on_line, line) > max_units_on_line {
+  if state.is_overfull(line) {
     fail error.conflict("The line has too many unfinished units.", code: "line_full")
   }
 }

@@ -84,3 +84,33 @@ test "a scrapped unit keeps its record, and takes no more part in anything" with
     expect crew.operator.get("/units/P1").text_at("scrapped.by") == "day-supervisor"
   })
 }
+
+test "a full line takes no new unit and no finished one back, until a unit leaves" with scenarios {
+  set_time_limit(120s)
+  with_server(() => {
+    crew = open_line()
+    _ = draft_and_release(crew, 0, pump())
+    _ = start_unit(crew, "finished")
+    _ = build(crew, "finished", 1, 6)
+    for number in 1..=500 { expect start_unit(crew, "P{number}").status() == 201 }
+
+    order = `{"operation":"base","reason":"Loose"}`
+    expect start_unit(crew, "P501").text_at("error") == "line_full"
+    expect crew.supervisor.post("/units/finished/reworks", order).text_at("error") == "line_full"
+    expect crew.supervisor.get("/units/finished").int_at("reworks.size") == 0
+
+    // A unit that's already on the line takes no more room.
+    _ = build(crew, "P1", 1, 1)
+    expect crew.supervisor.post("/units/P1/reworks", order).status() == 201
+
+    _ = crew.supervisor.post("/units/P2/scrap", "")
+    statuses = simulate(only: [], () => {
+      tasks.all(
+        () => crew.supervisor.post("/units/finished/reworks", order).status(),
+        () => start_unit(crew, "P501").status(),
+      )
+    })
+
+    expect statuses == (201, 409) or statuses == (409, 201)
+  })
+}
