@@ -1,4 +1,5 @@
 import random
+import ./model { can_finish }
 import ./samples { pump, pump_with_early_screw }
 
 // Takes a unit as far as `reached` under one list, and describes what it has left under another,
@@ -64,29 +65,6 @@ test "work waits for a catch-up only if it can be caught up itself" {
     reason: :no_catch_up,
     operation: "cover",
   }
-}
-
-// A slow model, which tries every order and every station for the operations that are missing.
-fn can_finish(had: [Text], first_station: Int, listed: [Operation]) -> Bool {
-  for index, id in had {
-    operation = listed.first_where(other => other.id == id) else return false
-    if not operation.after.all(needed => had[..index].has(needed)) { return false }
-  }
-
-  missing = listed.filter(operation => not had.has(operation.id))
-  for operation in missing {
-    for station in first_station..=6 {
-      if station != operation.station and not operation.catch_up_at.any(at => at == station) {
-        continue
-      }
-
-      var more = copy had
-      more.push(operation.id)
-      if can_finish(more, station, listed) { return true }
-    }
-  }
-
-  missing.is_empty()
 }
 
 test "a unit is held back only if there's no way for it to switch" (seed: u64) {

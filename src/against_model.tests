@@ -1,0 +1,220 @@
+// Runs two lines at random, and compares the server's replies with the model's.
+import json
+import random
+import server/scenarios { Reply, kill, start }
+import ./model { Piece, Work, can_finish }
+import ./plan { Operation }
+import ./samples { random_operations }
+import ./scenes { Crew, hire_crew, scan_at, with_server }
+import ./unit_views
+
+data ModelLine { name: Text, versions: List<List<Operation>> = [], pieces: List<Piece> = [] }
+
+// No two lines or versions word an operation alike.
+fn wording(line: Str, version: Int, id: Str) -> Text { "Fit the {id}, as in {line} {version}." }
+
+// Reads one of a reply's lists, with these fields of each item joined by spaces.
+fn rows(reply: Reply, list: Str, fields: [Str]) -> List<Text> {
+  List.filled_by(reply.int_at("{list}.size"), index => {
+    fields.map(field => reply.json_at("{list}.{index}.{field}").replace(`"`, "")).join(" ")
+  })
+}
+
+fn expect_outcome(reply: Reply, refusal: Text?) {
+  if refusal is some(code) {
+    expect (reply.status(), reply.text_at("error")) == (409, code)
+  } else {
+    expect reply.status() is 200 | 201 | 204
+  }
+}
+
+fn ModelLine.release(edit self, crew: Crew, edit rng: random.Rng) {
+  // Often only the wording changes, so that units far down the line switch too.
+  var listed = if @versions.last() is some(last) and rng.below(3) == 0 {
+    copy last
+  } else {
+    random_operations(edit rng)
+  }
+
+  if listed.is_empty() { listed.push(samples.operation("base", 1)) }
+
+  number = @versions.size + 1
+  for edit operation in listed { operation.instruction = wording(@name, number, operation.id) }
+  body = json.object().put("based_on", number - 1).put("operations", listed).finish()
+  id = crew.engineer.post("/lines/{@name}/drafts", body).text_at("id")
+  preview = crew.engineer.get("/lines/{@name}/drafts/{id}/impact")
+  impact = crew.supervisor.post("/lines/{@name}/drafts/{id}/release", "")
+  expect impact.body == preview.body and impact.int_at("version") == number
+
+  var switches = List<Text>(), catches_up = List<Text>(), stays = List<Text>()
+  for edit piece in @pieces {
+    if not piece.is_on_line() { continue }
+    if not can_finish(piece.had(), piece.station + 1, listed) {
+      stays.push("{piece.serial} {piece.station} {piece.version}")
+      continue
+    }
+
+    piece.version = number
+    catch_ups = catch_ups_ahead(piece, listed)
+    if catch_ups.is_empty() {
+      switches.push("{piece.serial} {piece.station}")
+    } else {
+      expect rows(impact, "catches_up.{catches_up.size}.catch_ups", ["operation", "station"])
+        == catch_ups
+      catches_up.push("{piece.serial} {piece.station}")
+    }
+  }
+
+  expect rows(impact, "switches", ["serial", "station"]) == switches
+  expect rows(impact, "catches_up", ["serial", "station"]) == catches_up
+  expect rows(impact, "stays", ["serial", "station", "version"]) == stays
+  @versions.push(listed)
+}
+
+fn catch_ups_ahead(piece: Piece, listed: [Operation]) -> List<Text> {
+  var finished = copy piece
+  while finished.station < 6 { finished.move_on(listed) }
+  finished.steps[piece.steps.size..]
+    .filter(step => step.is_catch_up)
+    .map(step => "{step.operation} {step.station}")
+}
+
+fn ModelLine.start_unit(edit self, crew: Crew) {
+  serial = "{@name}-{@pieces.size.zero_pad(3)}"
+  body = json.object().put("serial", serial).finish()
+  expect crew.operator.post("/lines/{@name}/units", body).status() == 201
+  @pieces.push(Piece { serial, version: @versions.size })
+}
+
+fn ModelLine.scan(edit self, crew: Crew, index: Int, station: Int) {
+  edit piece = @pieces[index]
+  reply = scan_at(crew, piece.serial, station)
+  refusal = piece.scan(station, @versions[piece.version - 1])
+  expect_outcome(reply, refusal)
+  if refusal is not none { return }
+
+  fields: [Str] = ["number", "operation", "version", "instruction"]
+  expect rows(reply, "steps", fields) == to_do(@name, piece.steps)
+  expect rows(reply, "reworks", fields) == to_do(@name, piece.reworks)
+  expect rows(reply, "steps", ["is_catch_up"])
+    == piece.steps.filter(step => not step.is_done).map(step => "{step.is_catch_up}")
+}
+
+fn to_do(line: Str, given: [Work]) -> List<Text> {
+  var left = List<Text>()
+  for index, work in given {
+    if work.is_done { continue }
+    left.push(
+      "{index + 1} {work.operation} {work.version} {wording(line, work.version, work.operation)}"
+    )
+  }
+
+  left
+}
+
+// The number of the work that's due, or now and then any number.
+fn pick_number(given: [Work], edit rng: random.Rng) -> Int {
+  if given.find_where(work => not work.is_done) is some(due) and rng.below(5) > 0 {
+    due + 1
+  } else {
+    rng.below(given.size + 2)
+  }
+}
+
+fn ModelLine.work_on(edit self, crew: Crew, index: Int, edit rng: random.Rng) {
+  (path, station) = ("/units/{@pieces[index].serial}", @pieces[index].station)
+  match rng.below(60) {
+    0..=21 => @scan(crew, index, station + 1)
+    22..=27 => @scan(crew, index, max(station, 1))
+    28..=29 => @scan(crew, index, 1 + rng.below(7))
+    30..=45 => {
+      number = pick_number(@pieces[index].steps, edit rng)
+      expect_outcome(
+        crew.operator.post("{path}/steps/{number}/done", ""),
+        @pieces[index].record_step(number),
+      )
+    }
+    46..=50 => {
+      had = @pieces[index].had()
+      operation = rng.choice(had) else "base"
+      order = json.object().put("operation", operation).put("reason", "Loose").finish()
+      expect_outcome(
+        crew.supervisor.post("{path}/reworks", order),
+        @pieces[index].order_rework(operation),
+      )
+    }
+    51..=58 => {
+      number = pick_number(@pieces[index].reworks, edit rng)
+      expect_outcome(
+        crew.operator.post("{path}/reworks/{number}/done", ""),
+        @pieces[index].record_rework(number),
+      )
+    }
+    else => expect_outcome(crew.supervisor.post("{path}/scrap", ""), @pieces[index].scrap())
+  }
+}
+
+fn expect_record(crew: Crew, piece: Piece) {
+  reply = crew.operator.get("/units/{piece.serial}")
+  record = json.decode<unit_views.UnitView>(reply.body)
+  expect (record.version, record.station) == (piece.version, piece.station)
+  expect (record.is_finished, record.scrapped is not none)
+    == (piece.is_finished(), piece.is_scrapped)
+  expect piece.steps
+    == record.steps.filter(step => step.station <= piece.station).map(step => Work {
+      operation: step.operation,
+      version: step.version,
+      station: step.station,
+      is_catch_up: step.is_catch_up,
+      is_done: step.done is not none,
+    })
+
+  expect record.reworks.map(it => (copy it.operation, it.done is not none))
+    == piece.reworks.map(it => (copy it.operation, it.is_done))
+}
+
+fn ModelLine.expect_needs(self, crew: Crew) {
+  needs = List.filled_by(
+    @versions.size,
+    index => "{index + 1} {@pieces.count(piece => piece.needs(index + 1))}",
+  )
+  listed = crew.operator.get("/lines/{@name}/versions?limit=200")
+  expect rows(listed, "items", ["version", "units_needing"]) == needs.reversed()
+}
+
+test "the server agrees with a plain model of two lines" (seed: u64) with scenarios {
+  set_time_limit(120s)
+  with_server(() => {
+    crew = hire_crew()
+
+    // One name begins with the other, so that a lookup by prefix would mix them up.
+    var rng = random.new(seed), lines = [ModelLine { name: "pump" }, ModelLine { name: "pumps" }]
+    for edit line in lines {
+      _ = crew.engineer.post(
+        "/lines",
+        json.object().put("name", line.name).put("stations", 6).finish(),
+      )
+      line.release(crew, edit rng)
+    }
+
+    for turn in 1..=300 {
+      edit line = lines[rng.below(2)]
+      if line.pieces.count(piece => piece.is_on_line()) < 2 {
+        line.start_unit(crew)
+      } else if rng.below(12) == 0 {
+        line.release(crew, edit rng)
+        for piece in line.pieces { expect_record(crew, piece) }
+      } else {
+        index = rng.below(line.pieces.size)
+        line.work_on(crew, index, edit rng)
+        expect_record(crew, line.pieces[index])
+      }
+
+      line.expect_needs(crew)
+      if turn % 100 == 0 {
+        kill()
+        start([])
+      }
+    }
+  })
+}

@@ -1,0 +1,118 @@
+// A slow and plain model of a line of six stations, written from SPEC.md and NOTES.md. It calls
+// none of the server's code, and decides a unit's work only when the unit reaches a station.
+import ./plan { Operation }
+
+// Tries every order and every station for the operations that are missing.
+pub fn can_finish(had: [Text], first_station: Int, listed: [Operation]) -> Bool {
+  for index, id in had {
+    operation = listed.first_where(other => other.id == id) else return false
+    if not operation.after.all(needed => had[..index].has(needed)) { return false }
+  }
+
+  missing = listed.filter(operation => not had.has(operation.id))
+  for operation in missing {
+    for station in first_station..=6 {
+      if station != operation.station and not operation.catch_up_at.any(at => at == station) {
+        continue
+      }
+
+      var more = copy had
+      more.push(operation.id)
+      if can_finish(more, station, listed) { return true }
+    }
+  }
+
+  missing.is_empty()
+}
+
+// A step or a rework that a unit has been given.
+pub data Work {
+  operation: Text,
+  version: Int,
+  station: Int,
+  is_catch_up: Bool,
+  is_done: Bool = false,
+}
+
+pub data Piece {
+  serial: Text,
+  version: Int,
+  station: Int = 0,
+  steps: List<Work> = [],
+  reworks: List<Work> = [],
+  is_scrapped: Bool = false,
+}
+
+pub fn Piece.work_left(self) -> List<Work> { (@steps + @reworks).filter(work => not work.is_done) }
+pub fn Piece.is_finished(self) -> Bool { @station == 6 and @work_left().is_empty() }
+pub fn Piece.is_on_line(self) -> Bool { not @is_scrapped and not @is_finished() }
+pub fn Piece.had(self) -> List<Text> { @steps.map(step => copy step.operation) }
+
+pub fn Piece.needs(self, version: Int) -> Bool {
+  @is_on_line() and (@version == version or @work_left().any(work => work.version == version))
+}
+
+// The next station does all that it can of what the unit is missing.
+pub fn Piece.move_on(edit self, listed: [Operation]) {
+  @station += 1
+  for operation in listed {
+    is_catch_up = operation.catch_up_at.any(at => at == @station)
+    had = @had()
+    if (is_catch_up or operation.station == @station)
+        and not had.has(operation.id)
+        and operation.after.all(id => had.has(id)) {
+      @steps.push(Work {
+        operation: operation.id,
+        version: @version,
+        station: @station,
+        is_catch_up,
+      })
+    }
+  }
+}
+
+// Each of the methods below returns the code of the server's refusal, or none if there isn't one.
+pub fn Piece.scan(edit self, station: Int, listed: [Operation]) -> Text? {
+  if @is_scrapped { return "scrapped" }
+  if station == @station { return none }
+  if station != @station + 1 or station > 6 { return "wrong_station" }
+  if not @work_left().is_empty() { return "work_left" }
+
+  @move_on(listed)
+  none
+}
+
+pub fn Piece.record_step(edit self, number: Int) -> Text? {
+  if @is_scrapped { return "scrapped" }
+  step = @steps.get(number - 1) else return "not_issued"
+  if step.is_done { return "already_recorded" }
+  if @steps[..number - 1].any(earlier => not earlier.is_done) { return "out_of_turn" }
+
+  @steps[number - 1].is_done = true
+  none
+}
+
+pub fn Piece.order_rework(edit self, operation: Str) -> Text? {
+  if @is_scrapped { return "scrapped" }
+  if not @steps.any(step => step.operation == operation and step.is_done) { return "not_done" }
+  if @reworks.any(it => it.operation == operation and not it.is_done) { return "already_ordered" }
+
+  @reworks.push(Work { operation, version: @version, station: @station, is_catch_up: false })
+  none
+}
+
+pub fn Piece.record_rework(edit self, number: Int) -> Text? {
+  if @is_scrapped { return "scrapped" }
+  rework = @reworks.get(number - 1) else return "not_ordered"
+  if rework.is_done { return "already_recorded" }
+
+  @reworks[number - 1].is_done = true
+  none
+}
+
+pub fn Piece.scrap(edit self) -> Text? {
+  if @is_scrapped { return "scrapped" }
+
+  @is_scrapped = true
+  none
+}
