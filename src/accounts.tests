@@ -1,4 +1,5 @@
-import server/scenarios
+import server/scenarios { Reply, TestClient, anonymous }
+import server/two_worlds
 import ./scenes { hire, logged_in, with_server }
 
 const new_line = `{"name":"pumps","stations":6}`
@@ -27,5 +28,74 @@ test "someone who is shut out stays out until the admin lets them back" with sce
 test "the admin can't shut themselves out" with scenarios {
   with_server(() => {
     expect logged_in("admin").delete("/people/admin").status() == 403
+  })
+}
+
+test "the admin can't change an admin's account, even their own" with scenarios {
+  with_server(() => {
+    admin = logged_in("admin")
+    _ = hire(admin, "ann", :admin)
+    for name in ["ann", "admin"] {
+      body = `{"password":"a long password","role":"supervisor"}`
+      expect admin.put("/people/{name}", body).status() == 403
+      expect admin.delete("/people/{name}").status() == 403
+      expect hire(logged_in(name), "bo", :engineer).get("/lines").status() == 200
+    }
+  })
+}
+
+test "a session doesn't keep a role that was taken away, or outlast signing out" with scenarios {
+  with_server(() => {
+    admin = logged_in("admin")
+    as_engineer = hire(admin, "ann", :engineer)
+    as_operator = hire(admin, "ann", :operator)
+    expect as_engineer.post("/lines", new_line).status() == 401
+    expect as_operator.post("/lines", new_line).status() == 403
+    expect as_operator.post("/logout", "").status() == 204
+    expect as_operator.get("/lines").status() == 401
+  })
+}
+
+fn set_password(admin: TestClient, password: Str) -> Reply {
+  admin.put("/people/ann", json.object().put("password", password).put("role", "engineer").finish())
+}
+
+// Signing in is left out, since it has to tell whoever gives the right password.
+test "nobody else can tell what a person's password is" with scenarios {
+  two_worlds.run(
+    with_server,
+    worlds => {
+      admin = logged_in("admin")
+      (ann, bo) = (hire(admin, "ann", :engineer), hire(admin, "bo", :supervisor))
+      _ = worlds.secretly_either(
+        owner: ann,
+        outsiders: [bo, anonymous()],
+        () => set_password(admin, "the first password"),
+        () => set_password(admin, "quite another password"),
+      )
+
+      _ = ann.post("/login", `{"name":"ann","password":"the first password"}`)
+    },
+    except: ["POST /login"],
+  )
+}
+
+test "a password is never sent back, logged or written to disk" with scenarios {
+  with_server(() => {
+    since = scenarios.checkpoint()
+    admin = logged_in("admin").with_header("idempotency-key", "hire")
+    body = `{"password":"ann's password","role":"engineer"}`
+    replies = [
+      admin.put("/people/ann-the-engineer", body),
+      logged_in("admin").put("/people/admin", body),
+      logged_in("admin").put("/people/bo", body.replace("engineer", "owner")),
+      anonymous().post("/login", `{"name":"bo","password":"ann's password"}`),
+    ]
+
+    expect replies.map(reply => reply.status()) == [204, 403, 400, 401]
+    expect not replies.any(reply => reply.contains("'s password"))
+    expect since.places_reached("'s password").is_empty()
+    expect scenarios.count_writes_containing("'s password") == 0
+    expect scenarios.count_writes_containing("ann-the-engineer") > 0
   })
 }

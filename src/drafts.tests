@@ -1,6 +1,6 @@
 import server/scenarios
 import ./samples { operation, pump }
-import ./scenes { open_line, post_draft, with_server }
+import ./scenes { Crew, open_line, post_draft, with_server }
 
 test "a draft is kept as it was written, until it's discarded" with scenarios {
   with_server(() => {
@@ -33,5 +33,39 @@ test "a line has at most 100 drafts" with scenarios {
     crew = open_line()
     for _ in 0..100 { expect post_draft(crew, 0, pump()).status() == 201 }
     expect post_draft(crew, 0, pump()).text_at("error") == "too_many_drafts"
+  })
+}
+
+// The status for a draft of this many operations, whose last has lists and texts of these sizes.
+fn status_of_draft(
+  crew: Crew,
+  operations: Size = 22,
+  after: Size = 0,
+  catch_up_at: Size = 0,
+  instruction: Size = 1,
+  note: Size = 0,
+) -> Int {
+  var listed = List.filled_by(operations - 1, number => json.encode(operation("o{number}", 1)))
+  last = json.object()
+    .put("id", "last")
+    .put("station", 1)
+    .put("instruction", "x".repeat(instruction))
+    .put("after", List.filled_by(after, number => "o{number}"))
+    .put("catch_up_at", List.filled(catch_up_at, 6))
+  listed.push(last.finish())
+  body = `{"based_on":0,"note":"` + "x".repeat(note) + `","operations":[` + listed.join(",") + "]}"
+  crew.engineer.post("/lines/pumps/drafts", body).status()
+}
+
+test "a draft is taken at each of its limits, and refused just past it" with scenarios {
+  (extra, status) = each((0, 201), (1, 400))
+  with_server(() => {
+    crew = open_line()
+    expect status_of_draft(crew, operations: 250 + extra) == status
+    expect status_of_draft(crew, after: 20 + extra) == status
+    expect status_of_draft(crew, catch_up_at: 10 + extra) == status
+    expect status_of_draft(crew, instruction: 4_000 + extra) == status
+    expect status_of_draft(crew, instruction: 1 - extra) == status
+    expect status_of_draft(crew, note: 4_000 + extra) == status
   })
 }

@@ -155,3 +155,15 @@ test "an old version is needed until its last unit is done with it" with scenari
     expect crew.engineer.get("/lines/pumps/versions/1").int_at("units_needing") == 0
   })
 }
+
+test "a release goes by where units are now, and not where its preview found them" with scenarios {
+  with_server(() => {
+    crew = busy_line()
+    path = draft_path(crew, 1, pump_with_early_screw([]))
+    expect crew.supervisor.get("{path}/impact").text_at("switches.1.serial") == "P1"
+
+    _ = scan_at(crew, "P1", 2)
+    expect crew.supervisor.post("{path}/release", "").text_at("stays.0.serial") == "P1"
+    expect build(crew, "P1", 2, 6) == ["motor@3", "screw@5", "cover@6"]
+  })
+}

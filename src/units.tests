@@ -114,3 +114,45 @@ test "a full line takes no new unit and no finished one back, until a unit leave
     expect statuses == (201, 409) or statuses == (409, 201)
   })
 }
+
+test "a serial number is never used again, on any line" with scenarios {
+  with_server(() => {
+    crew = open_line()
+    _ = draft_and_release(crew, 0, pump())
+    _ = start_unit(crew, "P1")
+    _ = crew.supervisor.post("/units/P1/scrap", "")
+
+    _ = crew.engineer.post("/lines", `{"name":"fans","stations":6}`)
+    body = json.object().put("based_on", 0).put("operations", pump()).finish()
+    id = crew.engineer.post("/lines/fans/drafts", body).text_at("id")
+    _ = crew.supervisor.post("/lines/fans/drafts/{id}/release", "")
+    expect start_unit(crew, "P1").text_at("error") == "taken"
+    expect crew.operator.post("/lines/fans/units", `{"serial":"P1"}`).text_at("error") == "taken"
+    expect crew.operator.post("/lines/fans/units", `{"serial":"p1"}`).status() == 201
+  })
+}
+
+test "a rework needs a reason of up to 200 bytes, and a retry doesn't order another"
+    with scenarios {
+  with_server(() => {
+    crew = open_line()
+    _ = draft_and_release(crew, 0, pump())
+    _ = start_unit(crew, "P1")
+    _ = build(crew, "P1", 1, 1)
+    for reason in ["", " ", "x".repeat(201)] {
+      order = json.object().put("operation", "base").put("reason", reason).finish()
+      expect crew.supervisor.post("/units/P1/reworks", order).status() == 400
+    }
+
+    supervisor = crew.supervisor.with_header("idempotency-key", "once")
+    order = json.object().put("operation", "base").put("reason", "x".repeat(200)).finish()
+    expect supervisor.post("/units/P1/reworks", order).int_at("number") == 1
+    expect crew.operator.post("/units/P1/reworks/1/done", "").status() == 204
+    expect supervisor.post("/units/P1/reworks", order).int_at("number") == 1
+
+    record = crew.operator.get("/units/P1")
+    expect record.int_at("reworks.size") == 1
+    expect record.text_at("reworks.0.reason") == "x".repeat(200)
+    expect record.text_at("reworks.0.done.by") == "day-operator"
+  })
+}
