@@ -167,3 +167,19 @@ test "a release goes by where units are now, and not where its preview found the
     expect build(crew, "P1", 2, 6) == ["motor@3", "screw@5", "cover@6"]
   })
 }
+
+test "a finished unit that's back for rework is treated as any other" with scenarios {
+  with_server(() => {
+    crew = busy_line()
+    _ = crew.supervisor.post("/units/P6/reworks", `{"operation":"screw","reason":"Loose"}`)
+    impact = draft_and_release(crew, 1, pump_with_early_screw([5]))
+    expect impact.text_at("switches.3.serial") == "P6"
+    expect crew.operator.get("/units/P6").int_at("version") == 2
+
+    // Its rework is now all that needs the old version.
+    expect scan_at(crew, "P6", 6).text_at("reworks.0.instruction") == "Fit the screw at station 5."
+    expect crew.engineer.get("/lines/pumps/versions/1").int_at("units_needing") == 1
+    expect crew.operator.post("/units/P6/reworks/1/done", "").status() == 204
+    expect crew.engineer.get("/lines/pumps/versions/1").int_at("units_needing") == 0
+  })
+}
