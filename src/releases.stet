@@ -36,6 +36,7 @@ spec fn needs_catch_up(unit: Unit) -> Bool {
 
 // Switches the unit if it can be switched, lists the outcome, and returns whether it switched.
 fn Impact.try_switch(edit self, serial: Str, edit unit: Unit, plan: Plan) -> Bool {
+  proved require unit.is_on_line()
   claim result == can_switch(old unit, plan, @version)
   claim if result { unit.version == @version } else { unit == old unit }
 

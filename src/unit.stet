@@ -225,7 +225,8 @@ pub spec fn can_switch(unit: Unit, plan: Plan, version: Int) -> Bool {
 // Puts the unit on another version, or fails with an Obstacle. Issued steps count as done, even if
 // they haven't been recorded, since an operator may be halfway through them.
 pub fn Unit.switch_to(edit self, plan: Plan, version: Int) {
-  require @is_on_line(), plan.stations == @last_station
+  require plan.stations == @last_station
+  proved require @is_on_line()
   claim succeeds == can_switch(old self, plan, version)
   claim if succeeds {
     @version == version and has_each_once(@steps, plan) and is_in_order(@steps, plan)
