@@ -41,6 +41,8 @@
 - Rework puts a finished unit back on its line, where a release treats it as any other.
 - The admin manages accounts and reads, and does nothing else. They set people's passwords, and so
   could sign in as anyone. They can't change another admin's account, or their own.
+- Resetting an account signs that person out. Roles are all that keep drafting and releasing apart,
+  so an engineer who is made a supervisor can release a draft of their own.
 - Lines' names, operations' ids and serial numbers are 1 to 64 ASCII letters, digits, dots, hyphens
   or underscores, and don't begin with a dot. Case matters.
 - A line has at most 100 stations, 100 drafts and 500 unfinished units. A draft has 1 to 250

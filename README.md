@@ -87,26 +87,53 @@ pass a page's `next` as `?from=`. Send an `idempotency-key` header to retry a wr
 
 ## How it's checked
 
-**Proved**
-- Whichever routes are called, each stored unit's steps have every operation of its version exactly
-  once, nothing else, and each after its prerequisites. That version is still stored. This trusts
-  the library's store.
-- A switch keeps every step that a scan has issued, and every sign-off. It puts the rest at
-  stations ahead of the unit, each at its own station or a listed catch-up station. A switch that's
-  refused changes nothing.
-- A unit never passes a station that has one of its steps unrecorded. Steps are recorded once each,
-  in order, while the unit is at their station.
-- The table of roles lets none of them both draft and release.
+**Proved of the stored data, whichever routes are called**
+- Each unit's steps have every operation of its version exactly once, nothing else, and each after
+  its prerequisites. Each is at its own station or a listed catch-up station, in the version that
+  gives its wording.
+- That version is stored for every step and rework, however old, and so is the unit's own. A line
+  or a released version is never changed or removed.
+- A step that a scan has issued, a rework that was ordered and a sign-off are never changed or
+  lost. No step is added at the station where a unit is, a unit never goes back, and a scrapped
+  unit's record is final.
+- Only an engineer adds a draft, and nobody edits one. Only a supervisor releases a version, and it
+  has just the operations of a draft that was based on the version before.
+
+**Proved of a unit, a scan and a release**
+- A unit moves one station at a time. A scan moves it on exactly when it isn't scrapped and its
+  steps and reworks so far are all recorded. Steps are recorded once each, in order, while the unit
+  is at their station.
+- A scan lists exactly the steps left at that station and the open reworks, each once and in order,
+  in the wording of the version that each one names.
+- Rework is only for an operation that has been recorded, and takes the wording of the unit's
+  version when it's ordered.
+- A switch succeeds exactly when some order and choice of allowed stations ahead lets the unit keep
+  what it was issued and finish under the new version. One that's refused changes nothing, and
+  names an operation that was dropped, was had too soon or is still missing, as its reason says.
+- A release saves each unit that it finds on the new version, unless it can't switch.
+- A unit is filed under its line exactly while it's unfinished and not scrapped. Until then it's
+  also filed under its own version and those of its unrecorded steps and reworks, and no others.
+
+**Where the proofs stop**
+- They trust the library's store, and its sign-in to say who is calling and in what role.
+- They can't see into the index that units are filed in. That a release finds every unfinished
+  unit, and that `units_needing` counts them, is only tested.
+- They're about calls that return, so they don't rule out a 500.
+- They end before the JSON. That a route passes on what was asked, and sends what was worked out,
+  is only tested.
 
 **Checked at every change, and tested**
-- A released version is never changed or removed.
-- Work that was issued or recorded never changes.
-- Only an engineer adds a draft, and only a supervisor releases one.
+- No unit joins a line that has 500 unfinished ones, whether it's new or back for rework.
+- The rules above on lines, versions, issued and recorded work, and who drafts and releases are
+  checked as well as proved.
 
 **Only tested**
-- A unit stays only if there's no way for it to switch, compared with a search of every order and
-  station. A release finds every unfinished unit, and does what the preview said.
-- A scan's reply shows the unit's stored steps, in the right version's wording.
-- Rework, scrapping, `units_needing`, the checks on a draft, and the other permissions.
+- Random runs of two lines, with releases, rework, scrapping and restarts, agree with a plain model
+  on scans, refusals, units' records, a release's lists and `units_needing`. A release does what
+  the preview said, if no unit has moved.
+- A new unit has the operations in the order listed, and a catch-up goes to the first station that
+  can do it.
+- The checks on a draft, the other limits and permissions, and accounts. A password isn't
+  sent back, logged or written to disk.
 - A release is all or nothing and recorded work is kept, through crashes, disk faults and requests
   at the same time.
