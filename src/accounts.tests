@@ -1,4 +1,4 @@
-import server/scenarios { Reply, TestClient, anonymous }
+import server/scenarios { Reply, TestClient, anonymous, start }
 import server/two_worlds
 import ./scenes { hire, logged_in, with_server }
 
@@ -22,6 +22,17 @@ test "someone who is shut out stays out until the admin lets them back" with sce
     expect admin.delete("/people/{name}").status() == 204
     expect ann.post("/lines", new_line).status() == 401
     expect hire(admin, name, :engineer).post("/lines", new_line).status() == 201
+  })
+}
+
+test "an admin whose password has leaked can be shut out by a new one" with scenarios {
+  with_server(() => {
+    thief = logged_in("admin")
+    start(["ADMIN_NAME=rescuer", "ADMIN_PASSWORD=rescuer's password"])
+    expect logged_in("rescuer").delete("/people/admin").status() == 204
+
+    body = `{"password":"a long password","role":"supervisor"}`
+    expect thief.put("/people/accomplice", body).status() == 401
   })
 }
 
