@@ -1,5 +1,7 @@
-import server/scenarios { Reply, TestClient, anonymous, start }
+import tasks
+import server/scenarios { Reply, TestClient, anonymous, as_user, start }
 import server/two_worlds
+import ./access { Role }
 import ./scenes { hire, logged_in, with_server }
 
 const new_line = `{"name":"pumps","stations":6}`
@@ -33,6 +35,67 @@ test "an admin whose password has leaked can be shut out by a new one" with scen
 
     body = `{"password":"a long password","role":"supervisor"}`
     expect thief.put("/people/accomplice", body).status() == 401
+  })
+}
+
+fn log_in_with(name: Str, password: Str) -> Reply {
+  anonymous().post("/login", json.object().put("name", name).put("password", password).finish())
+}
+
+fn has_access(client: TestClient) -> Bool {
+  status = client.get("/lines").status()
+  expect status is 200 | 401
+  status == 200
+}
+
+test "whoever someone is, another admin can end their session and their password" with scenarios {
+  name = each("ann", "Ann@example.com")
+  choices: List<Role?> = Role.all.map(role => some(role)) + [none]
+  role = each(choices)      // With none, they're an admin from ADMIN_NAME.
+  new_role = each(choices)  // With none, they're shut out.
+  with_server(() => {
+    admin = logged_in("admin")
+    ann = if role is some(given) {
+      hire(admin, name, given)
+    } else {
+      start(["ADMIN_NAME={name}", "ADMIN_PASSWORD={name}'s password"])
+      logged_in(name)
+    }
+
+    expect has_access(ann)
+    ended = if new_role is some(given) {
+      body = json.object().put("password", "a new password").put("role", given.name).finish()
+      admin.put("/people/{name}", body)
+    } else {
+      admin.delete("/people/{name}")
+    }
+
+    expect ended.status() == 204
+
+    // ADMIN_NAME may still name them, and mustn't let them back in.
+    start([])
+    expect not has_access(ann)
+    expect log_in_with(name, "{name}'s password").status()
+      == if new_role is none { 403 } else { 401 }
+    if new_role is some(given) {
+      returned = as_user(name).with_login(log_in_with(name, "a new password"))
+      expect returned.delete("/people/nobody").status() == if given is :admin { 404 } else { 403 }
+    }
+  })
+}
+
+test "of two admins who turn on each other at once, just one is left" with scenarios {
+  method = each("DELETE", "PUT")
+  with_server(() => {
+    names = ["ann", "admin"]
+    admins = [logged_in("admin"), hire(logged_in("admin"), "ann", :admin)]
+    body = if method == "PUT" { `{"password":"a new password","role":"operator"}` } else { "" }
+    statuses = simulate(only: [], () => {
+      tasks.map_index(2, i => admins[i].call(method, "/people/{names[i]}", body).status())
+    })
+
+    expect statuses.count(status => status == 204) == 1
+    for i in 0..2 { expect has_access(admins[i]) == (statuses[i] == 204) }
   })
 }
 
