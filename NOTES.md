@@ -22,6 +22,7 @@
 4. No unit moves on from a station while it has work left there.
 5. Released instructions never change, and stay available while any unit needs them.
 6. Only an engineer drafts instructions, and only a supervisor releases them.
+7. Anyone's access can be ended, even an admin's, and one admin is always left.
 
 ## Other rules
 - A unit has to be scanned at every station in turn, even one with no work for it. A scan can't be
@@ -39,8 +40,8 @@
   station's other steps can still be recorded meanwhile. Work that depends on the reworked operation
   isn't repeated unless that's ordered too.
 - Rework puts a finished unit back on its line, where a release treats it as any other.
-- The admin manages accounts and reads, and does nothing else. They set people's passwords, and so
-  could sign in as anyone. They can't change another admin's account, or their own.
+- An admin manages accounts and reads, and does nothing else. They set people's passwords, and so
+  could sign in as anyone. They can reset or shut out another admin, but not themselves.
 - Resetting an account signs that person out. Roles are all that keep drafting and releasing apart,
   so an engineer who is made a supervisor can release a draft of their own.
 - Lines' names, operations' ids and serial numbers are 1 to 64 ASCII letters, digits, dots, hyphens

@@ -19,6 +19,11 @@ Build it with `stet build`, and start it with a name and password for its admin:
     ADMIN_NAME=admin ADMIN_PASSWORD='a long password' tmp/main
 
 It listens on `HOST` and `PORT` (127.0.0.1:8080), and keeps its data in the folder `DATA` (data).
+
+`ADMIN_PASSWORD` only counts the first time that its name is used. If an admin's password is lost or
+has leaked, have another admin reset or disable the account. If there's none, restart with a new
+`ADMIN_NAME` to add one.
+
 This moves a screw from station 5 to station 2 while a unit is at station 3:
 
 ```sh
@@ -133,7 +138,7 @@ pass a page's `next` as `?from=`. Send an `idempotency-key` header to retry a wr
   the preview said, if no unit has moved.
 - A new unit has the operations in the order listed, and a catch-up goes to the first station that
   can do it.
-- The checks on a draft, the other limits and permissions, and accounts. A password isn't
-  sent back, logged or written to disk.
+- The checks on a draft, the other limits and permissions, and accounts. Anyone's access can be
+  ended, and one admin is always left. A password isn't sent back, logged or written to disk.
 - A release is all or nothing and recorded work is kept, through crashes, disk faults and requests
   at the same time.

@@ -4,7 +4,7 @@ import json { Json }
 import server/saved_state { Tx }
 
 // An account stores its role's `number`, so those can't change. The admin's is the highest, since
-// server/members only lets someone manage the accounts below their own.
+// the server takes every role from `staff_role` up to be staff.
 pub table Role | number: Int {
   operator     | 0
   engineer     | 1
@@ -14,12 +14,13 @@ pub table Role | number: Int {
 
 pub Role is Json
 
-pub type Action = add_line | draft | release | build | rework | scrap
+pub type Action = add_line | draft | release | build | rework | scrap | manage_accounts
 
 table may(role: Role, action: Action) -> Bool {
   :operator   | :build                                  => true
   :engineer   | :add_line or :draft                     => true
   :supervisor | :release or :build or :rework or :scrap => true
+  :admin      | :manage_accounts                        => true
   _           | _                                       => false
 }
 

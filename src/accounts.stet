@@ -3,6 +3,7 @@ import error
 import json { Json }
 import server/http { Anyone, NoLimit, Request, Response, SignedIn, Staff }
 import server/members
+import server/saved_state { Tx }
 import server/verbs { Verbs }
 import ./access { Role }
 import ./state { database }
@@ -27,14 +28,25 @@ fn log_out(caller: SignedIn<Text>, request: Request) -> Response {
   members.log_out(request, caller, database)
 }
 
+// An admin manages every account but their own, so anyone's access can be ended and one admin is
+// always left. `members.as_staff` won't do, since it doesn't cover other admins.
+fn permission_over(tx: Tx, id: Str) -> members.Permission {
+  access.permit(tx, :manage_accounts)
+  if id == tx.user_id {
+    fail error.forbidden("Another admin has to change your account.", code: "own_account")
+  }
+
+  members.allowed_by_app()
+}
+
 data Person is Json { password: Text, role: Role }
 
 // Adds an account, or gives an existing one this password and role and lets it back in.
 fn set_person(admin: Staff<Text>, request: Request, name: Str, person: Person) -> Response {
   password = members.hash_password(person.password, database)
   database.write(request, admin, (_, tx) => {
-    permission = members.as_staff(admin)
     id = if tx.members.by_name(name) is some(member) {
+      permission = permission_over(tx, member.id)
       members.set_password(edit tx, member.id, password, permission, database)
       members.enable(edit tx, member.id, permission, database)
       copy member.id
@@ -43,13 +55,13 @@ fn set_person(admin: Staff<Text>, request: Request, name: Str, person: Person) -
 
       // `by_name` wouldn't find an email address that isn't confirmed.
       if added.unconfirmed {
-        members.confirm_address(edit tx, added.id, name, permission, database)
+        members.confirm_address(edit tx, added.id, name, permission_over(tx, added.id), database)
       }
 
       copy added.id
     }
 
-    members.set_role(edit tx, id, person.role.number, permission, database)
+    members.set_role(edit tx, id, person.role.number, permission_over(tx, id), database)
     http.empty(204)
   })
 }
@@ -58,7 +70,7 @@ fn set_person(admin: Staff<Text>, request: Request, name: Str, person: Person) -
 fn shut_out(admin: Staff<Text>, request: Request, name: Str) -> Response {
   database.write(request, admin, (_, tx) => {
     member = error.found(tx.members.by_name(name))
-    members.disable(edit tx, member.id, members.as_staff(admin), database)
+    members.disable(edit tx, member.id, permission_over(tx, member.id), database)
     http.empty(204)
   })
 }

@@ -105,14 +105,18 @@ test "the admin can't shut themselves out" with scenarios {
   })
 }
 
-test "the admin can't change an admin's account, even their own" with scenarios {
+test "an admin can't change their own account, however they spell its name" with scenarios {
   with_server(() => {
-    admin = logged_in("admin")
-    _ = hire(admin, "ann", :admin)
+    _ = hire(logged_in("admin"), "ann", :admin)
     for name in ["ann", "admin"] {
+      admin = logged_in(name)
       body = `{"password":"a long password","role":"supervisor"}`
-      expect admin.put("/people/{name}", body).status() == 403
-      expect admin.delete("/people/{name}").status() == 403
+      for path in ["/people/{name}", "/people/{name.upper_ascii()}"] {
+        for reply in [admin.put(path, body), admin.delete(path)] {
+          expect (reply.status(), reply.text_at("error")) == (403, "own_account")
+        }
+      }
+
       expect hire(logged_in(name), "bo", :engineer).get("/lines").status() == 200
     }
   })
