@@ -18,6 +18,21 @@ test "a draft is kept as it was written, until it's discarded" with scenarios {
   })
 }
 
+test "a draft belongs to its own line alone" with scenarios {
+  with_server(() => {
+    crew = open_line()
+    id = post_draft(crew, 0, pump()).text_at("id")
+    _ = crew.engineer.post("/lines", `{"name":"pump","stations":6}`)
+    expect crew.supervisor.get("/lines/pump/drafts").int_at("drafts.size") == 0
+
+    path = "/lines/pump/drafts/{id}"
+    expect crew.supervisor.get(path).status() == 404
+    expect crew.supervisor.post("{path}/release", "").status() == 404
+    expect crew.engineer.delete(path).status() == 404
+    expect crew.supervisor.get("/lines/pumps/drafts").text_at("drafts.0.id") == id
+  })
+}
+
 test "a draft that can't be followed is refused, with the reason" with scenarios {
   with_server(() => {
     crew = open_line()

@@ -13,3 +13,16 @@ test "a line's name is taken for good" with scenarios {
     expect engineer.post("/lines", `{"name":"pumps","stations":3}`).text_at("error") == "taken"
   })
 }
+
+test "the lines are listed by name, a page at a time" with scenarios {
+  with_server(() => {
+    engineer = hire_crew().engineer
+    _ = engineer.post("/lines", `{"name":"pumps","stations":6}`)
+    _ = engineer.post("/lines", `{"name":"fans","stations":3}`)
+
+    first = engineer.get("/lines?limit=1")
+    expect first.json_at("items") == `[{"name":"fans","stations":3,"version":0}]`
+    expect engineer.get("/lines?from=" + first.text_at("next")).body
+      == `{"items":[{"name":"pumps","stations":6,"version":0}]}`
+  })
+}

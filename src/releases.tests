@@ -25,6 +25,23 @@ test "an old version can still be read after a new one is released" with scenari
   })
 }
 
+test "a version keeps its draft's note, and says who drafted and released it, and when"
+    with scenarios {
+  with_server(() => {
+    crew = open_line()
+    body = json.object().put("based_on", 0).put("note", "First").put("operations", pump()).finish()
+    draft = crew.engineer.post("/lines/pumps/drafts", body)
+    scenarios.wait(2h)
+    _ = crew.supervisor.post("/lines/pumps/drafts/" + draft.text_at("id") + "/release", "")
+
+    version = crew.operator.get("/lines/pumps/versions/1")
+    expect version.text_at("note") == "First"
+    expect version.text_at("drafted.by") == "day-engineer"
+    expect version.text_at("released.by") == "day-supervisor"
+    expect version.is_time_near("drafted.at", -2h) and version.is_time_near("released.at", 0s)
+  })
+}
+
 test "an engineer can't release their own draft, and nobody can release it twice" with scenarios {
   with_server(() => {
     crew = open_line()
