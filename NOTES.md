@@ -12,6 +12,22 @@
   units whose dropped operation was harmless, such as an inspection.
 - **Where can a missed operation be caught up?** Only at the stations that the engineer lists in
   `catch_up_at`, since the service can't know where the tools and parts are. Units never go back.
+- **Does rework have to follow the order of operations?** We say no. A scan lists reworks as they
+  were ordered, so the cover can come before the screw under it, and the cover's own step can be
+  recorded while the screw's rework is open. The alternative is to hold work until the reworks of
+  its prerequisites are recorded.
+- **Does a release switch a finished unit that's back for rework?** We say yes, as for any other. So
+  a unit that was built wholly under version 1 can end up showing version 2, though each step still
+  shows its own. The alternative is to leave it on the version that it finished under.
+- **Do drafting and releasing take two people?** Only roles keep them apart, so an engineer who is
+  made a supervisor can release a draft of their own. The alternative is to refuse its author.
+- **Should a mistaken scan or rework be undone?** Neither can be. A scan of the wrong serial number
+  moves that unit on, and a rework that was ordered by mistake has to be recorded as done.
+- **Does anyone need a list of units or accounts?** There's none. Only a release's own reply says
+  which units stayed, and `units_needing` is just a count. Nor can one look for accounts that an
+  admin added before being shut out.
+- **Should engineers have a quota?** Drafts and versions are kept in memory, and there's no limit on
+  lines or versions. About 300 of the largest drafts fill a server of 512 MB.
 
 ## Rules that must always hold
 1. My unit's instructions have every operation of its version exactly once, and no others. Only
@@ -39,11 +55,14 @@
   the unit's version when it was ordered, and the unit can't move on until it's recorded. The
   station's other steps can still be recorded meanwhile. Work that depends on the reworked operation
   isn't repeated unless that's ordered too.
-- Rework puts a finished unit back on its line, where a release treats it as any other.
+- Rework puts a finished unit back on its line. A finished unit can be scrapped too, and then still
+  shows `is_finished`.
 - An admin manages accounts and reads, and does nothing else. They set people's passwords, and so
   could sign in as anyone. They can reset or shut out another admin, but not themselves.
-- Resetting an account signs that person out. Roles are all that keep drafting and releasing apart,
-  so an engineer who is made a supervisor can release a draft of their own.
+- Resetting an account signs that person out. An account has at most 20 sessions, and another login
+  ends the one that was used least recently, so many scanners can't share an account.
+- A retry under the same `idempotency-key` gets 409 `already_done`, and not the first reply, if it
+  set a password or was a release whose reply ran to megabytes.
 - Lines' names, operations' ids and serial numbers are 1 to 64 ASCII letters, digits, dots, hyphens
   or underscores, and don't begin with a dot. Case matters.
 - A line has at most 100 stations, 100 drafts and 500 unfinished units. A draft has 1 to 250

@@ -108,8 +108,9 @@ pass a page's `next` as `?from=`. Send an `idempotency-key` header to retry a wr
 - A unit moves one station at a time. A scan moves it on exactly when it isn't scrapped and its
   steps and reworks so far are all recorded. Steps are recorded once each, in order, while the unit
   is at their station.
-- A scan lists exactly the steps left at that station and the open reworks, each once and in order,
-  in the wording of the version that each one names.
+- A scan lists exactly the steps left at that station and the open reworks, each once, in the
+  wording of the version that each one names. Steps are in the order that they're to be done, and
+  reworks in the order that they were ordered.
 - Rework is only for an operation that has been recorded, and takes the wording of the unit's
   version when it's ordered.
 - A switch succeeds exactly when some order and choice of allowed stations ahead lets the unit keep
@@ -138,7 +139,9 @@ pass a page's `next` as `?from=`. Send an `idempotency-key` header to retry a wr
   the preview said, if no unit has moved.
 - A new unit has the operations in the order listed, and a catch-up goes to the first station that
   can do it.
-- The checks on a draft, the other limits and permissions, and accounts. Anyone's access can be
-  ended, and one admin is always left. A password isn't sent back, logged or written to disk.
+- The checks on a draft, and the other limits and permissions, such as that only a supervisor orders
+  rework or scraps a unit.
+- Anyone's access can be ended, and one admin is always left. A password isn't sent back, logged or
+  written to disk.
 - A release is all or nothing and recorded work is kept, through crashes, disk faults and requests
   at the same time.
