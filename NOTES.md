@@ -1,33 +1,10 @@
 # Notes
 
 ## Open questions about the spec
-- **What is "the order of operations"?** We take it to be the prerequisites that an engineer lists
-  in each operation's `after`. If it were the whole sequence, no unit could ever catch up. The
-  service can't know of a dependency that nobody listed.
-- **Is an operation with new wording the same operation?** We say that it is while it keeps its id,
-  so a unit that had it under the old wording doesn't get it again. If the old work won't do, the
-  engineer has to give the operation a new id.
-- **May a unit switch if it has had an operation that the new version drops?** We say no, since a
-  unit that has the old screw mustn't also get the rivet that replaces it. That also holds back
-  units whose dropped operation was harmless, such as an inspection.
-- **Where can a missed operation be caught up?** Only at the stations that the engineer lists in
-  `catch_up_at`, since the service can't know where the tools and parts are. Units never go back.
 - **Does rework have to follow the order of operations?** We say no. A scan lists reworks as they
   were ordered, so the cover can come before the screw under it, and the cover's own step can be
   recorded while the screw's rework is open. The alternative is to hold work until the reworks of
   its prerequisites are recorded.
-- **Does a release switch a finished unit that's back for rework?** We say yes, as for any other. So
-  a unit that was built wholly under version 1 can end up showing version 2, though each step still
-  shows its own. The alternative is to leave it on the version that it finished under.
-- **Do drafting and releasing take two people?** Only roles keep them apart, so an engineer who is
-  made a supervisor can release a draft of their own. The alternative is to refuse its author.
-- **Should a mistaken scan or rework be undone?** Neither can be. A scan of the wrong serial number
-  moves that unit on, and a rework that was ordered by mistake has to be recorded as done.
-- **Does anyone need a list of units or accounts?** There's none. Only a release's own reply says
-  which units stayed, and `units_needing` is just a count. Nor can one look for accounts that an
-  admin added before being shut out.
-- **Should engineers have a quota?** Drafts and versions are kept in memory, and there's no limit on
-  lines or versions. About 300 of the largest drafts fill a server of 512 MB.
 
 ## Rules that must always hold
 1. My unit's instructions have every operation of its version exactly once, and no others. Only
@@ -38,27 +15,43 @@
 4. No unit moves on from a station while it has work left there.
 5. Released instructions never change, and stay available while any unit needs them.
 6. Only an engineer drafts instructions, and only a supervisor releases them.
-7. Anyone's access can be ended, even an admin's, and one admin is always left.
+7. Nobody releases a draft that their own account wrote.
+8. Anyone's access can be ended, even an admin's, and one admin is always left.
 
 ## Other rules
-- A unit has to be scanned at every station in turn, even one with no work for it. A scan can't be
-  undone. Scanning again at the same station shows what's left there.
+- The order of operations is the prerequisites that an engineer lists in each operation's `after`,
+  and nothing else.
+- The same id is the same operation, whatever its wording, so a unit that had it under the old
+  wording doesn't get it again. If the old work won't do, the operation needs a new id.
+- A unit that has had an operation that the new version drops stays on its version, even if that
+  operation was harmless.
+- A catch-up is only at a station that the engineer lists in `catch_up_at`. Units never go back.
+- A unit has to be scanned at every station in turn, even one with no work for it. Scanning again at
+  the same station shows what's left there.
+- A scan or a rework can't be undone. A scan of the wrong serial number moves that unit on, and a
+  rework that was ordered by mistake has to be recorded as done.
+- No route lists units. Only a release or its preview says which ones stay.
 - A release counts what a scan has issued as done, recorded or not, and adds nothing at the station
   where the unit is. Those steps keep their old wording, even if the unit switches.
 - Every unit that can switch does. One that stays is looked at again at the next release.
 - A release works its lists out afresh, so they differ from a preview if units have moved since.
 - A draft can't be edited. It has to be `based_on` the current version (0 for the first), both when
   it's added and when it's released, so that it can't undo a release that its author never saw.
+- The account that wrote a draft gets 403 `own_draft` for releasing it, if nothing else refuses the
+  release. It can still preview it. A version that its author has already released stays valid.
+- Engineers have no quota, and there's no limit on lines or versions.
 - Versions and units' records are kept for good. A serial number is never used again, on any line.
 - A line's number of stations is fixed. A station may have no operations.
 - Rework is for an operation that the unit has had. It's done where the unit is, in the wording of
   the unit's version when it was ordered, and the unit can't move on until it's recorded. The
   station's other steps can still be recorded meanwhile. Work that depends on the reworked operation
   isn't repeated unless that's ordered too.
-- Rework puts a finished unit back on its line. A finished unit can be scrapped too, and then still
-  shows `is_finished`.
+- Rework puts a finished unit back on its line, where a release switches it like any other. A
+  finished unit can be scrapped too, and then still shows `is_finished`.
 - An admin manages accounts and reads, and does nothing else. They set people's passwords, and so
   could sign in as anyone. They can reset or shut out another admin, but not themselves.
+- Only an admin can list the accounts. The list has every one, even if it's disabled or came from
+  `ADMIN_NAME`, in the order that they were added.
 - Resetting an account signs that person out. An account has at most 20 sessions, and another login
   ends the one that was used least recently, so many scanners can't share an account.
 - A retry under the same `idempotency-key` gets 409 `already_done`, and not the first reply, if it
