@@ -5,20 +5,13 @@ import server/scenarios { Reply, kill, start }
 import ./model { Piece, Work, can_finish }
 import ./plan { Operation }
 import ./samples { random_operations }
-import ./scenes { Crew, hire_crew, scan_at, with_server }
+import ./scenes { Crew, hire_crew, rows, scan_at, with_server }
 import ./unit_views
 
 data ModelLine { name: Text, versions: List<List<Operation>> = [], pieces: List<Piece> = [] }
 
 // No two lines or versions word an operation alike.
 fn wording(line: Str, version: Int, id: Str) -> Text { "Fit the {id}, as in {line} {version}." }
-
-// Reads one of a reply's lists, with these fields of each item joined by spaces.
-fn rows(reply: Reply, list: Str, fields: [Str]) -> List<Text> {
-  List.filled_by(reply.int_at("{list}.size"), index => {
-    fields.map(field => reply.json_at("{list}.{index}.{field}").replace(`"`, "")).join(" ")
-  })
-}
 
 fn expect_outcome(reply: Reply, refusal: Text?) {
   if refusal is some(code) {

@@ -31,10 +31,11 @@ pub fn hire_crew(shift: Str = "day") -> Crew {
   }
 }
 
-// Adds the line "pumps", which has six stations, and returns its crew.
-pub fn open_line() -> Crew {
+// Adds the line "pumps", and returns its crew.
+pub fn open_line(stations: Int = 6) -> Crew {
   crew = hire_crew()
-  expect crew.engineer.post("/lines", `{"name":"pumps","stations":6}`).status() == 201
+  body = json.object().put("name", "pumps").put("stations", stations).finish()
+  expect crew.engineer.post("/lines", body).status() == 201
   crew
 }
 
@@ -61,6 +62,13 @@ pub fn start_unit(crew: Crew, serial: Str) -> Reply {
 
 pub fn scan_at(crew: Crew, serial: Str, station: Int) -> Reply {
   crew.operator.post("/units/{serial}/scan", json.object().put("station", station).finish())
+}
+
+// Reads one of a reply's lists, with these fields of each item joined by spaces.
+pub fn rows(reply: Reply, list: Str, fields: [Str]) -> List<Text> {
+  List.filled_by(reply.int_at("{list}.size"), index => {
+    fields.map(field => reply.json_at("{list}.{index}.{field}").replace(`"`, "")).join(" ")
+  })
 }
 
 // Does whatever the scans say from one station through another, and returns what that was.
