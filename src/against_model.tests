@@ -87,15 +87,17 @@ fn ModelLine.scan(edit self, crew: Crew, index: Int, station: Int) {
   if refusal is not none { return }
 
   fields: [Str] = ["number", "operation", "version", "instruction"]
-  expect rows(reply, "steps", fields) == to_do(@name, piece.steps)
-  expect rows(reply, "reworks", fields) == to_do(@name, piece.reworks)
+  expect rows(reply, "steps", fields)
+    == to_do(@name, piece.steps, List.filled_by(piece.steps.size, at => at))
+  expect rows(reply, "reworks", fields) == to_do(@name, piece.reworks, piece.rework_order())
   expect rows(reply, "steps", ["is_catch_up"])
     == piece.steps.filter(step => not step.is_done).map(step => "{step.is_catch_up}")
 }
 
-fn to_do(line: Str, given: [Work]) -> List<Text> {
+fn to_do(line: Str, given: [Work], order: [Int]) -> List<Text> {
   var left = List<Text>()
-  for index, work in given {
+  for index in order {
+    work = given[index]
     if work.is_done { continue }
     left.push(
       "{index + 1} {work.operation} {work.version} {wording(line, work.version, work.operation)}"
@@ -114,35 +116,40 @@ fn pick_number(given: [Work], edit rng: random.Rng) -> Int {
   }
 }
 
+fn ModelLine.record_step(edit self, crew: Crew, index: Int, number: Int) -> Reply {
+  edit piece = @pieces[index]
+  reply = crew.operator.post("/units/{piece.serial}/steps/{number}/done", "")
+  expect_outcome(reply, piece.record_step(number, @versions[piece.version - 1]))
+  reply
+}
+
+fn ModelLine.record_rework(edit self, crew: Crew, index: Int, number: Int) -> Reply {
+  edit piece = @pieces[index]
+  reply = crew.operator.post("/units/{piece.serial}/reworks/{number}/done", "")
+  expect_outcome(reply, piece.record_rework(number, @versions[piece.version - 1]))
+  reply
+}
+
+fn ModelLine.order_rework(edit self, crew: Crew, index: Int, edit rng: random.Rng) {
+  edit piece = @pieces[index]
+  had = piece.had()
+  operation = rng.choice(had) else "base"
+  order = json.object().put("operation", operation).put("reason", "Loose").finish()
+  expect_outcome(
+    crew.supervisor.post("/units/{piece.serial}/reworks", order),
+    piece.order_rework(operation),
+  )
+}
+
 fn ModelLine.work_on(edit self, crew: Crew, index: Int, edit rng: random.Rng) {
   (path, station) = ("/units/{@pieces[index].serial}", @pieces[index].station)
   match rng.below(60) {
     0..=21 => @scan(crew, index, station + 1)
     22..=27 => @scan(crew, index, max(station, 1))
     28..=29 => @scan(crew, index, 1 + rng.below(7))
-    30..=45 => {
-      number = pick_number(@pieces[index].steps, edit rng)
-      expect_outcome(
-        crew.operator.post("{path}/steps/{number}/done", ""),
-        @pieces[index].record_step(number),
-      )
-    }
-    46..=50 => {
-      had = @pieces[index].had()
-      operation = rng.choice(had) else "base"
-      order = json.object().put("operation", operation).put("reason", "Loose").finish()
-      expect_outcome(
-        crew.supervisor.post("{path}/reworks", order),
-        @pieces[index].order_rework(operation),
-      )
-    }
-    51..=58 => {
-      number = pick_number(@pieces[index].reworks, edit rng)
-      expect_outcome(
-        crew.operator.post("{path}/reworks/{number}/done", ""),
-        @pieces[index].record_rework(number),
-      )
-    }
+    30..=45 => _ = @record_step(crew, index, pick_number(@pieces[index].steps, edit rng))
+    46..=50 => @order_rework(crew, index, edit rng)
+    51..=58 => _ = @record_rework(crew, index, pick_number(@pieces[index].reworks, edit rng))
     else => expect_outcome(crew.supervisor.post("{path}/scrap", ""), @pieces[index].scrap())
   }
 }
@@ -208,6 +215,49 @@ test "the server agrees with a plain model of two lines" (seed: u64) with scenar
         kill()
         start([])
       }
+    }
+  })
+}
+
+// Records the first thing that a scan lists, which has to work whatever the model says. If there's
+// nothing, the unit moves on.
+fn ModelLine.follow_scan(edit self, crew: Crew, index: Int) {
+  station = max(@pieces[index].station, 1)
+  @scan(crew, index, station)
+  listed = scan_at(crew, @pieces[index].serial, station)
+  if listed.int_at("reworks.size") > 0 {
+    expect @record_rework(crew, index, listed.int_at("reworks.0.number")).status() == 204
+  } else if listed.int_at("steps.size") > 0 {
+    expect @record_step(crew, index, listed.int_at("steps.0.number")).status() == 204
+  } else {
+    @scan(crew, index, station + 1)
+  }
+}
+
+// The run above seldom has several reworks open on one unit.
+test "however reworks pile up, they're done in order and a scan shows a way on" (seed: u64)
+    with scenarios {
+  set_time_limit(120s)
+  with_server(() => {
+    crew = scenes.open_line()
+    var rng = random.new(seed), line = ModelLine { name: "pumps" }
+    for index in 0..3 {
+      line.release(crew, edit rng)
+      line.start_unit(crew)
+      for _ in 0..25 {
+        if rng.below(3) == 0 {
+          for _ in 0..4 { line.order_rework(crew, index, edit rng) }
+          if rng.below(3) == 0 { line.release(crew, edit rng) }
+
+          piece = copy line.pieces[index]
+          _ = line.record_step(crew, index, pick_number(piece.steps, edit rng))
+          _ = line.record_rework(crew, index, piece.reworks.size - rng.below(3))
+        }
+
+        for _ in 0..2 { line.follow_scan(crew, index) }
+      }
+
+      expect_record(crew, line.pieces[index])
     }
   })
 }

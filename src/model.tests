@@ -71,6 +71,26 @@ pub fn Piece.move_on(edit self, listed: [Operation]) {
   }
 }
 
+// Whether any of the operation's prerequisites has an open rework, however far back it is.
+fn Piece.must_wait(self, id: Str, listed: [Operation]) -> Bool {
+  operation = listed.first_where(it => it.id == id) else panic("a unit follows its version")
+  operation.after.any(needed => {
+    @reworks.any(it => it.operation == needed and not it.is_done) or @must_wait(needed, listed)
+  })
+}
+
+// The indexes of the reworks, in the order that the unit first had their operations.
+pub fn Piece.rework_order(self) -> List<Int> {
+  var order = List<Int>()
+  for step in @steps {
+    for index, rework in @reworks {
+      if rework.operation == step.operation { order.push(index) }
+    }
+  }
+
+  order
+}
+
 // Each of the methods below returns the code of the server's refusal, or none if there isn't one.
 pub fn Piece.scan(edit self, station: Int, listed: [Operation]) -> Text? {
   if @is_scrapped { return "scrapped" }
@@ -82,11 +102,12 @@ pub fn Piece.scan(edit self, station: Int, listed: [Operation]) -> Text? {
   none
 }
 
-pub fn Piece.record_step(edit self, number: Int) -> Text? {
+pub fn Piece.record_step(edit self, number: Int, listed: [Operation]) -> Text? {
   if @is_scrapped { return "scrapped" }
   step = @steps.get(number - 1) else return "not_issued"
   if step.is_done { return "already_recorded" }
   if @steps[..number - 1].any(earlier => not earlier.is_done) { return "out_of_turn" }
+  if @must_wait(step.operation, listed) { return "rework_first" }
 
   @steps[number - 1].is_done = true
   none
@@ -101,10 +122,11 @@ pub fn Piece.order_rework(edit self, operation: Str) -> Text? {
   none
 }
 
-pub fn Piece.record_rework(edit self, number: Int) -> Text? {
+pub fn Piece.record_rework(edit self, number: Int, listed: [Operation]) -> Text? {
   if @is_scrapped { return "scrapped" }
   rework = @reworks.get(number - 1) else return "not_ordered"
   if rework.is_done { return "already_recorded" }
+  if @must_wait(rework.operation, listed) { return "rework_first" }
 
   @reworks[number - 1].is_done = true
   none

@@ -36,6 +36,23 @@ pub spec fn lists_prerequisites_first(operations: Map<Text, Operation>) -> Bool 
   }
 }
 
+// The operation has this one in its own `after`.
+spec fn Plan.lists(self, id: Text, needed: Text) -> Bool {
+  @operations.get(id) is some(operation) and any other in operation.after { other == needed }
+}
+
+// Each id is a prerequisite of the one before it.
+spec fn Plan.is_chain(self, ids: [Text]) -> Bool {
+  every i in 1..ids.size { @lists(ids[i - 1], ids[i]) }
+}
+
+// `needed` is one of the operation's prerequisites, or one of theirs, however far back.
+pub spec fn Plan.depends_on(self, id: Text, needed: Text) -> Bool {
+  any ids: List<Text> {
+    ids.size >= 2 and ids[0] == id and ids[ids.size - 1] == needed and @is_chain(ids)
+  }
+}
+
 pub table Flaw         | words: Literal {
   duplicate_id         | "has the id of an earlier operation"
   unknown_station      | "names a station that the line doesn't have"

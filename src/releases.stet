@@ -117,6 +117,15 @@ fn switch_units(edit state: State, line: Str, serials: [Text], number: Int, plan
       and (unit.version == number or not can_switch(unit, plan, number))
   }
 
+  // It records nothing.
+  claim every serial: Text {
+    if (old state).units.row(serial) is some(was) {
+      state.units.row(serial) is some(now)
+        and now.sign_offs == was.sign_offs
+        and now.reworks == was.reworks
+    }
+  }
+
   var impact = Impact { version: number }
   for serial in serials {
     var unit = indexed_unit(state, line, serial)

@@ -7,7 +7,7 @@ import ./names { Station }
 import ./plan { Plan }
 import ./routing { has_each_once, is_at_allowed_station, is_in_order }
 import ./stamp { Stamp }
-import ./unit { Unit, needs_version }
+import ./unit { Unit, needs_version, records_in_order }
 
 // A release goes through all of a line's unfinished units in one change, which the store holds to
 // about a second and 64 MiB. This many fit, with the largest plan and the longest records.
@@ -154,6 +154,18 @@ spec fn releases_only_drafts(before: State, after: State) -> Bool {
   }
 }
 
+// Nothing is recorded on a unit while something that it depends on, in the version that the unit
+// is on, is waiting for rework. This is about a change, so older records needn't have kept to it.
+spec fn waits_for_rework(before: State, after: State) -> Bool {
+  every serial: Text {
+    if before.units.row(serial) is some(earlier)
+        and after.units.row(serial) is some(later)
+        and before.versions.row((earlier.line, earlier.version)) is some(version) {
+      records_in_order(earlier, later, version.plan)
+    }
+  }
+}
+
 pub proof fn new_state_is_valid() { claim State {}.is_valid() }
 
 pub State is saved_state.Stored {
@@ -204,6 +216,7 @@ pub State is saved_state.Stored {
     if not tx.skips_proof {
       proved require if before.is_valid() { after.is_valid() }
       proved require releases_only_drafts(before, after)
+      proved require waits_for_rework(before, after)
     }
   }
 }

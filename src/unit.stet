@@ -45,6 +45,25 @@ pub spec fn is_clear(unit: Unit) -> Bool {
   }) and every rework in unit.reworks { rework.done is not none }
 }
 
+// Something that the operation depends on is waiting for rework.
+pub spec fn must_wait(unit: Unit, plan: Plan, id: Text) -> Bool {
+  any rework in unit.reworks {
+    rework.done is none and plan.depends_on(id, rework.operation)
+  }
+}
+
+// No step or rework that's been recorded since `earlier` had to wait then.
+pub spec fn records_in_order(earlier: Unit, later: Unit, plan: Plan) -> Bool {
+  (every i in earlier.sign_offs.size..later.sign_offs.size {
+    not must_wait(earlier, plan, later.steps[i].operation)
+  })
+    and every i, rework in later.reworks {
+      if rework.done is not none and earlier.reworks.get(i)?.done is none {
+        not must_wait(earlier, plan, rework.operation)
+      }
+    }
+}
+
 pub Unit is store.Row, Equal
 
 pub table Refusal  | words: Literal {
