@@ -1,10 +1,7 @@
 # Notes
 
 ## Open questions about the spec
-- **Does rework have to follow the order of operations?** We say no. A scan lists reworks as they
-  were ordered, so the cover can come before the screw under it, and the cover's own step can be
-  recorded while the screw's rework is open. The alternative is to hold work until the reworks of
-  its prerequisites are recorded.
+None.
 
 ## Rules that must always hold
 1. My unit's instructions have every operation of its version exactly once, and no others. Only
@@ -13,10 +10,13 @@
    an order that the new version allows, at stations that are still ahead of it.
 3. What a scan told me to do doesn't change while I'm doing it, and what I recorded is never lost.
 4. No unit moves on from a station while it has work left there.
-5. Released instructions never change, and stay available while any unit needs them.
-6. Only an engineer drafts instructions, and only a supervisor releases them.
-7. Nobody releases a draft that their own account wrote.
-8. Anyone's access can be ended, even an admin's, and one admin is always left.
+5. Nothing is recorded on my unit while something that it depends on is waiting for rework.
+6. While my unit has work left at its station and isn't scrapped, the first thing that a scan lists,
+   reworks before steps, can be recorded.
+7. Released instructions never change, and stay available while any unit needs them.
+8. Only an engineer drafts instructions, and only a supervisor releases them.
+9. Nobody releases a draft that their own account wrote.
+10. Anyone's access can be ended, even an admin's, and one admin is always left.
 
 ## Other rules
 - The order of operations is the prerequisites that an engineer lists in each operation's `after`,
@@ -43,9 +43,14 @@
 - Versions and units' records are kept for good. A serial number is never used again, on any line.
 - A line's number of stations is fixed. A station may have no operations.
 - Rework is for an operation that the unit has had. It's done where the unit is, in the wording of
-  the unit's version when it was ordered, and the unit can't move on until it's recorded. The
-  station's other steps can still be recorded meanwhile. Work that depends on the reworked operation
-  isn't repeated unless that's ordered too.
+  the unit's version when it was ordered, and the unit can't move on until it's recorded. Work
+  that depends on the reworked operation isn't repeated unless that's ordered too.
+- A step or a rework gets 409 `rework_first`, if nothing else refuses it, while a prerequisite of its
+  operation has an open rework, however far back. The prerequisites are those of the version that
+  the unit is on, whatever the work's wording. Other work can be recorded meanwhile, though steps
+  still go in turn. A record that was made out of order before this rule stays valid.
+- A scan lists open reworks in the order that the unit first had their operations, and lists even
+  the steps that have to wait. Reworks are numbered, and listed in a unit's record, as ordered.
 - Rework puts a finished unit back on its line, where a release switches it like any other. A
   finished unit can be scrapped too, and then still shows `is_finished`.
 - An admin manages accounts and reads, and does nothing else. They set people's passwords, and so

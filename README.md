@@ -87,6 +87,9 @@ Anyone who is signed in may read. A supervisor may also do what an operator does
 A draft lists its operations in the order that a new unit has them. `after` names an operation's
 prerequisites, and `catch_up_at` names later stations that can do it for a unit that missed it.
 
+Do the work in the order that a scan lists it, reworks first. Work that depends on an open rework is
+still listed, but recording it gets 409 `rework_first`.
+
 A refusal looks like `{"error": "work_left", "message": "…"}`. Lines and versions come in pages:
 pass a page's `next` as `?from=`. Send an `idempotency-key` header to retry a write safely.
 
@@ -101,6 +104,8 @@ pass a page's `next` as `?from=`. Send an `idempotency-key` header to retry a wr
 - A step that a scan has issued, a rework that was ordered and a sign-off are never changed or
   lost. No step is added at the station where a unit is, a unit never goes back, and a scrapped
   unit's record is final.
+- No step or rework is recorded while a prerequisite of its operation, however far back in the
+  version that the unit is on, has an open rework.
 - Only an engineer adds a draft, and nobody edits one. Only a supervisor releases a version, and it
   has just the operations of a draft that was based on the version before.
 
@@ -110,7 +115,7 @@ pass a page's `next` as `?from=`. Send an `idempotency-key` header to retry a wr
   is at their station.
 - A scan lists exactly the steps left at that station and the open reworks, each once, in the
   wording of the version that each one names. Steps are in the order that they're to be done, and
-  reworks in the order that they were ordered.
+  reworks in the order that the unit first had their operations.
 - Rework is only for an operation that has been recorded, and takes the wording of the unit's
   version when it's ordered.
 - A switch succeeds exactly when some order and choice of allowed stations ahead lets the unit keep

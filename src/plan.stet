@@ -41,16 +41,70 @@ spec fn Plan.lists(self, id: Text, needed: Text) -> Bool {
   @operations.get(id) is some(operation) and any other in operation.after { other == needed }
 }
 
-// Each id is a prerequisite of the one before it.
-spec fn Plan.is_chain(self, ids: [Text]) -> Bool {
-  every i in 1..ids.size { @lists(ids[i - 1], ids[i]) }
+spec data Chain { ids: List<Text> }
+
+// The chain leads from `first` to `last`, and each id is a prerequisite of the one before it.
+spec fn Plan.links(self, chain: Chain, first: Text, last: Text) -> Bool {
+  ids = chain.ids
+  ids.size >= 2
+    and ids[0] == first
+    and ids[ids.size - 1] == last
+    and every i in 1..ids.size { @lists(ids[i - 1], ids[i]) }
 }
 
 // `needed` is one of the operation's prerequisites, or one of theirs, however far back.
 pub spec fn Plan.depends_on(self, id: Text, needed: Text) -> Bool {
-  any ids: List<Text> {
-    ids.size >= 2 and ids[0] == id and ids[ids.size - 1] == needed and @is_chain(ids)
+  any chain: Chain { @links(chain, id, needed) }
+}
+
+// An operation depends on what it lists, and on what those depend on.
+proof fn Plan.follow_one_link(self, id: Text, needed: Text) {
+  claim @depends_on(id, needed) == any next: Text {
+    @lists(id, next) and (next == needed or @depends_on(next, needed))
   }
+
+  prove if @lists(id, needed) { @links(Chain { ids: [id, needed] }, id, needed) }
+  prove every next: Text, chain: Chain {
+    if @lists(id, next) and @links(chain, next, needed) { @depends_on(id, needed) }
+  } by {
+    prove @links(Chain { ids: [id] + chain.ids }, id, needed)
+  }
+
+  prove every chain: Chain {
+    if @links(chain, id, needed) {
+      @lists(id, chain.ids[1]) and (chain.ids[1] == needed or @depends_on(chain.ids[1], needed))
+    }
+  } by {
+    prove chain.ids.size == 2 or @links(Chain { ids: chain.ids[1..] }, chain.ids[1], needed)
+  }
+}
+
+// The operations that depend on any of these.
+pub fn Plan.dependents_of(self, ids: Set<Text>) -> Set<Text> {
+  claim every id: Text {
+    result.has(id) == any needed in ids { @depends_on(id, needed) }
+  }
+
+  // Prerequisites are listed first, so one pass finds them all.
+  var found = Set<Text>()
+  for id, operation in @operations {
+    invariant every other: Text {
+      found.has(other)
+        == (not _rest.has(other) and any needed in ids { @depends_on(other, needed) })
+    }
+
+    prove every needed in operation.after { not _rest.has(needed) and needed != id }
+    prove every needed: Text {
+      @depends_on(id, needed)
+        == any next in operation.after { next == needed or @depends_on(next, needed) }
+    } by {
+      @follow_one_link(id, needed)
+    }
+
+    if operation.after.any(needed => ids.has(needed) or found.has(needed)) { found.add(id) }
+  }
+
+  found
 }
 
 pub table Flaw         | words: Literal {

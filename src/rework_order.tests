@@ -1,5 +1,6 @@
 // Work has to wait for the rework of anything that it depends on.
 import json
+import tasks
 import server/scenarios { kill, start }
 import ./plan { Operation, Prerequisites }
 import ./samples { operation }
@@ -108,5 +109,44 @@ test "prerequisites come from the unit's version, and not from a step's wording"
     expect record(crew, "steps", 4) == "409 rework_first"
     expect record(crew, "reworks", 1) == "204"
     expect record(crew, "steps", 4) == "204"
+  })
+}
+
+test "a step doesn't wait for a prerequisite that only its wording's version has" with scenarios {
+  with_server(() => {
+    crew = line_with_unit(built_through: 1, scanned_at: 2)
+    _ = order_rework(crew, "screw")
+    _ = draft_and_release(crew, 1, sealed_pump(cover_after: []))
+    expect record(crew, "steps", 4) == "204"
+  })
+}
+
+test "a unit that stays on its version keeps that version's prerequisites" with scenarios {
+  with_server(() => {
+    crew = line_with_unit(built_through: 1, scanned_at: 2)
+    _ = order_rework(crew, "screw")
+    impact = draft_and_release(crew, 1, [operation("cover", 2)])
+    expect rows(impact, "stays", ["serial"]) == ["P1"]
+    expect record(crew, "steps", 4) == "409 rework_first"
+  })
+}
+
+test "a cover that's recorded as its screw's rework is ordered comes first, or is refused"
+    with scenarios {
+  with_server(() => {
+    crew = line_with_unit(built_through: 1, scanned_at: 2)
+    (cover, recorded) = simulate(
+      only: [],
+      () => tasks.all(
+        () => {
+          _ = order_rework(crew, "screw")
+          crew.operator.get("/units/P1").json_at("steps.3")
+        },
+        () => record(crew, "steps", 4),
+      ),
+    )
+
+    expect recorded == if cover.contains(`"done"`) { "204" } else { "409 rework_first" }
+    expect crew.operator.get("/units/P1").json_at("steps.3") == cover
   })
 }

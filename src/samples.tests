@@ -26,6 +26,8 @@ pub fn pump() -> List<Operation> {
   ]
 }
 
+pub fn pump_plan() -> Plan { Plan(6, pump()) }
+
 // The screw has moved to station 2.
 pub fn pump_with_early_screw(take catch_up_at: CatchUpStations) -> List<Operation> {
   [
@@ -63,10 +65,12 @@ pub fn random_operations(edit rng: random.Rng) -> List<Operation> {
 
 // A unit on version 1 of `pump`, which has had all of its work up to and including this station.
 pub fn pump_after(last: Int) -> Unit {
-  var unit = Unit("pumps", Plan(6, pump()), 1)
+  var unit = Unit("pumps", pump_plan(), 1)
   for station in 1..=last {
     unit.scan(station)
-    for index in unit.sign_offs.size..unit.issued { unit.sign_off(index + 1, by_ann()) }
+    for index in unit.sign_offs.size..unit.issued {
+      unit.sign_off(pump_plan(), index + 1, by_ann())
+    }
   }
 
   unit

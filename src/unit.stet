@@ -72,6 +72,7 @@ pub table Refusal  | words: Literal {
   already_recorded | "That work has already been recorded."
   not_issued       | "No scan has issued that step."
   out_of_turn      | "An earlier step has to be recorded first."
+  rework_first     | "An operation that this work depends on has to be reworked first."
   not_done         | "Only an operation that the unit has had can be reworked."
   already_ordered  | "That operation is already waiting for rework."
   too_many_reworks | "The unit has been reworked too often."
@@ -134,6 +135,21 @@ pub fn Unit.versions_needed(self) -> List<Int> {
   versions
 }
 
+// The unit has the first operation before it ever has the second.
+pub spec fn Unit.had_before(self, first: Text, second: Text) -> Bool {
+  any i, step in @steps {
+    step.operation == first and every j in 0..=i { @steps[j].operation != second }
+  }
+}
+
+// The index of the step that has this operation.
+pub fn Unit.place_of(self, id: Str) -> Size {
+  claim result < @steps.size and @steps[result].operation == id
+  claim every i in 0..result { @steps[i].operation != id }
+
+  @steps.find_where(step => step.operation == id) else panic("only what a unit has had is reworked")
+}
+
 // Takes the unit off the line for good. Its record stays.
 pub fn Unit.scrap(edit self, stamp: Stamp) {
   claim succeeds == ((old @scrapped) is none)
@@ -165,10 +181,29 @@ pub fn Unit.scan(edit self, station: Station) {
   @reached = station
 }
 
-// Records that a step is done. Steps are numbered from 1.
-pub fn Unit.sign_off(edit self, number: Int, stamp: Stamp) {
+fn Unit.is_held_up(self, plan: Plan, id: Text) -> Bool {
+  claim result == must_wait(self, plan, id)
+
+  var waiting = Set<Text>()
+  for index, rework in @reworks {
+    invariant every other: Text {
+      waiting.has(other)
+        == any i in 0..index { @reworks[i].done is none and @reworks[i].operation == other }
+    }
+
+    if rework.done is none { waiting.add(rework.operation) }
+  }
+
+  not waiting.is_empty() and plan.dependents_of(waiting).has(id)
+}
+
+// Records that a step is done. Steps are numbered from 1, and `plan` is that of the unit's version.
+pub fn Unit.sign_off(edit self, plan: Plan, number: Int, stamp: Stamp) {
+  spec is_next = number == (old @sign_offs).size + 1 and number <= old @issued
   claim succeeds
-    == (@scrapped is none and number == (old @sign_offs).size + 1 and number <= @issued)
+    == (@scrapped is none
+      and is_next
+      and not must_wait(old self, plan, @steps[number - 1].operation))
   claim if fails { self == old self }
   claim if succeeds {
     @sign_offs == old @sign_offs + [stamp] and @steps[number - 1].station == @reached
@@ -180,6 +215,7 @@ pub fn Unit.sign_off(edit self, number: Int, stamp: Stamp) {
   if number < 1 or number > @issued { fail Refusal.not_issued }
   if number <= @sign_offs.size { fail Refusal.already_recorded }
   if number > @sign_offs.size + 1 { fail Refusal.out_of_turn }
+  if @is_held_up(plan, @steps[number - 1].operation) { fail Refusal.rework_first }
 
   @sign_offs.push(stamp)
 }
@@ -213,10 +249,14 @@ pub fn Unit.order_rework(edit self, operation: Str, reason: Str, stamp: Stamp) {
   @reworks.push(Rework { operation, version: @version, reason, ordered: stamp })
 }
 
-// Records that a rework is done. Reworks are numbered from 1.
-pub fn Unit.sign_off_rework(edit self, number: Int, stamp: Stamp) {
+// Records that a rework is done. Reworks are numbered from 1, and `plan` is that of the unit's
+// version.
+pub fn Unit.sign_off_rework(edit self, plan: Plan, number: Int, stamp: Stamp) {
   spec is_open = 1 <= number <= (old @reworks).size and (old @reworks)[number - 1].done is none
-  claim succeeds == (@scrapped is none and is_open)
+  claim succeeds
+    == (@scrapped is none
+      and is_open
+      and not must_wait(old self, plan, @reworks[number - 1].operation))
   claim if succeeds {
     @reworks == (old @reworks).with_item_at(number - 1, Rework {
       ..(old @reworks)[number - 1],
@@ -230,6 +270,7 @@ pub fn Unit.sign_off_rework(edit self, number: Int, stamp: Stamp) {
   if @is_scrapped() { fail Refusal.scrapped }
   if number < 1 or number > @reworks.size { fail Refusal.not_ordered }
   if @reworks[number - 1].done is not none { fail Refusal.already_recorded }
+  if @is_held_up(plan, @reworks[number - 1].operation) { fail Refusal.rework_first }
 
   @reworks[number - 1].done = stamp
 }

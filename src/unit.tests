@@ -1,13 +1,13 @@
-import ./samples { by_ann, pump, pump_after }
+import ./samples { by_ann, pump_after, pump_plan }
 
 test "a unit goes through every station in turn" {
-  var unit = Unit("pumps", Plan(6, pump()), 1)
+  var unit = Unit("pumps", pump_plan(), 1)
   expect unit.scan(2) fails :wrong_station
   unit.scan(1)
   unit.scan(1)
   expect unit.scan(2) fails :work_left
 
-  unit.sign_off(1, by_ann())
+  unit.sign_off(pump_plan(), 1, by_ann())
   expect unit.scan(3) fails :wrong_station
   unit.scan(2)
   expect unit.scan(1) fails :wrong_station
@@ -16,19 +16,23 @@ test "a unit goes through every station in turn" {
 test "steps are recorded once each, in order, after a scan" {
   plan = Plan(2, [samples.operation("a", 1), samples.operation("b", 1), samples.operation("c", 2)])
   var unit = Unit("pumps", plan, 1)
-  expect unit.sign_off(1, by_ann()) fails :not_issued
+  expect unit.sign_off(plan, 1, by_ann()) fails :not_issued
   unit.scan(1)
-  expect unit.sign_off(each(Int.min_value(), 0, 3, Int.max_value()), by_ann()) fails :not_issued
-  expect unit.sign_off(2, by_ann()) fails :out_of_turn
-  unit.sign_off(1, by_ann())
-  expect unit.sign_off(1, by_ann()) fails :already_recorded
+  expect unit.sign_off(
+    plan,
+    each(Int.min_value(), 0, 3, Int.max_value()),
+    by_ann(),
+  ) fails :not_issued
+  expect unit.sign_off(plan, 2, by_ann()) fails :out_of_turn
+  unit.sign_off(plan, 1, by_ann())
+  expect unit.sign_off(plan, 1, by_ann()) fails :already_recorded
 }
 
 test "a unit is finished once the last station's work is done" {
   var unit = pump_after(5)
   unit.scan(6)
   expect not unit.is_finished()
-  unit.sign_off(4, by_ann())
+  unit.sign_off(pump_plan(), 4, by_ann())
   expect unit.is_finished()
   expect unit.scan(7) fails :wrong_station
 }
@@ -39,11 +43,11 @@ test "only an operation that's done can be reworked, one order at a time" {
   expect unit.order_rework(each("motor", "cover", "paint"), "loose", by_ann()) fails :not_done
   unit.order_rework("base", "loose", by_ann())
   expect unit.order_rework("base", "loose", by_ann()) fails :already_ordered
-  expect unit.sign_off_rework(each(0, 2), by_ann()) fails :not_ordered
+  expect unit.sign_off_rework(pump_plan(), each(0, 2), by_ann()) fails :not_ordered
 
   waiting = copy unit
-  unit.sign_off_rework(1, by_ann())
-  expect unit.sign_off_rework(1, by_ann()) fails :already_recorded
+  unit.sign_off_rework(pump_plan(), 1, by_ann())
+  expect unit.sign_off_rework(pump_plan(), 1, by_ann()) fails :already_recorded
   expect unit.has_history_of(waiting)
   expect not waiting.has_history_of(unit) and not pump_after(3).has_history_of(unit)
 }
@@ -53,7 +57,7 @@ test "a finished unit can be reworked, up to 100 times" {
   for number in 1..=100 {
     unit.order_rework("screw", "loose", by_ann())
     expect not unit.is_finished()
-    unit.sign_off_rework(number, by_ann())
+    unit.sign_off_rework(pump_plan(), number, by_ann())
     expect unit.is_finished()
   }
 
@@ -65,7 +69,7 @@ fn busy_unit() -> Unit {
   var unit = pump_after(2)
   unit.scan(3)
   unit.order_rework("base", "loose", by_ann())
-  unit.sign_off_rework(1, by_ann())
+  unit.sign_off_rework(pump_plan(), 1, by_ann())
   unit.order_rework("base", "still loose", by_ann())
   unit
 }
@@ -123,42 +127,60 @@ test "a scrapped unit's record is final" {
 
 test "a rework keeps the wording of the unit's version when it was ordered" {
   var unit = pump_after(1)
-  unit.switch_to(Plan(6, pump()), 2)
+  unit.switch_to(pump_plan(), 2)
   unit.order_rework("base", "loose", by_ann())
-  unit.switch_to(Plan(6, pump()), 3)
+  unit.switch_to(pump_plan(), 3)
   expect (unit.steps[0].version, unit.reworks[0].version, unit.version) == (1, 2, 3)
 }
 
-test "a station's steps can be recorded during a rework, which still holds the unit" {
+test "a step can be recorded during a rework that it doesn't need, which still holds the unit" {
+  var unit = pump_after(4)
+  unit.scan(5)
+  unit.order_rework("motor", "loose", by_ann())
+  unit.sign_off(pump_plan(), 3, by_ann())
+  expect unit.scan(6) fails :work_left
+  unit.sign_off_rework(pump_plan(), 1, by_ann())
+  expect unit.scan(6) succeeds
+}
+
+test "a step waits for its prerequisite's rework, even if an earlier one was recorded" {
   var unit = busy_unit()
-  unit.sign_off(2, by_ann())
-  expect unit.scan(4) fails :work_left
-  unit.sign_off_rework(2, by_ann())
-  expect unit.scan(4) succeeds
+  expect unit.sign_off(pump_plan(), 2, by_ann()) fails :rework_first
+  unit.sign_off_rework(pump_plan(), 2, by_ann())
+  expect unit.sign_off(pump_plan(), 2, by_ann()) succeeds
+}
+
+test "a rework that's been recorded says so, even if it would now have to wait" {
+  var unit = pump_after(6)
+  unit.order_rework("cover", "loose", by_ann())
+  unit.sign_off_rework(pump_plan(), 1, by_ann())
+  unit.order_rework("base", "loose", by_ann())
+  expect unit.sign_off_rework(pump_plan(), 1, by_ann()) fails :already_recorded
+  expect unit.sign_off(pump_plan(), 4, by_ann()) fails :already_recorded
 }
 
 test "a scrapped unit refuses everything" {
   var unit = busy_unit()
   unit.scrap(by_ann())
   expect unit.scan(3) fails :scrapped
-  expect unit.sign_off(2, by_ann()) fails :scrapped
+  expect unit.sign_off(pump_plan(), 2, by_ann()) fails :scrapped
   expect unit.order_rework("base", "loose", by_ann()) fails :scrapped
-  expect unit.sign_off_rework(2, by_ann()) fails :scrapped
+  expect unit.sign_off_rework(pump_plan(), 2, by_ann()) fails :scrapped
   expect unit.scrap(by_ann()) fails :scrapped
 }
 
 test "a unit needs an old version until the last work in its wording is recorded" {
   var unit = pump_after(1)
   unit.order_rework("base", "loose", by_ann())
-  unit.switch_to(Plan(6, pump()), 2)
+  unit.switch_to(pump_plan(), 2)
   expect unit.versions_needed() == [2, 1]
-  unit.sign_off_rework(1, by_ann())
+  unit.sign_off_rework(pump_plan(), 1, by_ann())
   expect unit.versions_needed() == [2]
 
   unit.scan(2)
   unit.scan(3)
-  unit.switch_to(Plan(6, pump()), 3)
+  unit.switch_to(pump_plan(), 3)
   expect unit.versions_needed() == [3, 2]
-  unit.sign_off(2, by_ann())
+  unit.sign_off(pump_plan(), 2, by_ann())
   expect unit.versions_needed() == [3]
 }

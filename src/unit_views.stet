@@ -98,12 +98,17 @@ spec fn lists_steps_left(listed: [StepToDo], state: State, unit: Unit) -> Bool {
     }
 }
 
-// The same for the unit's open reworks.
+// The same for the unit's open reworks, which are in the order that it first had their operations.
 spec fn lists_reworks_left(listed: [ReworkToDo], state: State, unit: Unit) -> Bool {
   (every i, rework in unit.reworks {
     (rework.done is none) == any item in listed { item.number == i + 1 }
   })
-    and (every i in 1..listed.size { listed[i - 1].number < listed[i].number })
+    and (every i in 0..listed.size {
+      every j in 0..i {
+        listed[j].number != listed[i].number
+          and not unit.had_before(listed[i].operation, listed[j].operation)
+      }
+    })
     and every item in listed {
       unit.reworks.get(item.number - 1) is some(rework)
         and item.operation == rework.operation
@@ -132,6 +137,32 @@ pub fn WorkView.new(state: State, serial: Str, unit: Unit) -> WorkView {
     instruction = state.instruction(unit.line, version, operation)
     reworks.push(ReworkToDo { number: index + 1, operation, version, reason, instruction })
   }
+
+  // The steps are in an order that the unit's version allows, so the first rework never has to
+  // wait.
+  spec as_ordered = reworks
+  prove every i in 0..reworks.size {
+    every j in 0..i { reworks[j].number < reworks[i].number }
+  }
+
+  prove every i, rework in unit.reworks {
+    (rework.done is none) == any item in reworks { item.number == i + 1 }
+  }
+
+  reworks.sort_by(rework => unit.place_of(rework.operation))
+  prove every item in as_ordered { reworks.has(item) }
+  prove every item in reworks { as_ordered.has(item) }
+  prove every i in 0..reworks.size {
+    every j in 0..i { reworks[j].number != reworks[i].number }
+  }
+
+  prove every i in 0..reworks.size {
+    every j in 0..i {
+      not unit.had_before(reworks[i].operation, reworks[j].operation)
+    }
+  }
+
+  prove lists_reworks_left(reworks, state, unit)
 
   var steps = List<StepToDo>()
   for index in unit.sign_offs.size..unit.issued {

@@ -6,6 +6,7 @@ import server/rules
 import server/verbs { Verbs }
 import ./access
 import ./names { Name, Station }
+import ./plan { Plan }
 import ./stamp { Stamp }
 import ./state { database, State }
 import ./unit { Unit }
@@ -21,10 +22,20 @@ pub fn add_routes(edit router: http.Router<Text>) {
   router.write("POST /units/:serial/scrap", scrap)
 }
 
-// Saves an edit of a unit and returns the result, or fails with 409 if the unit refuses it.
-fn change_unit(edit state: State, serial: Str, change: fn(edit Unit) fails unit.Refusal) -> Unit {
+// Saves an edit of a unit and returns the result, or fails with 409 if the unit refuses it. The
+// edit is given the plan of the version that the unit is on.
+fn change_unit(
+  edit state: State,
+  serial: Str,
+  change: fn(edit Unit, Plan) fails unit.Refusal,
+) -> Unit {
   var changed = error.found(state.units.get(serial))
-  change(edit changed) catch refusal { fail error.conflict("{refusal.words}", code: "{refusal}") }
+  state.versions.read((changed.line, changed.version), version => {
+    change(edit changed, version.plan) catch refusal {
+      fail error.conflict("{refusal.words}", code: "{refusal}")
+    }
+  }) else panic("a version is never removed")
+
   state.units.put(serial, changed)
   changed
 }
@@ -77,14 +88,14 @@ fn scan_unit(edit state: State, serial: Str, station: Station) -> WorkView {
       and result.shows(state, serial, saved)
   }
 
-  arrived = change_unit(edit state, serial, it => it.scan(station))
+  arrived = change_unit(edit state, serial, (it, _) => it.scan(station))
   WorkView(state, serial, arrived)
 }
 
 fn record_step(caller: SignedIn<Text>, request: Request, serial: Str, number: Int) -> Response {
   database.write(request, caller, (state, tx) => {
     access.permit(tx, :build)
-    _ = change_unit(edit state, serial, it => it.sign_off(number, Stamp(tx)))
+    _ = change_unit(edit state, serial, (it, plan) => it.sign_off(plan, number, Stamp(tx)))
     http.empty(204)
   })
 }
@@ -98,8 +109,11 @@ data OrderedRework is Json { number: Int }
 fn order_rework(caller: SignedIn<Text>, request: Request, serial: Str, new: NewRework) -> Response {
   database.write(request, caller, (state, tx) => {
     access.permit(tx, :rework)
-    held =
-      change_unit(edit state, serial, it => it.order_rework(new.operation, new.reason, Stamp(tx)))
+    held = change_unit(
+      edit state,
+      serial,
+      (it, _) => it.order_rework(new.operation, new.reason, Stamp(tx)),
+    )
     check_not_overfull(state, held.line)  // Rework puts a finished unit back on its line.
     Created(OrderedRework { number: held.reworks.size }).respond()
   })
@@ -108,7 +122,7 @@ fn order_rework(caller: SignedIn<Text>, request: Request, serial: Str, new: NewR
 fn record_rework(caller: SignedIn<Text>, request: Request, serial: Str, number: Int) -> Response {
   database.write(request, caller, (state, tx) => {
     access.permit(tx, :build)
-    _ = change_unit(edit state, serial, it => it.sign_off_rework(number, Stamp(tx)))
+    _ = change_unit(edit state, serial, (it, plan) => it.sign_off_rework(plan, number, Stamp(tx)))
     http.empty(204)
   })
 }
@@ -116,7 +130,7 @@ fn record_rework(caller: SignedIn<Text>, request: Request, serial: Str, number: 
 fn scrap(caller: SignedIn<Text>, request: Request, serial: Str) -> Response {
   database.write(request, caller, (state, tx) => {
     access.permit(tx, :scrap)
-    _ = change_unit(edit state, serial, it => it.scrap(Stamp(tx)))
+    _ = change_unit(edit state, serial, (it, _) => it.scrap(Stamp(tx)))
     http.empty(204)
   })
 }
