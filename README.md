@@ -112,10 +112,13 @@ pass a page's `next` as `?from=`. Send an `idempotency-key` header to retry a wr
 **Proved of a unit, a scan and a release**
 - A unit moves one station at a time. A scan moves it on exactly when it isn't scrapped and its
   steps and reworks so far are all recorded. Steps are recorded once each, in order, while the unit
-  is at their station.
+  is at their station. The next step there, or an open rework, is refused only if the unit is
+  scrapped or the work depends on an open rework.
 - A scan lists exactly the steps left at that station and the open reworks, each once, in the
   wording of the version that each one names. Steps are in the order that they're to be done, and
   reworks in the order that the unit first had their operations.
+- The first thing that a scan lists, reworks before steps, can be recorded. A scan lists nothing
+  only if the unit has nothing left to do there.
 - Rework is only for an operation that has been recorded, and takes the wording of the unit's
   version when it's ordered.
 - A switch succeeds exactly when some order and choice of allowed stations ahead lets the unit keep

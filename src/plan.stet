@@ -58,7 +58,7 @@ pub spec fn Plan.depends_on(self, id: Text, needed: Text) -> Bool {
 }
 
 // An operation depends on what it lists, and on what those depend on.
-proof fn Plan.follow_one_link(self, id: Text, needed: Text) {
+pub proof fn Plan.follow_one_link(self, id: Text, needed: Text) {
   claim @depends_on(id, needed) == any next: Text {
     @lists(id, next) and (next == needed or @depends_on(next, needed))
   }

@@ -34,6 +34,25 @@ pub spec fn is_in_order(steps: [Step], plan: Plan) -> Bool {
   }
 }
 
+// In steps that are in order, all that a step depends on comes before it.
+pub proof fn dependencies_come_first(steps: [Step], plan: Plan, at: Int, needed: Text) {
+  require is_in_order(steps, plan), 0 <= at < steps.size
+  claim if plan.depends_on(steps[at].operation, needed) {
+    any earlier in 0..at { steps[earlier].operation == needed }
+  }
+
+  decreases at
+
+  plan.follow_one_link(steps[at].operation, needed)
+  prove every earlier in 0..at {
+    if plan.depends_on(steps[earlier].operation, needed) {
+      any j in 0..earlier { steps[j].operation == needed }
+    }
+  } by {
+    dependencies_come_first(steps, plan, earlier, needed)
+  }
+}
+
 // The unit never has to go back up the line.
 pub spec fn only_moves_forward(steps: [Step]) -> Bool {
   every i in 1..steps.size { steps[i - 1].station <= steps[i].station }

@@ -197,13 +197,16 @@ fn Unit.is_held_up(self, plan: Plan, id: Text) -> Bool {
   not waiting.is_empty() and plan.dependents_of(waiting).has(id)
 }
 
+pub spec fn Unit.can_sign_off(self, plan: Plan, number: Int) -> Bool {
+  @scrapped is none
+    and number == @sign_offs.size + 1
+    and number <= @issued
+    and not must_wait(self, plan, @steps[number - 1].operation)
+}
+
 // Records that a step is done. Steps are numbered from 1, and `plan` is that of the unit's version.
 pub fn Unit.sign_off(edit self, plan: Plan, number: Int, stamp: Stamp) {
-  spec is_next = number == (old @sign_offs).size + 1 and number <= old @issued
-  claim succeeds
-    == (@scrapped is none
-      and is_next
-      and not must_wait(old self, plan, @steps[number - 1].operation))
+  claim succeeds == (old self).can_sign_off(plan, number)
   claim if fails { self == old self }
   claim if succeeds {
     @sign_offs == old @sign_offs + [stamp] and @steps[number - 1].station == @reached
@@ -249,14 +252,17 @@ pub fn Unit.order_rework(edit self, operation: Str, reason: Str, stamp: Stamp) {
   @reworks.push(Rework { operation, version: @version, reason, ordered: stamp })
 }
 
+pub spec fn Unit.can_sign_off_rework(self, plan: Plan, number: Int) -> Bool {
+  @scrapped is none
+    and @reworks.get(number - 1) is some(rework)
+    and rework.done is none
+    and not must_wait(self, plan, rework.operation)
+}
+
 // Records that a rework is done. Reworks are numbered from 1, and `plan` is that of the unit's
 // version.
 pub fn Unit.sign_off_rework(edit self, plan: Plan, number: Int, stamp: Stamp) {
-  spec is_open = 1 <= number <= (old @reworks).size and (old @reworks)[number - 1].done is none
-  claim succeeds
-    == (@scrapped is none
-      and is_open
-      and not must_wait(old self, plan, @reworks[number - 1].operation))
+  claim succeeds == (old self).can_sign_off_rework(plan, number)
   claim if succeeds {
     @reworks == (old @reworks).with_item_at(number - 1, Rework {
       ..(old @reworks)[number - 1],

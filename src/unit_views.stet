@@ -1,8 +1,10 @@
 // What callers are shown of a unit.
 import json { Json }
+import ./plan { Plan }
+import ./routing { has_each_once, is_in_order }
 import ./stamp { Stamp }
 import ./state { State }
-import ./unit { Rework, Unit }
+import ./unit { Rework, Unit, is_clear }
 
 // A unit's whole record.
 pub data UnitView {
@@ -124,6 +126,43 @@ pub spec fn WorkView.shows(self, state: State, serial: Str, unit: Unit) -> Bool 
     and @station == unit.reached
     and lists_steps_left(@steps, state, unit)
     and lists_reworks_left(@reworks, state, unit)
+}
+
+// The first thing listed can be recorded, and nothing is listed only if there's nothing left to do.
+pub spec fn WorkView.shows_a_way_on(self, unit: Unit, plan: Plan) -> Bool {
+  if @reworks.size > 0 {
+    unit.can_sign_off_rework(plan, @reworks[0].number)
+  } else if @steps.size > 0 {
+    unit.can_sign_off(plan, @steps[0].number)
+  } else {
+    is_clear(unit)
+  }
+}
+
+pub proof fn no_unit_is_stuck(view: WorkView, state: State, serial: Str, unit: Unit, plan: Plan) {
+  require view.shows(state, serial, unit), unit.scrapped is none
+  require has_each_once(unit.steps, plan), is_in_order(unit.steps, plan)
+
+  about view.shows(state, serial, unit), view.shows_a_way_on(unit, plan)
+  claim view.shows_a_way_on(unit, plan)
+
+  if view.reworks.size > 0 {
+    first = view.reworks[0].operation
+    if unit.steps.find_where(step => step.operation == first) is some(at) {
+      prove every rework in unit.reworks {
+        if plan.depends_on(first, rework.operation) { unit.had_before(rework.operation, first) }
+      } by {
+        routing.dependencies_come_first(unit.steps, plan, at, rework.operation)
+      }
+    } else {
+      prove every rework in unit.reworks { not plan.depends_on(first, rework.operation) } by {
+        plan.follow_one_link(first, rework.operation)
+      }
+    }
+  } else if view.steps.size > 0 {
+    prove any item in view.steps { item.number == unit.sign_offs.size + 1 }
+    prove every i in 0..view.steps.size { view.steps[0].number <= view.steps[i].number }
+  }
 }
 
 pub fn WorkView.new(state: State, serial: Str, unit: Unit) -> WorkView {

@@ -88,6 +88,13 @@ fn scan_unit(edit state: State, serial: Str, station: Station) -> WorkView {
       and result.shows(state, serial, saved)
   }
 
+  // They can always go on by doing the first thing that they're shown.
+  claim if succeeds and (old state).is_valid() {
+    state.units.row(serial) is some(saved)
+      and state.versions.row((saved.line, saved.version)) is some(version)
+      and result.shows_a_way_on(saved, version.plan)
+  }
+
   arrived = change_unit(edit state, serial, (it, _) => it.scan(station))
   WorkView(state, serial, arrived)
 }
