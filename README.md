@@ -73,7 +73,7 @@ Anyone who is signed in may read. A supervisor may also do what an operator does
 | `GET /lines/:line/drafts`, `…/drafts/:id` | | | Lists the drafts, or shows one |
 | `DELETE /lines/:line/drafts/:id` | engineer | | Discards a draft |
 | `GET /lines/:line/drafts/:id/impact` | | | Says what a release would do to each unit now |
-| `POST /lines/:line/drafts/:id/release` | supervisor | | Releases it, and says what that did to each unit |
+| `POST /lines/:line/drafts/:id/release` | supervisor | | Releases someone else's draft, and says what that did to each unit |
 | `GET /lines/:line/versions`, `…/versions/:number` | | | Lists the versions or shows one, with `units_needing` it |
 | `POST /lines/:line/units` | operator | `serial` | Starts a unit on the current version |
 | `GET /units/:serial` | | | Shows a unit's steps and reworks, and who recorded each |
@@ -108,6 +108,8 @@ pass a page's `next` as `?from=`. Send an `idempotency-key` header to retry a wr
   version that the unit is on, has an open rework.
 - Only an engineer adds a draft, and nobody edits one. Only a supervisor releases a version, and it
   has just the operations of a draft that was based on the version before.
+- A new version never names the same account as its drafter and its releaser. That those names are
+  the callers' is only tested.
 
 **Proved of a unit, a scan and a release**
 - A unit moves one station at a time. A scan moves it on exactly when it isn't scrapped and its

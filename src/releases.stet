@@ -99,8 +99,13 @@ fn release(caller: SignedIn<Text>, request: Request, line: Str, id: Str) -> Resp
     draft = releasable_draft(state, line, id)
     number = draft.based_on + 1
     Draft { note, drafted, plan, .. } = draft
+    released = Stamp(tx)
+    if released.by == drafted.by {
+      fail error.forbidden("Another supervisor has to release your draft.", code: "own_draft")
+    }
+
     state.drafts.remove((line, id))
-    state.versions.insert((line, number), Version { note, drafted, released: Stamp(tx), plan })
+    state.versions.insert((line, number), Version { note, drafted, released, plan })
     serials = state.serials_on(line)
     Created(switch_units(edit state, line, serials, number, plan)).respond()
   })

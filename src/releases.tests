@@ -3,8 +3,8 @@ import server/scenarios
 import ./names { Station }
 import ./samples { pump, pump_with_early_screw }
 import ./scenes {
-  Crew, build, scan_at, start_unit, draft_path, open_line, post_draft, draft_and_release,
-  with_server,
+  Crew, build, scan_at, start_unit, draft_path, open_line, post_draft, draft_and_release, hire,
+  hire_crew, logged_in, with_server,
 }
 
 test "an old version can still be read after a new one is released" with scenarios {
@@ -49,6 +49,43 @@ test "an engineer can't release their own draft, and nobody can release it twice
     expect crew.engineer.post("{path}/release", "").status() == 403
     expect crew.supervisor.post("{path}/release", "").status() == 201
     expect crew.supervisor.post("{path}/release", "").status() == 404
+  })
+}
+
+test "an engineer who is made a supervisor needs another to release their draft" with scenarios {
+  spelling = each("eve", "EVE")
+  with_server(() => {
+    var crew = open_line(stations: 3)
+    operations = [samples.operation("screw", 1)]
+    _ = draft_and_release(crew, 0, operations)
+    _ = start_unit(crew, "P1")
+    crew.engineer = hire(logged_in("admin"), "eve", :engineer)
+    path = draft_path(crew, 1, operations)
+    scenarios.start([])
+
+    eve = hire(logged_in("admin"), spelling, :supervisor)
+    expect eve.get("{path}/impact").status() == 200
+    refused = eve.post("{path}/release", "")
+    expect (refused.status(), refused.text_at("error")) == (403, "own_draft")
+    expect eve.get("/lines/pumps/drafts").int_at("drafts.size") == 1
+    expect eve.get("/lines").int_at("items.0.version") == 1
+    expect eve.get("/units/P1").int_at("version") == 1
+
+    expect crew.supervisor.post("{path}/release", "").status() == 201
+  })
+}
+
+test "a release's other refusals come before the one for its author" with scenarios {
+  with_server(() => {
+    crew = open_line()
+    path = draft_path(crew, 0, pump())
+    expect crew.engineer.post("{path}/release", "").text_at("error") == "not_allowed"
+
+    // They can release what someone else wrote, which leaves their own draft stale.
+    others = draft_path(hire_crew("night"), 0, pump())
+    promoted = hire(logged_in("admin"), "day-engineer", :supervisor)
+    expect promoted.post("{others}/release", "").status() == 201
+    expect promoted.post("{path}/release", "").text_at("error") == "stale_draft"
   })
 }
 

@@ -191,6 +191,14 @@ pub State is saved_state.Stored {
     kept_by_supervisor = tx.keeps_rule("only a supervisor releases a version", by_supervisor)
     proved require kept_by_supervisor
 
+    by_two_people = versions.all_changes(before.versions, (_, was, now) => {
+      version = now else return true
+      was is not none or version.released.by != version.drafted.by
+    })
+
+    kept_by_two_people = tx.keeps_rule("nobody releases their own draft", by_two_people)
+    proved require kept_by_two_people
+
     versions_stay = versions.all_old_rows(before.versions, _ => false)
     kept_versions_stay = tx.keeps_rule("a version is never changed or removed", versions_stay)
     proved require kept_versions_stay

@@ -7,7 +7,8 @@ fn a_draft() -> Draft {
 }
 
 fn a_version() -> Version {
-  Version { note: "", drafted: by_ann(), released: by_ann(), plan: Plan(6, pump()) }
+  drafted = Stamp { ..by_ann(), by: "eve" }
+  Version { note: "", drafted, released: by_ann(), plan: Plan(6, pump()) }
 }
 
 fn factory() -> State {
@@ -51,6 +52,16 @@ test "only a supervisor releases a version" {
   (rule, role) = ("only a supervisor releases a version", each(access.Role.all))
   added = broken_by(role, state => state.versions.insert(("pumps", 2), a_version()))
   expect if role is :supervisor { added is none } else { added == rule }
+}
+
+test "nobody releases their own draft, though a version that was released so stays valid" {
+  (rule, own) = ("nobody releases their own draft", Version { ..a_version(), drafted: by_ann() })
+  expect broken_by(:supervisor, state => state.versions.insert(("pumps", 2), own)) == rule
+
+  var state = factory()
+  state.versions.put(("pumps", 1), own)
+  expect broken_in(state, :supervisor, it => it.versions.insert(("pumps", 2), a_version())) is none
+  expect broken_in(state, :operator, it => it.units.put("P1", pump_after(5))) is none
 }
 
 test "a version is never changed or removed" {
