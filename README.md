@@ -22,7 +22,7 @@ It listens on `HOST` and `PORT` (127.0.0.1:8080), and keeps its data in the fold
 
 `ADMIN_PASSWORD` only counts the first time that its name is used. If an admin's password is lost or
 has leaked, have another admin reset or disable the account. If there's none, restart with a new
-`ADMIN_NAME` to add one.
+`ADMIN_NAME` to add one. Then look through `GET /people` for accounts that you don't know.
 
 This moves a screw from station 5 to station 2 while a unit is at station 3:
 
@@ -60,11 +60,13 @@ call $oli POST /units/P1/steps/1/done
 
 ## Routes
 
-Anyone who is signed in may read. A supervisor may also do what an operator does.
+Anyone who is signed in may read, but only an admin lists accounts. A supervisor may also do what an
+operator does.
 
 | Route | Who | Body | What it does |
 |-|-|-|-|
 | `POST /login`, `POST /logout` | | `name`, `password` | Starts a session and returns its `token`, or ends one |
+| `GET /people` | admin | | Lists every account's `name`, `role` and `is_disabled` |
 | `PUT /people/:name` | admin | `role`, `password` | Adds an account, or resets one |
 | `DELETE /people/:name` | admin | | Disables an account |
 | `POST /lines` | engineer | `name`, `stations` | Adds a line |
@@ -90,8 +92,8 @@ prerequisites, and `catch_up_at` names later stations that can do it for a unit 
 Do the work in the order that a scan lists it, reworks first. Work that depends on an open rework is
 still listed, but recording it gets 409 `rework_first`.
 
-A refusal looks like `{"error": "work_left", "message": "…"}`. Lines and versions come in pages:
-pass a page's `next` as `?from=`. Send an `idempotency-key` header to retry a write safely.
+A refusal looks like `{"error": "work_left", "message": "…"}`. Accounts, lines and versions come in
+pages: pass a page's `next` as `?from=`. Send an `idempotency-key` header to retry a write safely.
 
 ## How it's checked
 
@@ -151,6 +153,7 @@ pass a page's `next` as `?from=`. Send an `idempotency-key` header to retry a wr
   can do it.
 - The checks on a draft, and the other limits and permissions, such as that only a supervisor orders
   rework or scraps a unit.
+- Only an admin can list the accounts, and each is listed once.
 - Anyone's access can be ended, and one admin is always left. A password isn't sent back, logged or
   written to disk.
 - A release is all or nothing and recorded work is kept, through crashes, disk faults and requests

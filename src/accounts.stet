@@ -6,10 +6,12 @@ import server/members
 import server/saved_state { Tx }
 import server/verbs { Verbs }
 import ./access { Role }
+import ./paging { Page, Paging }
 import ./state { database }
 
 pub fn add_routes(edit router: http.Router<Text>) {
   router.write("POST /logout", log_out)
+  router.read("GET /people", list)
   router.write("DELETE /people/:name", shut_out)
 
   // These hash a password, so they get a longer time limit.
@@ -26,6 +28,19 @@ fn log_in(_: Anyone<NoLimit>, request: Request) -> Response {
 
 fn log_out(caller: SignedIn<Text>, request: Request) -> Response {
   members.log_out(request, caller, database)
+}
+
+data PersonView is Json { name: Text, role: Role, is_disabled: Bool }
+
+fn PersonView.new(member: members.Member) -> PersonView {
+  role = Role.all.first_where(it => it.number == member.role)
+    else panic("an account has one of our roles")
+  PersonView { name: member.name, role, is_disabled: member.disabled }
+}
+
+fn list(_: Staff<Text>, wanted: Paging) -> Page<PersonView> {
+  page = database.members().list(wanted.from, wanted.limit)
+  Page { items: page.items.map(member => PersonView(member)), next: page.next }
 }
 
 // An admin manages every account but their own, so anyone's access can be ended and one admin is

@@ -134,6 +134,79 @@ test "a session doesn't keep a role that was taken away, or outlast signing out"
   })
 }
 
+// Follows `next` through the list of accounts, and returns each page's items as JSON.
+fn pages_of_people(admin: TestClient, limit: Int) -> List<List<Text>> {
+  var pages = List<List<Text>>(), from = ""
+  loop {
+    reply = admin.get("/people?limit={limit}&from={from}")
+    pages.push(List.filled_by(reply.int_at("items.size"), index => reply.json_at("items.{index}")))
+    from = json.parse(reply.body).at("next").opt_text() else return pages
+  }
+}
+
+test "an admin can find the accounts that one who was shut out added" with scenarios {
+  with_server(() => {
+    admin = logged_in("admin")
+    _ = hire(admin, "eve", :engineer)
+    _ = hire(admin, "sam", :supervisor)
+    _ = hire(hire(admin, "ann", :admin), "extra", :supervisor)
+    expect admin.delete("/people/ann").status() == 204
+
+    expect pages_of_people(admin, 2) == [
+      [
+        `{"name":"admin","role":"admin","is_disabled":false}`,
+        `{"name":"eve","role":"engineer","is_disabled":false}`,
+      ],
+      [
+        `{"name":"sam","role":"supervisor","is_disabled":false}`,
+        `{"name":"ann","role":"admin","is_disabled":true}`,
+      ],
+      [`{"name":"extra","role":"supervisor","is_disabled":false}`],
+    ]
+  })
+}
+
+test "only an admin can list the accounts" with scenarios {
+  role = each(Role.all)
+  with_server(() => {
+    expect anonymous().get("/people").status() == 401
+    expect hire(logged_in("admin"), "ann", role).get("/people").status()
+      == if role is :admin { 200 } else { 403 }
+  })
+}
+
+test "every account is listed once, whatever its name and wherever it came from" with scenarios {
+  limit = each(1, 4, 200)
+  with_server(() => {
+    _ = hire(logged_in("admin"), "Ann+1@example.com", :operator)
+    _ = hire(logged_in("admin"), "a&b=c", :engineer)
+    _ = hire(logged_in("admin"), "A&B=C", :supervisor)
+    start(["ADMIN_NAME=boss@example.com", "ADMIN_PASSWORD=boss's password"])
+
+    pages = pages_of_people(logged_in("admin"), limit)
+    expect pages.size == Int(4).ceil_div(limit)
+    expect pages.join([]) == [
+      `{"name":"admin","role":"admin","is_disabled":false}`,
+      `{"name":"Ann+1@example.com","role":"operator","is_disabled":false}`,
+      `{"name":"a&b=c","role":"supervisor","is_disabled":false}`,
+      `{"name":"boss@example.com","role":"admin","is_disabled":false}`,
+    ]
+  })
+}
+
+test "accounts take the same bad limits and cursors as lines do" with scenarios {
+  with_server(() => {
+    admin = logged_in("admin")
+    expect hire(admin, "eve", :engineer).post("/lines", new_line).status() == 201
+    for path in ["/lines", "/people"] {
+      for limit in [0, 201] { expect admin.get("{path}?limit={limit}").status() == 400 }
+      for from in ["0", "eve", "zzzz", "%00%C3%A9"] {
+        expect admin.get("{path}?from={from}").body == admin.get(path).body
+      }
+    }
+  })
+}
+
 fn set_password(admin: TestClient, password: Str) -> Reply {
   admin.put("/people/ann", json.object().put("password", password).put("role", "engineer").finish())
 }

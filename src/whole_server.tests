@@ -44,6 +44,9 @@ fn set_up_shift(name: Str) -> Customer {
       (supervisor, "POST PUT DELETE /* except {supervisors_may}"),
       (engineer, "POST PUT DELETE /* except {engineers_may}"),
       (admin, "POST PUT DELETE /* except /login /logout /people/*"),
+      (operator, "GET /people"),
+      (supervisor, "GET /people"),
+      (engineer, "GET /people"),
     ],
   }
 }
