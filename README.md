@@ -20,6 +20,10 @@ Build it with `stet build`, and start it with a name and password for its admin:
 
 It listens on `HOST` and `PORT` (127.0.0.1:8080), and keeps its data in the folder `DATA` (data).
 
+Drafts and versions are also kept in memory, and engineers have no quota. One of 50 short operations
+takes about 30 KB, and the largest takes about 1.7 MB, so about 300 of those fill a server of 512 MB.
+Discarding a draft frees its memory, but versions are kept for good.
+
 `ADMIN_PASSWORD` only counts the first time that its name is used. If an admin's password is lost or
 has leaked, have another admin reset or disable the account. If there's none, restart with a new
 `ADMIN_NAME` to add one. Then look through `GET /people` for accounts that you don't know.
@@ -89,6 +93,13 @@ operator does.
 A draft lists its operations in the order that a new unit has them. `after` names an operation's
 prerequisites, and `catch_up_at` names later stations that can do it for a unit that missed it.
 
+**Engineers: `after` is all that a release knows of the order.** A catch-up can be put under a cover
+that's already on, unless the cover lists it in `after`.
+
+A unit's steps, and not its `version`, tell how it was built. Each step names the version whose
+wording it had. A finished unit that's back for rework switches like any other, so it can show a
+version that none of its steps were done under.
+
 Do the work in the order that a scan lists it, reworks first. Work that depends on an open rework is
 still listed, but recording it gets 409 `rework_first`.
 
@@ -149,6 +160,7 @@ pages: pass a page's `next` as `?from=`. Send an `idempotency-key` header to ret
 - Random runs of two lines, with releases, rework, scrapping and restarts, agree with a plain model
   on scans, refusals, units' records, a release's lists and `units_needing`. A release does what
   the preview said, if no unit has moved.
+- Which refusal is given when several apply.
 - A new unit has the operations in the order listed, and a catch-up goes to the first station that
   can do it.
 - The checks on a draft, and the other limits and permissions, such as that only a supervisor orders
