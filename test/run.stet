@@ -1,5 +1,5 @@
-// Runs the built server at its limits: the largest plan is revised while its line is full, and the
-// server is then killed.
+// Runs the built server at its limits: the largest plan is revised while its line is full, the
+// server is killed, and a unit then has as many reworks as it can.
 import error
 import exec
 import json { Json }
@@ -22,6 +22,7 @@ const password = "a long password"
 const stations = 100
 const operations = 250
 const units = 500
+const reworks = 100
 
 // Starts the server, and waits until it says that it's ready.
 fn start() -> exec.Child {
@@ -118,6 +119,40 @@ fn fill_line(operator: web.Client) {
   panic("a full line took another unit")
 }
 
+// Orders the reworks of a finished unit last to first, and then does them as the scan says.
+fn rework(supervisor: web.Client, serial: Str) {
+  numbers = List.filled_by(reworks, back => operations - 2 - 2 * back)
+  for number in numbers {
+    order = json.object().put("operation", long_name(number)).put("reason", "x".repeat(200))
+    _ = post(supervisor, "/units/{serial}/reworks", order.finish())
+  }
+
+  scan = json.object().put("station", stations).finish()
+  listed = post(supervisor, "/units/{serial}/scan", scan)
+    .at("reworks")
+    .items()
+    .map(it => it.at("number").int())
+  if listed != List.filled_by(reworks, index => reworks - index) {
+    panic("the reworks should be listed in the order that they were built")
+  }
+
+  for number in listed {
+    if number > 1 and record_rework(supervisor, serial, 1) { panic("the last rework didn't wait") }
+    if not record_rework(supervisor, serial, number) { panic("the first rework was refused") }
+  }
+}
+
+// Returns false if it's refused.
+fn record_rework(client: web.Client, serial: Str, number: Int) -> Bool {
+  _ = client.request("/units/{serial}/reworks/{number}/done", web.Request {
+    method: "POST",
+  }) catch error.Error { code: "409", .. } {
+    return false
+  }
+
+  true
+}
+
 fn main() {
   url = settings.url("URL") else panic("URL isn't set")
   var server = start()
@@ -148,6 +183,8 @@ fn main() {
   if work.size != operations or Set.of(work).size != operations {
     panic("an operation was missed or repeated")
   }
+
+  rework(supervisor, long_name(0))
 
   // On Windows, :term is a kill.
   stopped = exec.stop(server, :term, 10s)
