@@ -45,10 +45,10 @@ None.
 - Rework is for an operation that the unit has had. It's done where the unit is, in the wording of
   the unit's version when it was ordered, and the unit can't move on until it's recorded. Work
   that depends on the reworked operation isn't repeated unless that's ordered too.
-- A step or a rework gets 409 `rework_first`, if nothing else refuses it, while a prerequisite of its
-  operation has an open rework, however far back. The prerequisites are those of the version that
-  the unit is on, whatever the work's wording. Other work can be recorded meanwhile, though steps
-  still go in turn. A record that was made out of order before this rule stays valid.
+- A step or a rework gets 409 `rework_first`, if nothing else refuses it, while a prerequisite of
+  its operation has an open rework, however far back. The prerequisites are those of the version
+  that the unit is on, whatever the work's wording. Other work can be recorded meanwhile, though
+  steps still go in turn. A record that was made out of order before this rule stays valid.
 - A scan lists open reworks in the order that the unit first had their operations, and lists even
   the steps that have to wait. Reworks are numbered, and listed in a unit's record, as ordered.
 - Rework puts a finished unit back on its line, where a release switches it like any other. A

@@ -21,8 +21,8 @@ Build it with `stet build`, and start it with a name and password for its admin:
 It listens on `HOST` and `PORT` (127.0.0.1:8080), and keeps its data in the folder `DATA` (data).
 
 Drafts and versions are also kept in memory, and engineers have no quota. One of 50 short operations
-takes about 30 KB, and the largest takes about 1.7 MB, so about 300 of those fill a server of 512 MB.
-Discarding a draft frees its memory, but versions are kept for good.
+takes about 30 KB, and the largest takes about 1.7 MB, so about 300 of those fill a server of
+512 MB. Discarding a draft frees its memory, but versions are kept for good.
 
 `ADMIN_PASSWORD` only counts the first time that its name is used. If an admin's password is lost or
 has leaked, have another admin reset or disable the account. If there's none, restart with a new

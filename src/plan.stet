@@ -41,6 +41,7 @@ spec fn Plan.lists(self, id: Text, needed: Text) -> Bool {
   @operations.get(id) is some(operation) and any other in operation.after { other == needed }
 }
 
+// A spec's list can be any length, so a chain can always take another link.
 spec data Chain { ids: List<Text> }
 
 // The chain leads from `first` to `last`, and each id is a prerequisite of the one before it.

@@ -139,6 +139,8 @@ pub spec fn WorkView.shows_a_way_on(self, unit: Unit, plan: Plan) -> Bool {
   }
 }
 
+// The unit's steps are in an order that its version allows, so the earliest open rework depends on
+// no other.
 pub proof fn no_unit_is_stuck(view: WorkView, state: State, serial: Str, unit: Unit, plan: Plan) {
   require view.shows(state, serial, unit), unit.scrapped is none
   require has_each_once(unit.steps, plan), is_in_order(unit.steps, plan)
@@ -154,19 +156,12 @@ pub proof fn no_unit_is_stuck(view: WorkView, state: State, serial: Str, unit: U
       } by {
         routing.dependencies_come_first(unit.steps, plan, at, rework.operation)
       }
-    } else {
-      prove every rework in unit.reworks { not plan.depends_on(first, rework.operation) } by {
-        plan.follow_one_link(first, rework.operation)
-      }
     }
-  } else if view.steps.size > 0 {
-    prove any item in view.steps { item.number == unit.sign_offs.size + 1 }
-    prove every i in 0..view.steps.size { view.steps[0].number <= view.steps[i].number }
   }
 }
 
-pub fn WorkView.new(state: State, serial: Str, unit: Unit) -> WorkView {
-  claim result.shows(state, serial, unit)
+fn reworks_to_do(state: State, unit: Unit) -> List<ReworkToDo> {
+  claim lists_reworks_left(result, state, unit)
 
   var reworks = List<ReworkToDo>()
   for index, rework in unit.reworks {
@@ -177,8 +172,6 @@ pub fn WorkView.new(state: State, serial: Str, unit: Unit) -> WorkView {
     reworks.push(ReworkToDo { number: index + 1, operation, version, reason, instruction })
   }
 
-  // The steps are in an order that the unit's version allows, so the first rework never has to
-  // wait.
   spec as_ordered = reworks
   prove every i in 0..reworks.size {
     every j in 0..i { reworks[j].number < reworks[i].number }
@@ -201,8 +194,13 @@ pub fn WorkView.new(state: State, serial: Str, unit: Unit) -> WorkView {
     }
   }
 
-  prove lists_reworks_left(reworks, state, unit)
+  reworks
+}
 
+pub fn WorkView.new(state: State, serial: Str, unit: Unit) -> WorkView {
+  claim result.shows(state, serial, unit)
+
+  reworks = reworks_to_do(state, unit)
   var steps = List<StepToDo>()
   for index in unit.sign_offs.size..unit.issued {
     step = unit.steps[index]
