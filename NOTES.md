@@ -17,12 +17,17 @@ None.
 8. Only an engineer drafts instructions, and only a supervisor releases them.
 9. Nobody releases a draft that their own account wrote.
 10. Anyone's access can be ended, even an admin's, and one admin is always left.
+11. A unit that was on the line when an operation was required never finishes without it, in that
+    version's wording or a later one, unless a supervisor waived it or the unit switched to a
+    version without it.
+12. A held unit never moves on.
+13. Only a supervisor waives, and a waiver is never changed or lost.
 
 ## Other rules
 - The order of operations is the prerequisites that an engineer lists in each operation's `after`,
   and nothing else.
 - The same id is the same operation, whatever its wording, so a unit that had it under the old
-  wording doesn't get it again. If the old work won't do, the operation needs a new id.
+  wording doesn't get it again, unless a release requires it.
 - A unit that has had an operation that the new version drops stays on its version, even if that
   operation was harmless.
 - A catch-up is only at a station that the engineer lists in `catch_up_at`. Units never go back.
@@ -30,8 +35,8 @@ None.
   the same station shows what's left there.
 - A scan or a rework can't be undone. A scan of the wrong serial number moves that unit on, and a
   rework that was ordered by mistake has to be recorded as done.
-- No route lists units. Only a release or its preview says which ones stay.
-- A release counts what a scan has issued as done, recorded or not, and adds nothing at the station
+- A line's list of units has all that are unfinished and not scrapped, by serial number, unpaged.
+- A release counts what a scan has issued as done, recorded or not, and adds no step at the station
   where the unit is. Those steps keep their old wording, even if the unit switches.
 - Every unit that can switch does. One that stays is looked at again at the next release.
 - A release works its lists out afresh, so they differ from a preview if units have moved since.
@@ -53,6 +58,29 @@ None.
   the steps that have to wait. Reworks are numbered, and listed in a unit's record, as ordered.
 - Rework puts a finished unit back on its line, where a release switches it like any other. A
   finished unit can be scrapped too, and then still shows `is_finished`.
+- A draft's `required` is up to 10 different ids of its own operations. Showing one draft or version
+  gives it, in the order written. The lists of drafts and versions leave it out, like `operations`.
+- A release switches units first. Then each unit that it found, even one that stays, owes every
+  required operation for which it has no step or rework, recorded or not, in the new version's
+  wording. That goes by version numbers and not by text. A unit that was finished, or starts later,
+  owes nothing for that release.
+- A debt outlasts later releases. It ends only when the unit gets a step or a rework of the
+  operation in the wording of the latest version that required it or a later one, when the unit
+  switches to a version without the operation, or when a supervisor waives it. So rework doesn't end
+  the debt of a unit that stayed on an older version.
+- Any release that switches a unit, even with catch-ups, orders rework of all that it still owes or
+  of none of it. It does if each owed operation is recorded and has no open rework, no issued
+  operation but an owed one depends on one however far back in the new version, and the unit stays
+  within 100 reworks. They're ordinary reworks by the releasing supervisor, with the reason
+  `required`, numbered in the order that the unit had the operations.
+- A unit that owes anything is held. A scan at the next station gets 409 `held`, if nothing else
+  refuses it. It can still be scanned where it is, worked on, reworked and scrapped. It isn't
+  finished, so it counts on its line and later releases find it. Scrapping leaves `owes` as it was.
+- A waiver ends one debt, and a later release can require the operation again. It takes a reason as
+  a rework does, and is refused with 409 `scrapped`, and then 409 `not_owed`.
+- A release's `held` has every unit that's held afterwards, even for an earlier release. It and
+  `reworked` are sorted by serial number, their `operations` and a unit's `owes` by id, and waivers
+  by number.
 - An admin manages accounts and reads, and does nothing else. They set people's passwords, and so
   could sign in as anyone. They can reset or shut out another admin, but not themselves.
 - Only an admin can list the accounts. The list has every one, even if it's disabled or came from
