@@ -4,7 +4,7 @@ import json { Json }
 import server/http { Created, Reply, Request, Response, SignedIn }
 import server/verbs { Verbs }
 import ./access
-import ./plan { Operation, Plan }
+import ./plan { Operation, Plan, Required }
 import ./stamp { Stamp }
 import ./state { database, Draft }
 
@@ -22,7 +22,13 @@ pub fn add_routes(edit router: http.Router<Text>) {
 
 type Note = Text where it.size <= 4_000
 type Operations = List<Operation> where 1 <= it.size <= 250
-data NewDraft is Json { based_on: Int, note: Note = "", operations: Operations }
+
+data NewDraft is Json {
+  based_on: Int,
+  note: Note = "",
+  operations: Operations,
+  required: Required = [],
+}
 
 data DraftView is Json {
   id: Text,
@@ -30,6 +36,7 @@ data DraftView is Json {
   note: Text,
   drafted: Stamp,
   operations: List<Operation>? = none,
+  required: Required? = none,
 }
 
 data DraftList is Json { drafts: List<DraftView> }
@@ -42,9 +49,9 @@ fn create(caller: SignedIn<Text>, request: Request, line: Str, new: NewDraft) ->
   database.write(request, caller, (state, tx) => {
     access.permit(tx, :draft)
     stations = error.found(state.lines.get(line)).stations
-    plan = Plan(stations, new.operations) catch invalid {
+    plan = Plan(stations, new.operations, new.required) catch invalid {
       fail error.bad_request(
-        "operations[{invalid.index}] {invalid.flaw.words}",
+        "{invalid.flaw.list}[{invalid.index}] {invalid.flaw.words}",
         code: "{invalid.flaw}",
       )
     }
@@ -73,7 +80,11 @@ fn list(_: SignedIn<Text>, request: Request, line: Str) -> DraftList {
 fn show(_: SignedIn<Text>, request: Request, line: Str, id: Str) -> DraftView {
   database.read(request, state => {
     draft = error.found(state.drafts.get((line, id)))
-    DraftView { ..summary(id, draft), operations: draft.plan.operations.values() }
+    DraftView {
+      ..summary(id, draft),
+      operations: draft.plan.operations.values(),
+      required: draft.plan.required,
+    }
   })
 }
 

@@ -1,6 +1,6 @@
 import server/scenarios
 import ./samples { operation, pump }
-import ./scenes { Crew, open_line, post_draft, with_server }
+import ./scenes { Crew, draft_and_release, draft_path, open_line, post_draft, with_server }
 
 test "a draft is kept as it was written, until it's discarded" with scenarios {
   with_server(() => {
@@ -82,5 +82,39 @@ test "a draft is taken at each of its limits, and refused just past it" with sce
     expect status_of_draft(crew, instruction: 4_000 + extra) == status
     expect status_of_draft(crew, instruction: 1 - extra) == status
     expect status_of_draft(crew, note: 4_000 + extra) == status
+  })
+}
+
+test "a draft and its version show what's required, which is nothing by default" with scenarios {
+  with_server(() => {
+    crew = open_line()
+    expect crew.operator.get(draft_path(crew, 0, pump())).json_at("required") == "[]"
+    _ = draft_and_release(crew, 0, pump())
+    expect crew.operator.get("/lines/pumps/versions/1").json_at("required") == "[]"
+
+    path = draft_path(crew, 1, pump(), ["screw", "cover"])
+    expect crew.operator.get(path).json_at("required") == `["screw","cover"]`
+    _ = crew.supervisor.post("{path}/release", "")
+    expect crew.operator.get("/lines/pumps/versions/2").json_at("required") == `["screw","cover"]`
+  })
+}
+
+test "a draft requires up to 10 different operations of its own" with scenarios {
+  with_server(() => {
+    crew = open_line()
+    unknown = post_draft(crew, 0, pump(), ["nut"])
+    expect (unknown.status(), unknown.text_at("error")) == (400, "unknown_required")
+    twice = post_draft(crew, 0, pump(), ["screw", "screw"])
+    expect (twice.status(), twice.text_at("message")) == (400, "required[1] is listed twice")
+
+    eleven = List.filled_by(11, number => operation("o{number}", 1))
+    ids = List.filled_by(11, number => "o{number}")
+    expect post_draft(crew, 0, eleven, ids).status() == 400
+    expect post_draft(crew, 0, eleven, ids[..10]).status() == 201
+
+    for other in ["null", `"screw"`, "[1]", "[null]", `[""]`, `["Screw"]`] {
+      body = `{"based_on":0,"operations":` + json.encode(pump()) + `,"required":` + other + "}"
+      expect crew.engineer.post("/lines/pumps/drafts", body).status() == 400
+    }
   })
 }

@@ -8,6 +8,7 @@ pub type Instruction = Text
 
 pub type Prerequisites = List<Name> where it.size <= 20
 pub type CatchUpStations = List<Station> where it.size <= 10
+pub type Required = List<Name> where it.size <= 10
 
 // A piece of work. It's the same work in every version that has its `id`.
 pub data Operation {
@@ -20,8 +21,13 @@ pub data Operation {
 
 pub Operation is Json
 
-// `operations` is by id, in the order that a new unit has them.
-pub type Plan { pub readonly stations: Station, pub readonly operations: Map<Text, Operation> }
+// `operations` is by id, in the order that a new unit has them. `required` names those that
+// units already on the line have to have in this wording.
+pub type Plan {
+  pub readonly stations: Station,
+  pub readonly operations: Map<Text, Operation>,
+  pub readonly required: Required = [],
+}
   // `route` goes through the list once for each station, and would otherwise miss some ways.
   claim lists_prerequisites_first(@operations)
 
@@ -108,18 +114,21 @@ pub fn Plan.dependents_of(self, ids: Set<Text>) -> Set<Text> {
   found
 }
 
-pub table Flaw         | words: Literal {
-  duplicate_id         | "has the id of an earlier operation"
-  unknown_station      | "names a station that the line doesn't have"
-  out_of_station_order | "is listed after an operation at a later station"
-  unmet_prerequisite   | "has a prerequisite that isn't listed before it"
-  early_catch_up       | "has a catch-up station that doesn't come after its own"
+pub table Flaw         | list: Literal | words: Literal {
+  duplicate_id         | "operations"  | "has the id of an earlier operation"
+  unknown_station      | "operations"  | "names a station that the line doesn't have"
+  out_of_station_order | "operations"  | "is listed after an operation at a later station"
+  unmet_prerequisite   | "operations"  | "has a prerequisite that isn't listed before it"
+  early_catch_up       | "operations"  | "has a catch-up station that doesn't come after its own"
+  unknown_required     | "required"    | "isn't one of the draft's operations"
+  duplicate_required   | "required"    | "is listed twice"
 }
 
+// `index` is a place in the flaw's `list`.
 pub data InvalidPlan { index: Int, flaw: Flaw }
 
 // Fails unless a unit could be built on a line of this many stations by following the list.
-pub fn Plan.new(stations: Station, listed: [Operation]) -> Plan {
+pub fn Plan.new(stations: Station, listed: [Operation], take required: Required = []) -> Plan {
   var operations = Map<Text, Operation>()
   for index, operation in listed {
     if index > 0 and operation.station < listed[index - 1].station {
@@ -130,7 +139,12 @@ pub fn Plan.new(stations: Station, listed: [Operation]) -> Plan {
     operations[operation.id] = operation
   }
 
-  Plan { stations, operations }
+  for index, id in required {
+    if not operations.has(id) { fail InvalidPlan { index, flaw: :unknown_required } }
+    if required[..index].has(id) { fail InvalidPlan { index, flaw: :duplicate_required } }
+  }
+
+  Plan { stations, operations, required }
 }
 
 fn Operation.flaw(self, stations: Station, earlier: Map<Text, Operation>) -> Flaw? {

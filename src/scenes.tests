@@ -39,19 +39,35 @@ pub fn open_line(stations: Int = 6) -> Crew {
   crew
 }
 
-pub fn post_draft(crew: Crew, based_on: Int, operations: [Operation]) -> Reply {
-  body = json.object().put("based_on", based_on).put("operations", operations).finish()
-  crew.engineer.post("/lines/pumps/drafts", body)
+pub fn post_draft(
+  crew: Crew,
+  based_on: Int,
+  operations: [Operation],
+  required: [Text] = [],
+) -> Reply {
+  var body = json.object().put("based_on", based_on).put("operations", operations)
+  if not required.is_empty() { body = body.put("required", required) }
+  crew.engineer.post("/lines/pumps/drafts", body.finish())
 }
 
 // Adds a draft, and returns its path.
-pub fn draft_path(crew: Crew, based_on: Int, operations: [Operation]) -> Text {
-  "/lines/pumps/drafts/" + post_draft(crew, based_on, operations).text_at("id")
+pub fn draft_path(
+  crew: Crew,
+  based_on: Int,
+  operations: [Operation],
+  required: [Text] = [],
+) -> Text {
+  "/lines/pumps/drafts/" + post_draft(crew, based_on, operations, required).text_at("id")
 }
 
 // Adds a draft and releases it.
-pub fn draft_and_release(crew: Crew, based_on: Int, operations: [Operation]) -> Reply {
-  reply = crew.supervisor.post(draft_path(crew, based_on, operations) + "/release", "")
+pub fn draft_and_release(
+  crew: Crew,
+  based_on: Int,
+  operations: [Operation],
+  required: [Text] = [],
+) -> Reply {
+  reply = crew.supervisor.post(draft_path(crew, based_on, operations, required) + "/release", "")
   expect reply.status() == 201
   reply
 }

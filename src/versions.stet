@@ -4,7 +4,7 @@ import json { Json }
 import server/http { Request, SignedIn }
 import server/verbs { Verbs }
 import ./paging { Page, Paging }
-import ./plan { Operation }
+import ./plan { Operation, Required }
 import ./stamp { Stamp }
 import ./state { State, database, Version }
 
@@ -20,6 +20,7 @@ data VersionView is Json {
   drafted: Stamp,
   released: Stamp,
   operations: List<Operation>? = none,
+  required: Required? = none,
 }
 
 fn summary(state: State, line: Str, number: Int, version: Version) -> VersionView {
@@ -52,6 +53,7 @@ fn show(_: SignedIn<Text>, request: Request, line: Str, number: Int) -> VersionV
     VersionView {
       ..summary(state, line, number, version),
       operations: version.plan.operations.values(),
+      required: version.plan.required,
     }
   })
 }

@@ -21,8 +21,9 @@ fn set_up_shift(name: Str) -> Customer {
   _ = admin.delete("/people/{name}-leaver")
   _ = engineer.post("/lines", json.object().put("name", name).put("stations", 6).finish())
   for based_on in 0..2 {
-    body = json.object().put("based_on", based_on).put("operations", pump()).finish()
-    id = engineer.post("/lines/{name}/drafts", body).text_at("id")
+    body = json.object().put("based_on", based_on).put("operations", pump())
+    id = engineer.post("/lines/{name}/drafts", body.put("required", ["base", "motor"]).finish())
+      .text_at("id")
     if based_on == 0 { _ = supervisor.post("/lines/{name}/drafts/{id}/release", "") }
   }
 
