@@ -8,7 +8,12 @@ import ./samples { random_operations }
 import ./scenes { Crew, hire_crew, rows, scan_at, with_server }
 import ./unit_views
 
-data ModelLine { name: Text, versions: List<List<Operation>> = [], pieces: List<Piece> = [] }
+data ModelLine {
+  name: Text,
+  versions: List<List<Operation>> = [],
+  pieces: List<Piece> = [],
+  requires_fixes: Bool = false,
+}
 
 // No two lines or versions word an operation alike.
 fn wording(line: Str, version: Int, id: Str) -> Text { "Fit the {id}, as in {line} {version}." }
@@ -33,21 +38,30 @@ fn ModelLine.release(edit self, crew: Crew, edit rng: random.Rng) {
 
   number = @versions.size + 1
   for edit operation in listed { operation.instruction = wording(@name, number, operation.id) }
-  body = json.object().put("based_on", number - 1).put("operations", listed).finish()
-  id = crew.engineer.post("/lines/{@name}/drafts", body).text_at("id")
+  var required = List<Text>()
+  if @requires_fixes {
+    for operation in listed {
+      if rng.below(3) == 0 { required.push(operation.id) }
+    }
+  }
+
+  body =
+    json.object().put("based_on", number - 1).put("operations", listed).put("required", required)
+  id = crew.engineer.post("/lines/{@name}/drafts", body.finish()).text_at("id")
   preview = crew.engineer.get("/lines/{@name}/drafts/{id}/impact")
   impact = crew.supervisor.post("/lines/{@name}/drafts/{id}/release", "")
   expect impact.body == preview.body and impact.int_at("version") == number
 
   var switches = List<Text>(), catches_up = List<Text>(), stays = List<Text>()
-  for edit piece in @pieces {
-    if not piece.is_on_line() { continue }
+  found = List.filled_by(@pieces.size, index => index).filter(index => @pieces[index].is_on_line())
+  for index in found {
+    edit piece = @pieces[index]
     if not can_finish(piece.had(), piece.station + 1, listed) {
       stays.push("{piece.serial} {piece.station} {piece.version}")
       continue
     }
 
-    piece.version = number
+    piece.switch_to(number, listed)
     catch_ups = catch_ups_ahead(piece, listed)
     if catch_ups.is_empty() {
       switches.push("{piece.serial} {piece.station}")
@@ -62,7 +76,19 @@ fn ModelLine.release(edit self, crew: Crew, edit rng: random.Rng) {
   expect rows(impact, "catches_up", ["serial", "station"]) == catches_up
   expect rows(impact, "stays", ["serial", "station", "version"]) == stays
   @versions.push(listed)
+
+  var held = List<Text>()
+  for index in found {
+    edit piece = @pieces[index]
+    for operation in required { piece.required[operation] = number }
+    if not piece.owes().is_empty() { held.push("{piece.serial} {as_row(piece.owes())}") }
+  }
+
+  expect rows(impact, "held", ["serial", "operations"]) == held
 }
+
+// A list of ids, as `rows` shows it.
+fn as_row(ids: [Text]) -> Text { "[" + ids.join(",") + "]" }
 
 fn catch_ups_ahead(piece: Piece, listed: [Operation]) -> List<Text> {
   var finished = copy piece
@@ -76,7 +102,9 @@ fn ModelLine.start_unit(edit self, crew: Crew) {
   serial = "{@name}-{@pieces.size.zero_pad(3)}"
   body = json.object().put("serial", serial).finish()
   expect crew.operator.post("/lines/{@name}/units", body).status() == 201
-  @pieces.push(Piece { serial, version: @versions.size })
+  var piece = Piece { serial, version: 0 }
+  piece.switch_to(@versions.size, @versions[@versions.size - 1])
+  @pieces.push(piece)
 }
 
 fn ModelLine.scan(edit self, crew: Crew, index: Int, station: Int) {
@@ -85,6 +113,8 @@ fn ModelLine.scan(edit self, crew: Crew, index: Int, station: Int) {
   refusal = piece.scan(station, @versions[piece.version - 1])
   expect_outcome(reply, refusal)
   if refusal is not none { return }
+
+  expect reply.json_at("owes") == json.encode(piece.owes())
 
   fields: [Str] = ["number", "operation", "version", "instruction"]
   expect rows(reply, "steps", fields)
@@ -157,7 +187,8 @@ fn ModelLine.work_on(edit self, crew: Crew, index: Int, edit rng: random.Rng) {
 fn expect_record(crew: Crew, piece: Piece) {
   reply = crew.operator.get("/units/{piece.serial}")
   record = json.decode<unit_views.UnitView>(reply.body)
-  expect (record.version, record.station) == (piece.version, piece.station)
+  expect (record.version, record.station, record.owes)
+    == (piece.version, piece.station, piece.owes())
   expect (record.is_finished, record.scrapped is not none)
     == (piece.is_finished(), piece.is_scrapped)
   expect piece.steps
@@ -258,6 +289,40 @@ test "however reworks pile up, they're done in order and a scan shows a way on" 
       }
 
       expect_record(crew, line.pieces[index])
+    }
+  })
+}
+
+// The runs above require nothing, so that their units keep moving.
+test "through many required fixes, units owe what the model says" (seed: u64) with scenarios {
+  set_time_limit(120s)
+  with_server(() => {
+    crew = scenes.open_line()
+    var rng = random.new(seed), line = ModelLine { name: "pumps", requires_fixes: true }
+    line.release(crew, edit rng)
+    for round in 1..=10 {
+      line.start_unit(crew)
+      for index in 0..line.pieces.size {
+        for _ in 0..rng.below(8) {
+          if not line.pieces[index].is_on_line() { break }
+          if rng.below(5) == 0 {
+            line.work_on(crew, index, edit rng)
+          } else {
+            line.follow_scan(crew, index)
+          }
+        }
+
+        expect_record(crew, line.pieces[index])
+      }
+
+      line.release(crew, edit rng)
+      if round == 5 {
+        kill()
+        start([])
+      }
+
+      for piece in line.pieces { expect_record(crew, piece) }
+      line.expect_needs(crew)
     }
   })
 }

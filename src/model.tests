@@ -41,12 +41,38 @@ pub data Piece {
   steps: List<Work> = [],
   reworks: List<Work> = [],
   is_scrapped: Bool = false,
+  // Each operation that was required while it was on the line, with the latest version that did so.
+  required: Map<Text, Int> = Map(),
+  ahead: List<Text> = [],  // what its version has that it hasn't been given yet
 }
 
 pub fn Piece.work_left(self) -> List<Work> { (@steps + @reworks).filter(work => not work.is_done) }
-pub fn Piece.is_finished(self) -> Bool { @station == 6 and @work_left().is_empty() }
+
+pub fn Piece.is_finished(self) -> Bool {
+  @station == 6 and @work_left().is_empty() and @owes().is_empty()
+}
+
 pub fn Piece.is_on_line(self) -> Bool { not @is_scrapped and not @is_finished() }
 pub fn Piece.had(self) -> List<Text> { @steps.map(step => copy step.operation) }
+
+// This is worked out afresh each time, where the server ends each debt as it's paid.
+pub fn Piece.owes(self) -> List<Text> {
+  var owed = List<Text>()
+  for id, version in @required {
+    is_given = (@steps + @reworks).any(work => work.operation == id and work.version >= version)
+    is_coming = @ahead.has(id) and @version >= version
+    if not is_given and not is_coming { owed.push(id) }
+  }
+
+  owed.sorted()
+}
+
+pub fn Piece.switch_to(edit self, version: Int, listed: [Operation]) {
+  had = @had()
+  @version = version
+  @ahead = listed.filter(it => not had.has(it.id)).map(it => "{it.id}")
+  @required.retain((id, _) => listed.any(it => it.id == id))
+}
 
 pub fn Piece.needs(self, version: Int) -> Bool {
   @is_on_line() and (@version == version or @work_left().any(work => work.version == version))
@@ -61,6 +87,7 @@ pub fn Piece.move_on(edit self, listed: [Operation]) {
     if (is_catch_up or operation.station == @station)
         and not had.has(operation.id)
         and operation.after.all(id => had.has(id)) {
+      @ahead.retain(id => id != operation.id)
       @steps.push(Work {
         operation: operation.id,
         version: @version,
@@ -97,6 +124,7 @@ pub fn Piece.scan(edit self, station: Int, listed: [Operation]) -> Text? {
   if station == @station { return none }
   if station != @station + 1 or station > 6 { return "wrong_station" }
   if not @work_left().is_empty() { return "work_left" }
+  if not @owes().is_empty() { return "held" }
 
   @move_on(listed)
   none

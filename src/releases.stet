@@ -17,18 +17,20 @@ pub fn add_routes(edit router: http.Router<Text>) {
   })
 }
 
-// Each unfinished unit is in one of the three lists.
+// Each unfinished unit is in one of the first three lists, and may be in `held` too.
 data Impact is Json {
   version: Int,
   switches: List<Switch> = [],
   catches_up: List<SwitchWithCatchUp> = [],
   stays: List<Stay> = [],
+  held: List<Owing> = [],
 }
 
 data Switch { serial: Text, station: Int }
 data SwitchWithCatchUp { serial: Text, station: Int, catch_ups: List<CatchUp> }
 data CatchUp { operation: Text, station: Int }
 data Stay { serial: Text, station: Int, version: Int, obstacle: Obstacle }
+data Owing { serial: Text, operations: List<Text> }
 
 spec fn needs_catch_up(unit: Unit) -> Bool {
   any step in unit.steps[unit.issued..] { step.is_catch_up }
@@ -63,6 +65,18 @@ fn Impact.try_switch(edit self, serial: Str, edit unit: Unit, plan: Plan) -> Boo
   true
 }
 
+// Does all that the release does to one unit, lists that, and returns whether the unit needs
+// saving.
+fn Impact.apply(edit self, serial: Str, edit unit: Unit, plan: Plan) -> Bool {
+  proved require unit.is_on_line()
+
+  has_switched = @try_switch(serial, edit unit, plan)
+  unit.owe(plan, @version)
+  if unit.is_held() { @held.push(Owing { serial, operations: unit.owes() }) }
+
+  has_switched or not plan.required.is_empty()
+}
+
 fn releasable_draft(state: State, line: Str, id: Str) -> Draft {
   draft = error.found(state.drafts.get((line, id)))
   state.check_is_current(line, draft.based_on)
@@ -85,14 +99,14 @@ fn preview(_: SignedIn<Text>, request: Request, line: Str, id: Str) -> Impact {
     var impact = Impact { version: draft.based_on + 1 }
     for serial in state.serials_on(line) {
       var unit = indexed_unit(state, line, serial)
-      _ = impact.try_switch(serial, edit unit, draft.plan)
+      _ = impact.apply(serial, edit unit, draft.plan)
     }
 
     impact
   })
 }
 
-// The version and all of its switches are one change, so no scan can fall between them.
+// The version and all that it does to the units are one change, so no scan can fall between them.
 fn release(caller: SignedIn<Text>, request: Request, line: Str, id: Str) -> Response {
   database.write(request, caller, (state, tx) => {
     access.permit(tx, :release)
@@ -134,7 +148,7 @@ fn switch_units(edit state: State, line: Str, serials: [Text], number: Int, plan
   var impact = Impact { version: number }
   for serial in serials {
     var unit = indexed_unit(state, line, serial)
-    if impact.try_switch(serial, edit unit, plan) { state.units.put(serial, unit) }
+    if impact.apply(serial, edit unit, plan) { state.units.put(serial, unit) }
   }
 
   impact

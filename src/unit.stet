@@ -12,6 +12,9 @@ const max_reworks = 100
 // An order to do an operation again, in the wording of `version`.
 pub data Rework { operation: Text, version: Int, reason: Text, ordered: Stamp, done: Stamp? = none }
 
+// An operation that the unit has to get in the wording of `version` or a later one.
+pub data Debt { operation: Text, version: Int }
+
 // The first `issued` of `steps` have been shown to an operator by a scan, and may be under way.
 // `sign_offs` has an entry for each of those that's done, in the same order.
 pub type Unit {
@@ -24,6 +27,7 @@ pub type Unit {
   pub readonly sign_offs: List<Stamp> = [],
   pub readonly reworks: List<Rework> = [],
   pub readonly scrapped: Stamp? = none,
+  pub readonly debts: List<Debt> = [],
 }
   claim @sign_offs.size <= @issued <= @steps.size
   claim only_moves_forward(@steps)
@@ -33,9 +37,11 @@ pub type Unit {
   // No work is left behind at a station that the unit has passed.
   claim every i in @sign_offs.size..@steps.size { @steps[i].station >= @reached }
   claim every method { keeps_history(old self, self) }
-  // A unit moves one station at a time, and only when it has nothing left to do where it was.
+  // A unit moves one station at a time, and only when it has nothing left to do where it was
+  // and owes nothing.
   claim every method {
-    @reached == old @reached or (@reached == (old @reached) + 1 and is_clear(old self))
+    @reached == old @reached
+      or (@reached == (old @reached) + 1 and is_clear(old self) and (old @debts).is_empty())
   }
 
 // Every step up to the unit's station has been recorded, and so has every rework.
@@ -43,6 +49,12 @@ pub spec fn is_clear(unit: Unit) -> Bool {
   (every i, step in unit.steps {
     if step.station <= unit.reached { i < unit.sign_offs.size }
   }) and every rework in unit.reworks { rework.done is not none }
+}
+
+// A step or a rework, recorded or not, has the operation in this version's wording or a later one.
+pub spec fn gets(unit: Unit, id: Text, version: Int) -> Bool {
+  (any step in unit.steps { step.operation == id and step.version >= version })
+    or any rework in unit.reworks { rework.operation == id and rework.version >= version }
 }
 
 // Something that the operation depends on is waiting for rework.
@@ -69,6 +81,7 @@ pub Unit is store.Row, Equal
 pub table Refusal  | words: Literal {
   wrong_station    | "Scan the unit at the station where it is, or at the next one."
   work_left        | "The unit has work left before it can move on."
+  held             | "The unit is held until a supervisor deals with what it owes."
   already_recorded | "That work has already been recorded."
   not_issued       | "No scan has issued that step."
   out_of_turn      | "An earlier step has to be recorded first."
@@ -88,7 +101,7 @@ pub fn Unit.new(line: Str, plan: Plan, version: Int) -> Unit {
     step.version == version and is_at_allowed_station(step, plan)
   }
 
-  claim result.reworks.is_empty() and result.scrapped is none
+  claim result.reworks.is_empty() and result.scrapped is none and result.debts.is_empty()
 
   steps = routing.route([], 0, plan, version) catch _ { panic("a new unit can follow any plan") }
   Unit { line, last_station: plan.stations, version, steps }
@@ -100,17 +113,23 @@ fn Unit.has_work_here(self) -> Bool {
   @sign_offs.size < @issued or @reworks.any(rework => rework.done is none)
 }
 
+pub fn Unit.is_held(self) -> Bool { not @debts.is_empty() }
+
+// The ids of the operations that the unit owes, in order.
+pub fn Unit.owes(self) -> List<Text> { @debts.map(debt => copy debt.operation).sorted() }
+
 pub fn Unit.is_finished(self) -> Bool {
-  claim result == (@reached == @last_station and is_clear(self))
+  claim result == (@reached == @last_station and is_clear(self) and @debts.is_empty())
   claim if result { @sign_offs.size == @steps.size }
 
-  @reached == @last_station and not @has_work_here()
+  @reached == @last_station and not @has_work_here() and not @is_held()
 }
 
 fn Unit.is_scrapped(self) -> Bool { @scrapped is not none }
 
 pub fn Unit.is_on_line(self) -> Bool {
-  claim result == (@scrapped is none and (@reached < @last_station or not is_clear(self)))
+  claim result
+    == (@scrapped is none and (@reached < @last_station or not is_clear(self) or @debts.size > 0))
 
   not @is_finished() and not @is_scrapped()
 }
@@ -164,8 +183,10 @@ pub fn Unit.scrap(edit self, stamp: Stamp) {
 // changes nothing. No station can be skipped, even an idle one, since a release has to know which
 // stations are still ahead.
 pub fn Unit.scan(edit self, station: Station) {
-  spec may_move_on =
-    station == (old @reached) + 1 and station <= (old @last_station) and is_clear(old self)
+  spec may_move_on = station == (old @reached) + 1
+    and station <= (old @last_station)
+    and is_clear(old self)
+    and (old @debts).is_empty()
   claim succeeds == (@scrapped is none and (station == old @reached or may_move_on))
   claim if fails { self == old self }
   claim if succeeds {
@@ -176,6 +197,7 @@ pub fn Unit.scan(edit self, station: Station) {
   if station == @reached { return }
   if station != @reached + 1 or station > @last_station { fail Refusal.wrong_station }
   if @has_work_here() { fail Refusal.work_left }
+  if @is_held() { fail Refusal.held }
 
   @issued = @steps.find_where(step => step.station > station) else @steps.size
   @reached = station
@@ -223,7 +245,7 @@ pub fn Unit.sign_off(edit self, plan: Plan, number: Int, stamp: Stamp) {
   @sign_offs.push(stamp)
 }
 
-// Has an operation done again where the unit is now, and holds the unit there until it is. Rework
+// Has an operation done again where the unit is now, and keeps the unit there until it is. Rework
 // is kept apart from `steps`, so a switch can't move it or lose it.
 pub fn Unit.order_rework(edit self, operation: Str, reason: Str, stamp: Stamp) {
   spec has_had_it = any i in 0..(old @sign_offs).size { (old @steps)[i].operation == operation }
@@ -234,8 +256,16 @@ pub fn Unit.order_rework(edit self, operation: Str, reason: Str, stamp: Stamp) {
     @reworks == old @reworks + [Rework { operation, version: @version, reason, ordered: stamp }]
   }
 
+  // It ends a debt for the operation, unless its wording is too old for that.
+  claim if succeeds {
+    every debt: Debt {
+      @debts.has(debt)
+        == ((old @debts).has(debt) and (debt.operation != operation or debt.version > @version))
+    }
+  }
+
   claim if succeeds { not is_clear(self) }
-  claim self == Unit { ..old self, reworks: @reworks }
+  claim self == Unit { ..old self, reworks: @reworks, debts: @debts }
   claim if fails { self == old self }
 
   if @is_scrapped() { fail Refusal.scrapped }
@@ -249,7 +279,9 @@ pub fn Unit.order_rework(edit self, operation: Str, reason: Str, stamp: Stamp) {
 
   if @reworks.size >= max_reworks { fail Refusal.too_many_reworks }
 
-  @reworks.push(Rework { operation, version: @version, reason, ordered: stamp })
+  version = @version
+  @reworks.push(Rework { operation, version, reason, ordered: stamp })
+  @debts.retain(debt => debt.operation != operation or debt.version > version)
 }
 
 pub spec fn Unit.can_sign_off_rework(self, plan: Plan, number: Int) -> Bool {
@@ -281,6 +313,13 @@ pub fn Unit.sign_off_rework(edit self, plan: Plan, number: Int, stamp: Stamp) {
   @reworks[number - 1].done = stamp
 }
 
+fn Unit.is_getting(self, id: Text, version: Int) -> Bool {
+  claim result == gets(self, id, version)
+
+  @steps.any(step => step.version >= version and step.operation == id)
+    or @reworks.any(rework => rework.version >= version and rework.operation == id)
+}
+
 // There's some order and choice of stations ahead that lets the unit finish under the plan.
 pub spec fn can_switch(unit: Unit, plan: Plan, version: Int) -> Bool {
   any steps: List<Step> {
@@ -302,11 +341,45 @@ pub fn Unit.switch_to(edit self, plan: Plan, version: Int) {
     routing.continues(@steps, (old @steps)[..@issued], @reached, @last_station, plan, version)
   }
 
+  // It ends the debts for operations that the version lacks, or that the unit now gets.
+  claim if succeeds {
+    every debt: Debt {
+      @debts.has(debt)
+        == ((old @debts).has(debt)
+          and plan.operations.has(debt.operation)
+          and not gets(self, debt.operation, debt.version))
+    }
+  }
+
   claim if fails { self == old self }
-  claim self == Unit { ..old self, version: @version, steps: @steps }
+  claim self == Unit { ..old self, version: @version, steps: @steps, debts: @debts }
 
   @steps = routing.route(@steps[..@issued], @reached, plan, version)
   @version = version
+  @debts = @debts.filter(debt => {
+    plan.operations.has(debt.operation) and not @is_getting(debt.operation, debt.version)
+  })
+}
+
+// Has the unit owe each operation that a new version requires, unless it gets it in that wording.
+// This takes the place of any older debt for the operation.
+pub fn Unit.owe(edit self, plan: Plan, version: Int) {
+  proved require @scrapped is none
+  claim every debt: Debt {
+    @debts.has(debt)
+      == if any id in plan.required { id == debt.operation } {
+        debt.version == version and not gets(self, debt.operation, version)
+      } else {
+        (old @debts).has(debt)
+      }
+  }
+
+  claim self == Unit { ..old self, debts: @debts }
+
+  for operation in plan.required {
+    @debts.retain(debt => debt.operation != operation)
+    if not @is_getting(operation, version) { @debts.push(Debt { operation, version }) }
+  }
 }
 
 // Nothing that had been issued, ordered or recorded is lost or changed.

@@ -16,6 +16,7 @@ pub data UnitView {
   scrapped: Stamp?,
   steps: List<StepView>,
   reworks: List<ReworkView>,
+  owes: List<Text>,
 }
 
 pub UnitView is Json
@@ -59,6 +60,7 @@ pub fn UnitView.new(serial: Str, unit: Unit) -> UnitView {
     scrapped: unit.scrapped,
     steps,
     reworks,
+    owes: unit.owes(),
   }
 }
 
@@ -69,6 +71,7 @@ pub data WorkView {
   station: Int,
   reworks: List<ReworkToDo>,
   steps: List<StepToDo>,
+  owes: List<Text>,
 }
 
 pub WorkView is Json
@@ -213,5 +216,5 @@ pub fn WorkView.new(state: State, serial: Str, unit: Unit) -> WorkView {
     })
   }
 
-  WorkView { serial, line: unit.line, station: unit.reached, reworks, steps }
+  WorkView { serial, line: unit.line, station: unit.reached, reworks, steps, owes: unit.owes() }
 }

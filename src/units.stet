@@ -116,13 +116,13 @@ data OrderedRework is Json { number: Int }
 fn order_rework(caller: SignedIn<Text>, request: Request, serial: Str, new: NewRework) -> Response {
   database.write(request, caller, (state, tx) => {
     access.permit(tx, :rework)
-    held = change_unit(
+    changed = change_unit(
       edit state,
       serial,
       (it, _) => it.order_rework(new.operation, new.reason, Stamp(tx)),
     )
-    check_not_overfull(state, held.line)  // Rework puts a finished unit back on its line.
-    Created(OrderedRework { number: held.reworks.size }).respond()
+    check_not_overfull(state, changed.line)  // Rework puts a finished unit back on its line.
+    Created(OrderedRework { number: changed.reworks.size }).respond()
   })
 }
 

@@ -1,0 +1,165 @@
+// A required fix reaches every unit on the line, or holds it.
+import json
+import tasks
+import server/scenarios { Reply, kill, start }
+import ./plan { CatchUpStations, Operation }
+import ./samples { operation }
+import ./scenes {
+  Crew, build, draft_and_release, draft_path, open_line, rows, scan_at, start_unit, with_server,
+}
+
+// One operation at each of four stations, with these in a new wording.
+fn chain(reworded: [Text] = []) -> List<Operation> {
+  var listed: List<Operation> = [
+    operation("base", 1),
+    operation("screw", 2, after: ["base"]),
+    operation("cover", 3, after: ["screw"]),
+    operation("test", 4, after: ["cover"]),
+  ]
+
+  for edit it in listed {
+    if reworded.any(id => id == it.id) { it.instruction = "Fit the {it.id} with care." }
+  }
+
+  listed
+}
+
+fn sealed(take catch_up_at: CatchUpStations) -> List<Operation> {
+  [operation("seal", 1, [], catch_up_at)] + chain()
+}
+
+// Releases `chain`, and builds each of these units through its station.
+fn line_with(units: [(Str, Int)]) -> Crew {
+  crew = open_line(stations: 4)
+  _ = draft_and_release(crew, 0, chain())
+  for (serial, station) in units {
+    _ = start_unit(crew, serial)
+    _ = build(crew, serial, 1, station)
+  }
+
+  crew
+}
+
+fn torque_fix(crew: Crew) -> Reply { draft_and_release(crew, 1, chain(["screw"]), ["screw"]) }
+fn seal_fix(crew: Crew) -> Reply { draft_and_release(crew, 1, sealed([2]), ["seal"]) }
+
+// Returns the status, followed by the code if it's a refusal.
+fn outcome(reply: Reply) -> Text {
+  if reply.status() < 400 {
+    "{reply.status()}"
+  } else {
+    "{reply.status()} " + reply.text_at("error")
+  }
+}
+
+fn record(crew: Crew, serial: Str, list: Str, number: Int) -> Text {
+  outcome(crew.operator.post("/units/{serial}/{list}/{number}/done", ""))
+}
+
+fn order_for(id: Str) -> Text {
+  json.object().put("operation", id).put("reason", "Checked").finish()
+}
+
+fn rework(crew: Crew, serial: Str, id: Str) -> Reply {
+  crew.supervisor.post("/units/{serial}/reworks", order_for(id))
+}
+
+fn shown(crew: Crew, serial: Str, field: Str) -> Text {
+  crew.operator.get("/units/{serial}").json_at(field)
+}
+
+fn owing(impact: Reply, list: Str) -> List<Text> { rows(impact, list, ["serial", "operations"]) }
+
+test "a unit whose screw is under its cover is held until a supervisor has it reworked"
+    with scenarios {
+  with_server(() => {
+    crew = line_with([("C", 3)])
+    expect owing(torque_fix(crew), "held") == ["C [screw]"]
+    expect outcome(scan_at(crew, "C", 4)) == "409 held"
+    kill()
+    start([])
+    expect outcome(scan_at(crew, "C", 4)) == "409 held"
+    expect outcome(scan_at(crew, "C", 2)) == "409 wrong_station"
+    here = scan_at(crew, "C", 3)
+    expect (here.status(), here.json_at("owes")) == (200, `["screw"]`)
+
+    expect rework(crew, "C", "screw").status() == 201
+    expect shown(crew, "C", "owes") == "[]"
+    expect outcome(scan_at(crew, "C", 4)) == "409 work_left"
+    expect record(crew, "C", "reworks", 1) == "204"
+    expect outcome(scan_at(crew, "C", 4)) == "200"
+  })
+}
+
+test "a unit that missed a seal owes it until a version catches it up or drops it" with scenarios {
+  is_dropped = each(false, true)
+  with_server(() => {
+    crew = line_with([("A", 1), ("B", 2)])
+    fix = seal_fix(crew)
+    expect rows(fix, "catches_up", ["serial"]) == ["A"] and shown(crew, "A", "owes") == "[]"
+    expect rows(fix, "stays", ["serial"]) == ["B"] and owing(fix, "held") == ["B [seal]"]
+
+    next = draft_and_release(crew, 2, if is_dropped { chain() } else { sealed([2, 3]) })
+    expect rows(next, if is_dropped { "switches" } else { "catches_up" }, ["serial"]) == ["A", "B"]
+    expect shown(crew, "B", "owes") == "[]" and owing(next, "held").is_empty()
+    expect rows(scan_at(crew, "B", 3), "steps", ["operation"]).has("seal") == not is_dropped
+  })
+}
+
+test "a debt outlasts a version without the operation, if the unit can't switch to it"
+    with scenarios {
+  with_server(() => {
+    crew = line_with([("B", 2)])
+    _ = seal_fix(crew)
+    next = draft_and_release(crew, 2, [operation("base", 1)])
+    expect rows(next, "stays", ["serial"]) == ["B"] and owing(next, "held") == ["B [seal]"]
+  })
+}
+
+test "a unit that stays owes even what's ahead, and rework in its old wording doesn't pay"
+    with scenarios {
+  with_server(() => {
+    crew = line_with([("B", 2)])
+    _ = draft_and_release(crew, 1, sealed([]), ["test", "screw"])
+    expect rework(crew, "B", "screw").status() == 201
+    expect record(crew, "B", "reworks", 1) == "204"
+    expect shown(crew, "B", "owes") == `["screw","test"]`
+    expect outcome(scan_at(crew, "B", 3)) == "409 held"
+  })
+}
+
+test "rework has to be in the wording of the latest version that required it" with scenarios {
+  with_server(() => {
+    crew = line_with([("C", 3)])
+    _ = torque_fix(crew)
+    expect owing(draft_and_release(crew, 2, sealed([]), ["screw"]), "held") == ["C [screw]"]
+    _ = rework(crew, "C", "screw")
+    expect (shown(crew, "C", "version"), shown(crew, "C", "owes")) == ("2", `["screw"]`)
+  })
+}
+
+test "a unit that was finished, or starts later, owes nothing" with scenarios {
+  with_server(() => {
+    crew = line_with([("D", 4)])
+    _ = seal_fix(crew)
+    _ = start_unit(crew, "E")
+    _ = rework(crew, "D", "test")
+    expect owing(draft_and_release(crew, 2, sealed([2])), "held").is_empty()
+    expect record(crew, "D", "reworks", 1) == "204"
+    expect shown(crew, "D", "is_finished") == "true" and shown(crew, "E", "owes") == "[]"
+  })
+}
+
+test "a unit that's scanned as a fix is released is held, wherever that finds it" with scenarios {
+  with_server(() => {
+    crew = line_with([("C", 3)])
+    path = draft_path(crew, 1, chain(["screw"]), ["screw"])
+    (fix, scanned) = simulate(only: [], () => {
+      tasks.all(() => crew.supervisor.post("{path}/release", ""), () => scan_at(crew, "C", 4))
+    })
+
+    found_at = fix.int_at("switches.0.station")
+    expect outcome(scanned) == if found_at == 4 { "200" } else { "409 held" }
+    expect (shown(crew, "C", "station"), shown(crew, "C", "owes")) == ("{found_at}", `["screw"]`)
+  })
+}
