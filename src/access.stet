@@ -14,14 +14,14 @@ pub table Role | number: Int {
 
 pub Role is Json
 
-pub type Action = add_line | draft | release | build | rework | scrap | manage_accounts
+pub type Action = add_line | draft | release | build | rework | waive | scrap | manage_accounts
 
 table may(role: Role, action: Action) -> Bool {
-  :operator   | :build                                  => true
-  :engineer   | :add_line or :draft                     => true
-  :supervisor | :release or :build or :rework or :scrap => true
-  :admin      | :manage_accounts                        => true
-  _           | _                                       => false
+  :operator   | :build              => true
+  :engineer   | :add_line or :draft => true
+  :supervisor | :release or :build or :rework or :waive or :scrap => true
+  :admin      | :manage_accounts    => true
+  _           | _                   => false
 }
 
 // No role can put its own instructions on the line.
@@ -33,7 +33,7 @@ pub fn allows(tx: Tx, action: Action) -> Bool {
     result == (tx.user_id != "" and tx.role == Role.engineer.number)
   }
 
-  claim if action is :release {
+  claim if action is :release | :waive {
     result == (tx.user_id != "" and tx.role == Role.supervisor.number)
   }
 

@@ -171,6 +171,18 @@ fn ModelLine.order_rework(edit self, crew: Crew, index: Int, edit rng: random.Rn
   )
 }
 
+// Waives something that the unit owes, or else tries to waive its base.
+fn ModelLine.waive(edit self, crew: Crew, index: Int, edit rng: random.Rng) {
+  edit piece = @pieces[index]
+  owed = piece.owes()
+  operation = rng.choice(owed) else "base"
+  order = json.object().put("operation", operation).put("reason", "Checked").finish()
+  expect_outcome(
+    crew.supervisor.post("/units/{piece.serial}/waivers", order),
+    piece.waive(operation),
+  )
+}
+
 fn ModelLine.work_on(edit self, crew: Crew, index: Int, edit rng: random.Rng) {
   (path, station) = ("/units/{@pieces[index].serial}", @pieces[index].station)
   match rng.below(60) {
@@ -202,6 +214,7 @@ fn expect_record(crew: Crew, piece: Piece) {
 
   expect record.reworks.map(it => (copy it.operation, it.done is not none))
     == piece.reworks.map(it => (copy it.operation, it.is_done))
+  expect record.waivers.map(it => copy it.operation) == piece.waived
 }
 
 fn ModelLine.expect_needs(self, crew: Crew) {
@@ -305,10 +318,10 @@ test "through many required fixes, units owe what the model says" (seed: u64) wi
       for index in 0..line.pieces.size {
         for _ in 0..rng.below(8) {
           if not line.pieces[index].is_on_line() { break }
-          if rng.below(5) == 0 {
-            line.work_on(crew, index, edit rng)
-          } else {
-            line.follow_scan(crew, index)
+          match rng.below(10) {
+            0 => line.waive(crew, index, edit rng)
+            1..=2 => line.work_on(crew, index, edit rng)
+            else => line.follow_scan(crew, index)
           }
         }
 

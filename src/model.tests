@@ -40,6 +40,7 @@ pub data Piece {
   station: Int = 0,
   steps: List<Work> = [],
   reworks: List<Work> = [],
+  waived: List<Text> = [],
   is_scrapped: Bool = false,
   // Each operation that was required while it was on the line, with the latest version that did so.
   required: Map<Text, Int> = Map(),
@@ -157,6 +158,15 @@ pub fn Piece.record_rework(edit self, number: Int, listed: [Operation]) -> Text?
   if @must_wait(rework.operation, listed) { return "rework_first" }
 
   @reworks[number - 1].is_done = true
+  none
+}
+
+pub fn Piece.waive(edit self, operation: Str) -> Text? {
+  if @is_scrapped { return "scrapped" }
+  if not @owes().has(operation) { return "not_owed" }
+
+  @required.retain((id, _) => id != operation)
+  @waived.push(operation)
   none
 }
 

@@ -64,6 +64,10 @@ fn rework(crew: Crew, serial: Str, id: Str) -> Reply {
   crew.supervisor.post("/units/{serial}/reworks", order_for(id))
 }
 
+fn waive(crew: Crew, serial: Str, id: Str) -> Reply {
+  crew.supervisor.post("/units/{serial}/waivers", order_for(id))
+}
+
 fn shown(crew: Crew, serial: Str, field: Str) -> Text {
   crew.operator.get("/units/{serial}").json_at(field)
 }
@@ -161,5 +165,79 @@ test "a unit that's scanned as a fix is released is held, wherever that finds it
     found_at = fix.int_at("switches.0.station")
     expect outcome(scanned) == if found_at == 4 { "200" } else { "409 held" }
     expect (shown(crew, "C", "station"), shown(crew, "C", "owes")) == ("{found_at}", `["screw"]`)
+  })
+}
+
+test "a held unit isn't finished until a supervisor waives what it owes" with scenarios {
+  with_server(() => {
+    crew = line_with([("A", 3)])
+    _ = scan_at(crew, "A", 4)
+    expect owing(seal_fix(crew), "held") == ["A [seal]"]
+    expect record(crew, "A", "steps", 4) == "204"
+    expect shown(crew, "A", "is_finished") == "false"
+    expect crew.operator.get("/lines/pumps/versions/1").int_at("units_needing") == 1
+
+    expect crew.operator.post("/units/A/waivers", order_for("seal")).status() == 403
+    expect outcome(waive(crew, "A", "screw")) == "409 not_owed"
+    waived = waive(crew, "A", "seal")
+    expect (waived.status(), waived.body) == (201, `{"number":1}`)
+    for _ in 0..2 {
+      unit = crew.operator.get("/units/A")
+      expect unit.json_at("is_finished") == "true"
+      expect rows(unit, "waivers", ["number", "operation", "reason", "waived.by"])
+        == ["1 seal Checked day-supervisor"]
+      expect unit.is_time_near("waivers.0.waived.at", 0s)
+      kill()
+      start([])
+    }
+  })
+}
+
+test "a waiver lasts until the operation is required again, and a scrapped unit gets none"
+    with scenarios {
+  with_server(() => {
+    crew = line_with([("A", 3)])
+    _ = torque_fix(crew)
+    expect waive(crew, "A", "screw").status() == 201
+    expect owing(draft_and_release(crew, 2, chain(["screw"])), "held").is_empty()
+    expect owing(draft_and_release(crew, 3, chain(["screw"]), ["screw"]), "held") == ["A [screw]"]
+
+    _ = crew.supervisor.post("/units/A/scrap", "")
+    expect owing(draft_and_release(crew, 4, sealed([]), ["seal"]), "held").is_empty()
+    expect shown(crew, "A", "owes") == `["screw"]`
+    expect outcome(waive(crew, "A", each("screw", "nut"))) == "409 scrapped"
+  })
+}
+
+test "a waiver needs a reason, ends one debt, and isn't repeated by a retry" with scenarios {
+  with_server(() => {
+    var crew = line_with([("A", 4), ("B", 3)])
+    _ = draft_and_release(crew, 1, chain(), ["screw", "base"])
+    for reason in ["", " ", "x".repeat(201)] {
+      body = json.object().put("operation", "base").put("reason", reason).finish()
+      expect crew.supervisor.post("/units/B/waivers", body).status() == 400
+    }
+
+    expect waive(crew, "C", "screw").status() == 404
+    expect outcome(waive(crew, "A", "screw")) == "409 not_owed"
+    expect waive(crew, "B", "screw").int_at("number") == 1
+    expect outcome(scan_at(crew, "B", 4)) == "409 held"
+
+    crew.supervisor = crew.supervisor.with_header("idempotency-key", "once")
+    for _ in 0..2 { expect waive(crew, "B", "base").int_at("number") == 2 }
+    expect outcome(scan_at(crew, "B", 4)) == "200"
+  })
+}
+
+test "when two supervisors waive the same debt, one waiver is kept" with scenarios {
+  with_server(() => {
+    crews = [line_with([("C", 3)]), scenes.hire_crew("night")]
+    _ = torque_fix(crews[0])
+    outcomes =
+      simulate(only: [], () => tasks.map_index(2, i => outcome(waive(crews[i], "C", "screw"))))
+
+    expect outcomes.sorted() == ["201", "409 not_owed"]
+    expect rows(crews[0].operator.get("/units/C"), "waivers", ["waived.by"])
+      == [if outcomes[0] == "201" { "day-supervisor" } else { "night-supervisor" }]
   })
 }

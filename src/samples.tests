@@ -75,3 +75,10 @@ pub fn pump_after(last: Int) -> Unit {
 
   unit
 }
+
+// The same at station 3, once version 2 has required the base and the motor.
+pub fn held_pump() -> Unit {
+  var unit = pump_after(3)
+  unit.owe(Plan(6, pump(), ["base", "motor"]), 2)
+  unit
+}

@@ -212,6 +212,13 @@ pub State is saved_state.Stored {
       tx.keeps_rule("work that was issued or recorded never changes", history_stays)
     proved require kept_history_stays
 
+    waived_by_supervisor = units.all_changes(before.units, (_, was, now) => {
+      (now?.waivers.size else 0) <= (was?.waivers.size else 0) or access.allows(tx, :waive)
+    })
+
+    kept_waived_by_supervisor = tx.keeps_rule("only a supervisor waives", waived_by_supervisor)
+    proved require kept_waived_by_supervisor
+
     // This one is only guarded, since a proof can't count by a disk table's index.
     has_room = units.all_changes(before.units, (_, was, now) => {
       later = now else return true

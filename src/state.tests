@@ -1,6 +1,6 @@
 // These tests break each rule in `State.rules` on purpose. The routes never do, so nothing else
 // would notice if a rule were weakened or removed.
-import ./samples { by_ann, pump, pump_after }
+import ./samples { by_ann, held_pump, pump, pump_after }
 
 fn a_draft() -> Draft {
   Draft { based_on: 0, note: "", drafted: by_ann(), plan: Plan(6, pump()) }
@@ -93,4 +93,24 @@ test "no unit joins a line that's full" {
   expect broken_in(state, :supervisor, it => it.units.put("finished", reworked)) == rule
   expect broken_in(state, :operator, it => it.units.insert("P501", pump_after(0))) == rule
   expect broken_in(state, :operator, it => it.units.put("P500", pump_after(1))) is none
+}
+
+test "only a supervisor waives" {
+  (rule, role) = ("only a supervisor waives", each(access.Role.all))
+  var state = factory(), waived = held_pump()
+  state.units.put("P1", held_pump())
+  waived.waive("base", "checked", by_ann())
+  broken = broken_in(state, role, it => it.units.put(each("P1", "new"), waived))
+  expect if role is :supervisor { broken is none } else { broken == rule }
+}
+
+test "a waiver is never changed or lost" {
+  var state = factory(), waived = held_pump(), reworded = held_pump()
+  waived.waive("base", "checked", by_ann())
+  reworded.waive("base", "not checked", by_ann())
+  state.units.put("P1", waived)
+
+  rule = "work that was issued or recorded never changes"
+  expect broken_in(state, :supervisor, it => it.units.put("P1", reworded)) == rule
+  expect broken_in(state, :supervisor, it => it.units.put("P1", held_pump())) == rule
 }

@@ -15,6 +15,9 @@ pub data Rework { operation: Text, version: Int, reason: Text, ordered: Stamp, d
 // An operation that the unit has to get in the wording of `version` or a later one.
 pub data Debt { operation: Text, version: Int }
 
+// A supervisor's decision that the unit can do without what it owed.
+pub data Waiver { operation: Text, reason: Text, waived: Stamp }
+
 // The first `issued` of `steps` have been shown to an operator by a scan, and may be under way.
 // `sign_offs` has an entry for each of those that's done, in the same order.
 pub type Unit {
@@ -28,6 +31,7 @@ pub type Unit {
   pub readonly reworks: List<Rework> = [],
   pub readonly scrapped: Stamp? = none,
   pub readonly debts: List<Debt> = [],
+  pub readonly waivers: List<Waiver> = [],
 }
   claim @sign_offs.size <= @issued <= @steps.size
   claim only_moves_forward(@steps)
@@ -90,6 +94,7 @@ pub table Refusal  | words: Literal {
   already_ordered  | "That operation is already waiting for rework."
   too_many_reworks | "The unit has been reworked too often."
   not_ordered      | "No such rework has been ordered."
+  not_owed         | "The unit doesn't owe that operation."
   scrapped         | "The unit has been scrapped."
 }
 
@@ -101,7 +106,8 @@ pub fn Unit.new(line: Str, plan: Plan, version: Int) -> Unit {
     step.version == version and is_at_allowed_station(step, plan)
   }
 
-  claim result.reworks.is_empty() and result.scrapped is none and result.debts.is_empty()
+  claim result.reworks.is_empty() and result.scrapped is none
+  claim result.debts.is_empty() and result.waivers.is_empty()
 
   steps = routing.route([], 0, plan, version) catch _ { panic("a new unit can follow any plan") }
   Unit { line, last_station: plan.stations, version, steps }
@@ -382,7 +388,30 @@ pub fn Unit.owe(edit self, plan: Plan, version: Int) {
   }
 }
 
-// Nothing that had been issued, ordered or recorded is lost or changed.
+// Ends the unit's debt for an operation, and keeps a record of that.
+pub fn Unit.waive(edit self, operation: Str, reason: Str, stamp: Stamp) {
+  claim succeeds == (@scrapped is none and any debt in old @debts { debt.operation == operation })
+  claim if succeeds {
+    @waivers == old @waivers + [Waiver { operation, reason, waived: stamp }]
+  }
+
+  claim if succeeds {
+    every debt: Debt {
+      @debts.has(debt) == ((old @debts).has(debt) and debt.operation != operation)
+    }
+  }
+
+  claim self == Unit { ..old self, debts: @debts, waivers: @waivers }
+  claim if fails { self == old self }
+
+  if @is_scrapped() { fail Refusal.scrapped }
+  if not @debts.any(debt => debt.operation == operation) { fail Refusal.not_owed }
+
+  @debts.retain(debt => debt.operation != operation)
+  @waivers.push(Waiver { operation, reason, waived: stamp })
+}
+
+// Nothing that had been issued, ordered, recorded or waived is lost or changed.
 pub spec fn keeps_history(earlier: Unit, later: Unit) -> Bool {
   later.line == earlier.line
     and (if earlier.scrapped is not none { later == earlier })
@@ -391,6 +420,7 @@ pub spec fn keeps_history(earlier: Unit, later: Unit) -> Bool {
     and (if later.reached == earlier.reached { later.issued == earlier.issued })
     and (every i in 0..earlier.issued { later.steps[i] == earlier.steps[i] })
     and earlier.sign_offs.is_prefix_of(later.sign_offs)
+    and earlier.waivers.is_prefix_of(later.waivers)
     and later.reworks.size >= earlier.reworks.size
     and every i, was in earlier.reworks {
       later.reworks[i]
@@ -408,6 +438,7 @@ pub fn Unit.has_history_of(self, earlier: Unit) -> Bool {
     and (@reached > earlier.reached or @issued == earlier.issued)
     and @steps[..@issued].first_items(earlier.issued) == earlier.steps[..earlier.issued]
     and @sign_offs.first_items(earlier.sign_offs.size) == earlier.sign_offs
+    and @waivers.first_items(earlier.waivers.size) == earlier.waivers
     and @reworks.size >= earlier.reworks.size
     and every i in 0..earlier.reworks.size {
       earlier.reworks[i] == @reworks[i]

@@ -4,7 +4,7 @@ import ./plan { Plan }
 import ./routing { has_each_once, is_in_order }
 import ./stamp { Stamp }
 import ./state { State }
-import ./unit { Rework, Unit, is_clear }
+import ./unit { Rework, Unit, Waiver, is_clear }
 
 // A unit's whole record.
 pub data UnitView {
@@ -17,6 +17,7 @@ pub data UnitView {
   steps: List<StepView>,
   reworks: List<ReworkView>,
   owes: List<Text>,
+  waivers: List<WaiverView>,
 }
 
 pub UnitView is Json
@@ -31,6 +32,7 @@ pub data StepView {
 }
 
 pub data ReworkView { number: Int, operation: Text, reason: Text, ordered: Stamp, done: Stamp? }
+pub data WaiverView { number: Int, operation: Text, reason: Text, waived: Stamp }
 
 pub fn UnitView.new(serial: Str, unit: Unit) -> UnitView {
   var steps = List<StepView>()
@@ -51,6 +53,12 @@ pub fn UnitView.new(serial: Str, unit: Unit) -> UnitView {
     reworks.push(ReworkView { number: index + 1, operation, reason, ordered, done })
   }
 
+  var waivers = List<WaiverView>()
+  for index, waiver in unit.waivers {
+    Waiver { operation, reason, waived } = waiver
+    waivers.push(WaiverView { number: index + 1, operation, reason, waived })
+  }
+
   UnitView {
     serial,
     line: unit.line,
@@ -61,6 +69,7 @@ pub fn UnitView.new(serial: Str, unit: Unit) -> UnitView {
     steps,
     reworks,
     owes: unit.owes(),
+    waivers,
   }
 }
 

@@ -19,6 +19,7 @@ pub fn add_routes(edit router: http.Router<Text>) {
   router.write("POST /units/:serial/steps/:number/done", record_step)
   router.write("POST /units/:serial/reworks", order_rework)
   router.write("POST /units/:serial/reworks/:number/done", record_rework)
+  router.write("POST /units/:serial/waivers", waive)
   router.write("POST /units/:serial/scrap", scrap)
 }
 
@@ -110,10 +111,11 @@ fn record_step(caller: SignedIn<Text>, request: Request, serial: Str, number: In
 type Reason = Text
   where not it.is_blank() and it.size <= 200, "must have 1 to 200 bytes, and not be blank"
 
-data NewRework is Json { operation: Name, reason: Reason }
-data OrderedRework is Json { number: Int }
+// What a supervisor sends to order a rework or to waive a debt.
+data Decision is Json { operation: Name, reason: Reason }
+data Numbered is Json { number: Int }
 
-fn order_rework(caller: SignedIn<Text>, request: Request, serial: Str, new: NewRework) -> Response {
+fn order_rework(caller: SignedIn<Text>, request: Request, serial: Str, new: Decision) -> Response {
   database.write(request, caller, (state, tx) => {
     access.permit(tx, :rework)
     changed = change_unit(
@@ -122,7 +124,7 @@ fn order_rework(caller: SignedIn<Text>, request: Request, serial: Str, new: NewR
       (it, _) => it.order_rework(new.operation, new.reason, Stamp(tx)),
     )
     check_not_overfull(state, changed.line)  // Rework puts a finished unit back on its line.
-    Created(OrderedRework { number: changed.reworks.size }).respond()
+    Created(Numbered { number: changed.reworks.size }).respond()
   })
 }
 
@@ -131,6 +133,15 @@ fn record_rework(caller: SignedIn<Text>, request: Request, serial: Str, number: 
     access.permit(tx, :build)
     _ = change_unit(edit state, serial, (it, plan) => it.sign_off_rework(plan, number, Stamp(tx)))
     http.empty(204)
+  })
+}
+
+fn waive(caller: SignedIn<Text>, request: Request, serial: Str, new: Decision) -> Response {
+  database.write(request, caller, (state, tx) => {
+    access.permit(tx, :waive)
+    changed =
+      change_unit(edit state, serial, (it, _) => it.waive(new.operation, new.reason, Stamp(tx)))
+    Created(Numbered { number: changed.waivers.size }).respond()
   })
 }
 

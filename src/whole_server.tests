@@ -13,6 +13,15 @@ import ./scenes {
 }
 import ./unit_views { UnitView, WorkView }
 
+// Returns the draft's path.
+fn add_draft(engineer: scenarios.TestClient, line: Str, based_on: Int) -> Text {
+  body = json.object()
+    .put("based_on", based_on)
+    .put("operations", pump())
+    .put("required", ["base", "motor"])
+  "/lines/{line}/drafts/" + engineer.post("/lines/{line}/drafts", body.finish()).text_at("id")
+}
+
 // Gives a shift its own line, and sends each route a request that works.
 fn set_up_shift(name: Str) -> Customer {
   Crew { engineer, supervisor, operator } = hire_crew(name)
@@ -20,19 +29,22 @@ fn set_up_shift(name: Str) -> Customer {
   _ = scenes.hire(admin, "{name}-leaver", :operator)
   _ = admin.delete("/people/{name}-leaver")
   _ = engineer.post("/lines", json.object().put("name", name).put("stations", 6).finish())
-  for based_on in 0..2 {
-    body = json.object().put("based_on", based_on).put("operations", pump())
-    id = engineer.post("/lines/{name}/drafts", body.put("required", ["base", "motor"]).finish())
-      .text_at("id")
-    if based_on == 0 { _ = supervisor.post("/lines/{name}/drafts/{id}/release", "") }
-  }
-
+  _ = supervisor.post(add_draft(engineer, name, based_on: 0) + "/release", "")
   _ = operator.get("/lines/{name}/versions/1")
   _ = operator.post("/lines/{name}/units", json.object().put("serial", name).finish())
   _ = operator.post("/units/{name}/scan", `{"station":1}`)
   _ = operator.post("/units/{name}/steps/1/done", "")
   _ = supervisor.post("/units/{name}/reworks", `{"operation":"base","reason":"Loose"}`)
   _ = operator.post("/units/{name}/reworks/1/done", "")
+
+  // The unit is held, since this release finds its motor under way.
+  for station in 2..=3 {
+    _ = operator.post("/units/{name}/scan", json.object().put("station", station).finish())
+  }
+
+  _ = supervisor.post(add_draft(engineer, name, based_on: 1) + "/release", "")
+  _ = supervisor.post("/units/{name}/waivers", `{"operation":"motor","reason":"Checked"}`)
+  _ = add_draft(engineer, name, based_on: 2)
 
   operators_may = "/login /logout /lines/:line/units /units/:serial/scan"
     + " /units/:serial/steps/:number/done /units/:serial/reworks/:number/done"
