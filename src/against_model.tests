@@ -77,13 +77,16 @@ fn ModelLine.release(edit self, crew: Crew, edit rng: random.Rng) {
   expect rows(impact, "stays", ["serial", "station", "version"]) == stays
   @versions.push(listed)
 
-  var held = List<Text>()
+  var reworked = List<Text>(), held = List<Text>()
   for index in found {
     edit piece = @pieces[index]
     for operation in required { piece.required[operation] = number }
-    if not piece.owes().is_empty() { held.push("{piece.serial} {as_row(piece.owes())}") }
+    row = "{piece.serial} {as_row(piece.owes())}"
+    if piece.version == number and piece.rework_for_release(listed) { reworked.push(row) }
+    if not piece.owes().is_empty() { held.push(row) }
   }
 
+  expect rows(impact, "reworked", ["serial", "operations"]) == reworked
   expect rows(impact, "held", ["serial", "operations"]) == held
 }
 

@@ -107,6 +107,29 @@ fn Piece.must_wait(self, id: Str, listed: [Operation]) -> Bool {
   })
 }
 
+fn depends_on(id: Str, other: Str, listed: [Operation]) -> Bool {
+  operation = listed.first_where(it => it.id == id) else panic("a unit follows its version")
+  operation.after.any(needed => needed == other or depends_on(needed, other, listed))
+}
+
+// A release that has switched the unit orders rework of all that it owes or of none of it. Returns
+// whether it ordered any.
+pub fn Piece.rework_for_release(edit self, listed: [Operation]) -> Bool {
+  owed = @owes()
+  if owed.is_empty() or @reworks.size + owed.size > 100 { return false }
+  for id in owed {
+    if not @steps.any(step => step.operation == id and step.is_done) { return false }
+    if @reworks.any(it => it.operation == id and not it.is_done) { return false }
+    if @had().any(other => not owed.has(other) and depends_on(other, id, listed)) { return false }
+  }
+
+  for operation in @had().filter(id => owed.has(id)) {
+    @reworks.push(Work { operation, version: @version, station: @station, is_catch_up: false })
+  }
+
+  true
+}
+
 // The indexes of the reworks, in the order that the unit first had their operations.
 pub fn Piece.rework_order(self) -> List<Int> {
   var order = List<Int>()

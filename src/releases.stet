@@ -17,12 +17,13 @@ pub fn add_routes(edit router: http.Router<Text>) {
   })
 }
 
-// Each unfinished unit is in one of the first three lists, and may be in `held` too.
+// Each unfinished unit is in one of the first three lists, and may be in one of the last two.
 data Impact is Json {
   version: Int,
   switches: List<Switch> = [],
   catches_up: List<SwitchWithCatchUp> = [],
   stays: List<Stay> = [],
+  reworked: List<Owing> = [],
   held: List<Owing> = [],
 }
 
@@ -67,12 +68,18 @@ fn Impact.try_switch(edit self, serial: Str, edit unit: Unit, plan: Plan) -> Boo
 
 // Does all that the release does to one unit, lists that, and returns whether the unit needs
 // saving.
-fn Impact.apply(edit self, serial: Str, edit unit: Unit, plan: Plan) -> Bool {
+fn Impact.apply(edit self, serial: Str, edit unit: Unit, plan: Plan, released: Stamp) -> Bool {
   proved require unit.is_on_line()
 
   has_switched = @try_switch(serial, edit unit, plan)
   unit.owe(plan, @version)
-  if unit.is_held() { @held.push(Owing { serial, operations: unit.owes() }) }
+  owing = Owing { serial, operations: unit.owes() }
+  if has_switched and unit.can_rework_debts(plan) {
+    unit.rework_debts(released)
+    @reworked.push(owing)
+  } else if unit.is_held() {
+    @held.push(owing)
+  }
 
   has_switched or not plan.required.is_empty()
 }
@@ -92,14 +99,15 @@ fn indexed_unit(state: State, line: Str, serial: Str) -> Unit {
   unit
 }
 
-// This switches copies of the units, so it reports just what a release would do at this moment.
+// This works on copies of the units, so it reports just what a release would do at this moment. The
+// copies are thrown away, so any stamp will do for their reworks.
 fn preview(_: SignedIn<Text>, request: Request, line: Str, id: Str) -> Impact {
   database.read(request, state => {
     draft = releasable_draft(state, line, id)
     var impact = Impact { version: draft.based_on + 1 }
     for serial in state.serials_on(line) {
       var unit = indexed_unit(state, line, serial)
-      _ = impact.apply(serial, edit unit, draft.plan)
+      _ = impact.apply(serial, edit unit, draft.plan, draft.drafted)
     }
 
     impact
@@ -121,11 +129,18 @@ fn release(caller: SignedIn<Text>, request: Request, line: Str, id: Str) -> Resp
     state.drafts.remove((line, id))
     state.versions.insert((line, number), Version { note, drafted, released, plan })
     serials = state.serials_on(line)
-    Created(switch_units(edit state, line, serials, number, plan)).respond()
+    Created(switch_units(edit state, line, serials, number, plan, released)).respond()
   })
 }
 
-fn switch_units(edit state: State, line: Str, serials: [Text], number: Int, plan: Plan) -> Impact {
+fn switch_units(
+  edit state: State,
+  line: Str,
+  serials: [Text],
+  number: Int,
+  plan: Plan,
+  released: Stamp,
+) -> Impact {
   proved require state.versions.row((line, number)) is some(version)
     and identical(version.plan, plan)
   claim if (old state).is_valid() { state.is_valid() }
@@ -141,14 +156,15 @@ fn switch_units(edit state: State, line: Str, serials: [Text], number: Int, plan
     if (old state).units.row(serial) is some(was) {
       state.units.row(serial) is some(now)
         and now.sign_offs == was.sign_offs
-        and now.reworks == was.reworks
+        and was.reworks.is_prefix_of(now.reworks)
+        and every i in was.reworks.size..now.reworks.size { now.reworks[i].done is none }
     }
   }
 
   var impact = Impact { version: number }
   for serial in serials {
     var unit = indexed_unit(state, line, serial)
-    if impact.apply(serial, edit unit, plan) { state.units.put(serial, unit) }
+    if impact.apply(serial, edit unit, plan, released) { state.units.put(serial, unit) }
   }
 
   impact

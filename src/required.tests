@@ -241,3 +241,75 @@ test "when two supervisors waive the same debt, one waiver is kept" with scenari
       == [if outcomes[0] == "201" { "day-supervisor" } else { "night-supervisor" }]
   })
 }
+
+test "a torque fix reworks a screw that's in the open, and holds one that's covered"
+    with scenarios {
+  with_server(() => {
+    crew = line_with([("C", 3), ("A", 1), ("B", 2), ("D", 4)])
+    path = draft_path(crew, 1, chain(["screw"]), ["screw"])
+    preview = crew.operator.get("{path}/impact")
+    expect rows(preview, "switches", ["serial"]) == ["A", "B", "C"]
+    expect preview.json_at("reworked") == `[{"serial":"B","operations":["screw"]}]`
+    expect preview.json_at("held") == `[{"serial":"C","operations":["screw"]}]`
+    expect shown(crew, "B", "reworks") == "[]" and shown(crew, "C", "owes") == "[]"
+
+    expect crew.supervisor.post("{path}/release", "").body == preview.body
+    scanned = scan_at(crew, "B", 2)
+    expect rows(scanned, "reworks", ["number", "version", "reason", "instruction"])
+      == ["1 2 required Fit the screw with care."]
+    expect scanned.json_at("owes") == "[]"
+    expect shown(crew, "B", "reworks.0.ordered.by") == `"day-supervisor"`
+    expect shown(crew, "D", "is_finished") == "true"
+  })
+}
+
+test "a screw that was under way is held, and reworked by the next release" with scenarios {
+  with_server(() => {
+    crew = line_with([("A", 1)])
+    _ = scan_at(crew, "A", 2)
+    fix = torque_fix(crew)
+    expect owing(fix, "held") == ["A [screw]"] and owing(fix, "reworked").is_empty()
+    expect rows(scan_at(crew, "A", 2), "steps", ["number", "version"]) == ["2 1"]
+    expect outcome(scan_at(crew, "A", 3)) == "409 work_left"
+    expect record(crew, "A", "steps", 2) == "204"
+    expect outcome(scan_at(crew, "A", 3)) == "409 held"
+
+    next = draft_and_release(crew, 2, chain(["screw"]))
+    expect owing(next, "reworked") == ["A [screw]"] and owing(next, "held").is_empty()
+    expect rows(scan_at(crew, "A", 2), "reworks", ["operation", "version"]) == ["screw 3"]
+  })
+}
+
+test "a release reworks all that a unit owes, in the order it was built, or none" with scenarios {
+  with_server(() => {
+    crew = line_with([("A", 3), ("B", 3)])
+    _ = scan_at(crew, "B", 4)
+    fix = draft_and_release(crew, 1, chain(["screw", "cover"]), ["cover", "screw"])
+    expect owing(fix, "reworked") == ["A [cover,screw]"]
+    expect rows(crew.operator.get("/units/A"), "reworks", ["number", "operation"])
+      == ["1 screw", "2 cover"]
+    expect owing(fix, "held") == ["B [cover,screw]"] and shown(crew, "B", "reworks") == "[]"
+  })
+}
+
+test "a release reworks a unit that catches up, and not one that stays" with scenarios {
+  can_catch_up = each(true, false)
+  with_server(() => {
+    crew = line_with([("B", 2)])
+    fix = draft_and_release(crew, 1, sealed(if can_catch_up { [3] } else { [] }), ["screw"])
+    expect owing(fix, if can_catch_up { "reworked" } else { "held" }) == ["B [screw]"]
+    expect shown(crew, "B", "reworks.size") == if can_catch_up { "1" } else { "0" }
+  })
+}
+
+test "an open rework in the old wording doesn't pay, and stops a release from ordering any"
+    with scenarios {
+  with_server(() => {
+    crew = line_with([("B", 2)])
+    _ = rework(crew, "B", "screw")
+    expect owing(draft_and_release(crew, 1, chain(), ["base", "screw"]), "held")
+      == ["B [base,screw]"]
+    expect record(crew, "B", "reworks", 1) == "204"
+    expect outcome(scan_at(crew, "B", 3)) == "409 held"
+  })
+}

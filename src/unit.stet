@@ -251,6 +251,14 @@ pub fn Unit.sign_off(edit self, plan: Plan, number: Int, stamp: Stamp) {
   @sign_offs.push(stamp)
 }
 
+fn Unit.has_recorded(self, id: Str) -> Bool {
+  @steps[..@sign_offs.size].any(step => step.operation == id)
+}
+
+fn Unit.has_open_rework(self, id: Str) -> Bool {
+  @reworks.any(rework => rework.done is none and rework.operation == id)
+}
+
 // Has an operation done again where the unit is now, and keeps the unit there until it is. Rework
 // is kept apart from `steps`, so a switch can't move it or lose it.
 pub fn Unit.order_rework(edit self, operation: Str, reason: Str, stamp: Stamp) {
@@ -275,14 +283,8 @@ pub fn Unit.order_rework(edit self, operation: Str, reason: Str, stamp: Stamp) {
   claim if fails { self == old self }
 
   if @is_scrapped() { fail Refusal.scrapped }
-  if not @steps[..@sign_offs.size].any(step => step.operation == operation) {
-    fail Refusal.not_done
-  }
-
-  if @reworks.any(rework => rework.operation == operation and rework.done is none) {
-    fail Refusal.already_ordered
-  }
-
+  if not @has_recorded(operation) { fail Refusal.not_done }
+  if @has_open_rework(operation) { fail Refusal.already_ordered }
   if @reworks.size >= max_reworks { fail Refusal.too_many_reworks }
 
   version = @version
@@ -385,6 +387,27 @@ pub fn Unit.owe(edit self, plan: Plan, version: Int) {
   for operation in plan.required {
     @debts.retain(debt => debt.operation != operation)
     if not @is_getting(operation, version) { @debts.push(Debt { operation, version }) }
+  }
+}
+
+// Whether all that the unit owes can be done again without disturbing any other work.
+pub fn Unit.can_rework_debts(self, plan: Plan) -> Bool {
+  if not @is_held() or @reworks.size + @debts.size > max_reworks { return false }
+  if @debts.any(debt => not @has_recorded(debt.operation) or @has_open_rework(debt.operation)) {
+    return false
+  }
+
+  owed = Set.of(@owes())
+  dependents = plan.dependents_of(owed)
+  @steps[..@issued].all(step => owed.has(step.operation) or not dependents.has(step.operation))
+}
+
+// Orders rework of all that the unit owes, in the order that it had the operations.
+pub fn Unit.rework_debts(edit self, stamp: Stamp) {
+  for operation in @owes().sorted_by(id => @place_of(id)) {
+    @order_rework(operation, "required", stamp) catch _ {
+      panic("`can_rework_debts` is asked first")
+    }
   }
 }
 

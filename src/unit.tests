@@ -184,3 +184,17 @@ test "a unit needs an old version until the last work in its wording is recorded
   unit.sign_off(pump_plan(), 2, by_ann())
   expect unit.versions_needed() == [3]
 }
+
+test "a release can rework what a unit owes only if that leaves it within 100 reworks" {
+  (had, can_rework) = each((98, true), (99, false))
+  var unit = pump_after(3)
+  for number in 1..=had {
+    unit.order_rework("motor", "loose", by_ann())
+    unit.sign_off_rework(pump_plan(), number, by_ann())
+  }
+
+  fix = Plan(6, samples.pump(), ["motor", "base"])
+  unit.switch_to(fix, 2)
+  unit.owe(fix, 2)
+  expect unit.can_rework_debts(fix) == can_rework
+}
