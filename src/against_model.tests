@@ -220,6 +220,15 @@ fn expect_record(crew: Crew, piece: Piece) {
   expect record.waivers.map(it => copy it.operation) == piece.waived
 }
 
+fn ModelLine.expect_units(self, crew: Crew) {
+  expect rows(crew.engineer.get("/lines/{@name}/units"), "units", [
+    "serial", "station", "version", "owes",
+  ])
+    == @pieces
+      .filter(it => it.is_on_line())
+      .map(it => "{it.serial} {it.station} {it.version} {as_row(it.owes())}")
+}
+
 fn ModelLine.expect_needs(self, crew: Crew) {
   needs = List.filled_by(
     @versions.size,
@@ -259,6 +268,7 @@ test "the server agrees with a plain model of two lines" (seed: u64) with scenar
 
       line.expect_needs(crew)
       if turn % 100 == 0 {
+        for it in lines { it.expect_units(crew) }
         kill()
         start([])
       }
@@ -339,6 +349,7 @@ test "through many required fixes, units owe what the model says" (seed: u64) wi
 
       for piece in line.pieces { expect_record(crew, piece) }
       line.expect_needs(crew)
+      line.expect_units(crew)
     }
   })
 }

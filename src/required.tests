@@ -72,6 +72,10 @@ fn shown(crew: Crew, serial: Str, field: Str) -> Text {
   crew.operator.get("/units/{serial}").json_at(field)
 }
 
+fn units_on_line(crew: Crew) -> List<Text> {
+  rows(crew.operator.get("/lines/pumps/units"), "units", ["serial"])
+}
+
 fn owing(impact: Reply, list: Str) -> List<Text> { rows(impact, list, ["serial", "operations"]) }
 
 test "a unit whose screw is under its cover is held until a supervisor has it reworked"
@@ -177,13 +181,15 @@ test "a held unit isn't finished until a supervisor waives what it owes" with sc
     expect shown(crew, "A", "is_finished") == "false"
     expect crew.operator.get("/lines/pumps/versions/1").int_at("units_needing") == 1
 
+    expect units_on_line(crew) == ["A"]
+
     expect crew.operator.post("/units/A/waivers", order_for("seal")).status() == 403
     expect outcome(waive(crew, "A", "screw")) == "409 not_owed"
     waived = waive(crew, "A", "seal")
     expect (waived.status(), waived.body) == (201, `{"number":1}`)
     for _ in 0..2 {
       unit = crew.operator.get("/units/A")
-      expect unit.json_at("is_finished") == "true"
+      expect unit.json_at("is_finished") == "true" and units_on_line(crew).is_empty()
       expect rows(unit, "waivers", ["number", "operation", "reason", "waived.by"])
         == ["1 seal Checked day-supervisor"]
       expect unit.is_time_near("waivers.0.waived.at", 0s)
@@ -204,7 +210,7 @@ test "a waiver lasts until the operation is required again, and a scrapped unit 
 
     _ = crew.supervisor.post("/units/A/scrap", "")
     expect owing(draft_and_release(crew, 4, sealed([]), ["seal"]), "held").is_empty()
-    expect shown(crew, "A", "owes") == `["screw"]`
+    expect shown(crew, "A", "owes") == `["screw"]` and units_on_line(crew).is_empty()
     expect outcome(waive(crew, "A", each("screw", "nut"))) == "409 scrapped"
   })
 }
@@ -311,5 +317,16 @@ test "an open rework in the old wording doesn't pay, and stops a release from or
       == ["B [base,screw]"]
     expect record(crew, "B", "reworks", 1) == "204"
     expect outcome(scan_at(crew, "B", 3)) == "409 held"
+  })
+}
+
+test "a line lists its unfinished units, and what each owes" with scenarios {
+  with_server(() => {
+    crew = line_with([("C", 3), ("A", 1), ("B", 2), ("D", 4)])
+    _ = torque_fix(crew)
+    expect units_on_line(crew) == ["A", "B", "C"]
+    expect crew.engineer.get("/lines/pumps/units").json_at("units.2")
+      == `{"serial":"C","station":3,"version":2,"owes":["screw"]}`
+    expect crew.engineer.get("/lines/fans/units").status() == 404
   })
 }

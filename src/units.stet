@@ -14,6 +14,7 @@ import ./unit_views { UnitView, WorkView }
 
 pub fn add_routes(edit router: http.Router<Text>) {
   router.write("POST /lines/:line/units", start)
+  router.read("GET /lines/:line/units", list)
   router.read("GET /units/:serial", show)
   router.write("POST /units/:serial/scan", scan)
   router.write("POST /units/:serial/steps/:number/done", record_step)
@@ -64,6 +65,26 @@ fn start(caller: SignedIn<Text>, request: Request, line: Str, new: NewUnit) -> R
     state.units.insert(new.serial, started)
     check_not_overfull(state, line)
     Created(UnitView(new.serial, started)).respond()
+  })
+}
+
+data UnitList is Json { units: List<UnitSummary> }
+data UnitSummary { serial: Text, station: Int, version: Int, owes: List<Text> }
+
+fn list(_: SignedIn<Text>, request: Request, line: Str) -> UnitList {
+  database.read(request, state => {
+    _ = error.found(state.lines.get(line))
+    units = state.units.all_with_key(it => it.on_line, line).map(row => {
+      found = row.value()
+      UnitSummary {
+        serial: row.key(),
+        station: found.reached,
+        version: found.version,
+        owes: found.owes(),
+      }
+    })
+
+    UnitList { units }
   })
 }
 

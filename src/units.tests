@@ -99,6 +99,8 @@ test "a full line takes no new unit and no finished one back, until a unit leave
     expect crew.supervisor.post("/units/finished/reworks", order).text_at("error") == "line_full"
     expect crew.supervisor.get("/units/finished").int_at("reworks.size") == 0
 
+    expect crew.operator.get("/lines/pumps/units").int_at("units.size") == 500
+
     // A unit that's already on the line takes no more room.
     _ = build(crew, "P1", 1, 1)
     expect crew.supervisor.post("/units/P1/reworks", order).status() == 201
