@@ -1,5 +1,6 @@
 // Runs the built server at its limits: the largest plan is revised while its line is full, the
-// server is killed, and a unit then has as many reworks as it can.
+// server is killed, a unit then has as many reworks as it can, and all the others get the largest
+// required fix.
 import error
 import exec
 import json { Json }
@@ -23,6 +24,7 @@ const stations = 100
 const operations = 250
 const units = 500
 const reworks = 100
+const most_required = 10
 
 // Starts the server, and waits until it says that it's ready.
 fn start() -> exec.Child {
@@ -89,9 +91,9 @@ fn largest_plan(screw_station: Int) -> List<Operation> {
 }
 
 // Returns the draft's id.
-fn draft(engineer: web.Client, based_on: Int, screw_station: Int) -> Text {
+fn draft(engineer: web.Client, based_on: Int, screw_station: Int, required: [Text] = []) -> Text {
   body = json.object().put("based_on", based_on).put("operations", largest_plan(screw_station))
-  post(engineer, "/lines/pumps/drafts", body.finish()).at("id").text()
+  post(engineer, "/lines/pumps/drafts", body.put("required", required).finish()).at("id").text()
 }
 
 // Does whatever the scans say from one station through another, and returns the operations.
@@ -153,6 +155,31 @@ fn record_rework(client: web.Client, serial: Str, number: Int) -> Bool {
   true
 }
 
+// Requires all the work of the first four stations, which every unit but the first has just had.
+fn require_twice(engineer: web.Client, supervisor: web.Client) {
+  required = List.filled_by(most_required, number => long_name(number))
+
+  // The second release finds the reworks of the first still open, so it holds the units.
+  for index, list in ["reworked", "held"] {
+    id = draft(engineer, 2 + index, screw_station: 5, required)
+    began = Clock.monotonic()
+    impact = post(supervisor, "/lines/pumps/drafts/{id}/release")
+    Console.print("The release that {list} every unit took {Clock.monotonic() - began}.")
+    expect_of_every_unit(impact.at(list), "operations", required)
+  }
+
+  expect_of_every_unit(
+    engineer.get_json<json.Tree>("/lines/pumps/units").at("units"),
+    "owes",
+    required,
+  )
+}
+
+fn expect_of_every_unit(list: json.Node, field: Str, ids: List<Text>) {
+  listed = list.items().map(it => it.at(field).decode<List<Text>>())
+  if listed != List.filled(units - 1, ids) { panic("a unit's list of what's required is wrong") }
+}
+
 fn main() {
   url = settings.url("URL") else panic("URL isn't set")
   var server = start()
@@ -185,6 +212,11 @@ fn main() {
   }
 
   rework(supervisor, long_name(0))
+  for number in 1..units {
+    _ = build(operator, long_name(number), if number < 40 { 4 } else { 1 }, 4)
+  }
+
+  require_twice(engineer, supervisor)
 
   // On Windows, :term is a kill.
   stopped = exec.stop(server, :term, 10s)
