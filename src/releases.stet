@@ -5,10 +5,10 @@ import server/http { Created, Reply, Request, Response, SignedIn }
 import server/verbs { Verbs }
 import ./access
 import ./plan { Plan }
-import ./routing { Obstacle }
+import ./routing { Obstacle, continues, has_each_once, is_in_order }
 import ./stamp { Stamp }
 import ./state { database, Draft, State, Version }
-import ./unit { Unit, can_switch }
+import ./unit { Unit, can_switch, keeps_history }
 
 pub fn add_routes(edit router: http.Router<Text>) {
   router.with(http.Options { cpu: 10s }, group => {
@@ -70,6 +70,34 @@ fn Impact.try_switch(edit self, serial: Str, edit unit: Unit, plan: Plan) -> Boo
 // saving.
 fn Impact.apply(edit self, serial: Str, edit unit: Unit, plan: Plan, released: Stamp) -> Bool {
   proved require unit.is_on_line()
+  claim @version == old @version
+    and keeps_history(old unit, unit)
+    and unit.sign_offs == (old unit).sign_offs
+  claim if not result { unit == old unit }
+  claim if can_switch(old unit, plan, @version) {
+    unit.version == @version
+      and has_each_once(unit.steps, plan)
+      and is_in_order(unit.steps, plan)
+      and continues(
+        unit.steps,
+        (old unit).steps[..unit.issued],
+        unit.reached,
+        unit.last_station,
+        plan,
+        @version,
+      )
+  } else {
+    unit.version == (old unit).version
+      and unit.steps == (old unit).steps
+      and unit.reworks == (old unit).reworks
+      and not can_switch(unit, plan, @version)
+  }
+
+  claim (old unit).reworks.is_prefix_of(unit.reworks)
+  claim every i in (old unit).reworks.size..unit.reworks.size {
+    rework = unit.reworks[i]
+    rework.version == @version and plan.operations.has(rework.operation) and rework.done is none
+  }
 
   has_switched = @try_switch(serial, edit unit, plan)
   unit.owe(plan, @version)

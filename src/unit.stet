@@ -61,6 +61,10 @@ pub spec fn gets(unit: Unit, id: Text, version: Int) -> Bool {
     or any rework in unit.reworks { rework.operation == id and rework.version >= version }
 }
 
+pub spec fn is_owed(unit: Unit, id: Text) -> Bool {
+  any debt in unit.debts { debt.operation == id }
+}
+
 // Something that the operation depends on is waiting for rework.
 pub spec fn must_wait(unit: Unit, plan: Plan, id: Text) -> Bool {
   any rework in unit.reworks {
@@ -122,7 +126,11 @@ fn Unit.has_work_here(self) -> Bool {
 pub fn Unit.is_held(self) -> Bool { not @debts.is_empty() }
 
 // The ids of the operations that the unit owes, in order.
-pub fn Unit.owes(self) -> List<Text> { @debts.map(debt => copy debt.operation).sorted() }
+pub fn Unit.owes(self) -> List<Text> {
+  claim every id: Text { result.has(id) == is_owed(self, id) }
+
+  @debts.map(debt => copy debt.operation).sorted()
+}
 
 pub fn Unit.is_finished(self) -> Bool {
   claim result == (@reached == @last_station and is_clear(self) and @debts.is_empty())
@@ -392,6 +400,16 @@ pub fn Unit.owe(edit self, plan: Plan, version: Int) {
 
 // Whether all that the unit owes can be done again without disturbing any other work.
 pub fn Unit.can_rework_debts(self, plan: Plan) -> Bool {
+  claim result
+    == (@debts.size > 0 and @reworks.size + @debts.size <= 100 and every debt in @debts {
+      (any i in 0..@sign_offs.size { @steps[i].operation == debt.operation })
+        and (every it in @reworks { it.operation != debt.operation or it.done is not none })
+        and every i in 0..@issued {
+          is_owed(self, @steps[i].operation)
+            or not plan.depends_on(@steps[i].operation, debt.operation)
+        }
+    })
+
   if not @is_held() or @reworks.size + @debts.size > max_reworks { return false }
   if @debts.any(debt => not @has_recorded(debt.operation) or @has_open_rework(debt.operation)) {
     return false
@@ -404,7 +422,27 @@ pub fn Unit.can_rework_debts(self, plan: Plan) -> Bool {
 
 // Orders rework of all that the unit owes, in the order that it had the operations.
 pub fn Unit.rework_debts(edit self, stamp: Stamp) {
-  for operation in @owes().sorted_by(id => @place_of(id)) {
+  require every debt in @debts { debt.version <= @version }
+  claim @debts.is_empty() and every debt in old @debts { gets(self, debt.operation, @version) }
+  claim (old @reworks).is_prefix_of(@reworks)
+  claim every i in (old @reworks).size..@reworks.size {
+    operation = @reworks[i].operation
+    is_owed(old self, operation)
+      and @reworks[i] == Rework { operation, version: @version, reason: "required", ordered: stamp }
+  }
+
+  claim self == Unit { ..old self, reworks: @reworks, debts: @debts }
+
+  owed = @owes().sorted_by(id => @place_of(id))
+  prove every debt in @debts { owed.has(debt.operation) }
+  for index, operation in owed {
+    invariant every debt in @debts {
+      (old @debts).has(debt) and not owed[..index].has(debt.operation)
+    }
+
+    invariant @reworks.size == (old @reworks).size + index
+    invariant every i in 0..index { @reworks[(old @reworks).size + i].operation == owed[i] }
+
     @order_rework(operation, "required", stamp) catch _ {
       panic("`can_rework_debts` is asked first")
     }
