@@ -7,8 +7,8 @@ import ./access
 import ./plan { Plan }
 import ./routing { Obstacle, continues, has_each_once, is_in_order }
 import ./stamp { Stamp }
-import ./state { database, Draft, State, Version }
-import ./unit { Unit, can_switch, keeps_history }
+import ./state { database, Draft, State, Version, keeps_units_bound }
+import ./unit { Unit, can_switch, is_bound_to, keeps_history, stays_bound }
 
 pub fn add_routes(edit router: http.Router<Text>) {
   router.with(http.Options { cpu: 10s }, group => {
@@ -75,7 +75,8 @@ fn Impact.apply(edit self, serial: Str, edit unit: Unit, plan: Plan, released: S
     and unit.sign_offs == (old unit).sign_offs
   claim if not result { unit == old unit }
   claim if can_switch(old unit, plan, @version) {
-    unit.version == @version
+    (old unit).version < unit.version
+      and unit.version == @version
       and has_each_once(unit.steps, plan)
       and is_in_order(unit.steps, plan)
       and continues(
@@ -98,6 +99,14 @@ fn Impact.apply(edit self, serial: Str, edit unit: Unit, plan: Plan, released: S
     rework = unit.reworks[i]
     rework.version == @version and plan.operations.has(rework.operation) and rework.done is none
   }
+
+  claim every id in plan.required { is_bound_to(unit, id, @version) }
+  claim unit.waivers == (old unit).waivers
+  claim if (old unit).has_fresh_steps_ahead() { stays_bound(old unit, unit) }
+
+  // It's listed as reworked or held exactly when it is.
+  claim @reworked.size == (old @reworked).size + Int(unit.reworks.size > (old unit).reworks.size)
+  claim @held.size == (old @held).size + Int(unit.is_held())
 
   has_switched = @try_switch(serial, edit unit, plan)
   unit.owe(plan, @version)
@@ -179,6 +188,14 @@ fn switch_units(
       and (unit.version == number or not can_switch(unit, plan, number))
   }
 
+  // Each gets all that the version requires, or is held for it, and isn't let off an earlier fix.
+  claim every serial in serials {
+    state.units.row(serial) is some(unit)
+      and every id in plan.required { is_bound_to(unit, id, number) }
+  }
+
+  claim if (old state).is_valid() { keeps_units_bound(old state, state) }
+
   // It records nothing.
   claim every serial: Text {
     if (old state).units.row(serial) is some(was) {
@@ -191,6 +208,16 @@ fn switch_units(
 
   var impact = Impact { version: number }
   for serial in serials {
+    invariant every other: Text {
+      if (old state).units.row(other) is some(was) {
+        state.units.row(other) is some(now)
+          and now.waivers == was.waivers
+          and (now.version == was.version or was.version < now.version == number)
+      }
+    }
+
+    invariant if (old state).is_valid() { state.is_valid() and keeps_units_bound(old state, state) }
+
     var unit = indexed_unit(state, line, serial)
     if impact.apply(serial, edit unit, plan, released) { state.units.put(serial, unit) }
   }

@@ -7,7 +7,7 @@ import ./names { Station }
 import ./plan { Plan }
 import ./routing { has_each_once, is_at_allowed_station, is_in_order }
 import ./stamp { Stamp }
-import ./unit { Unit, needs_version, records_in_order }
+import ./unit { Unit, needs_version, records_in_order, stays_bound }
 
 // A release goes through all of a line's unfinished units in one change, which the store holds to
 // about a second and 64 MiB. This many fit, with the largest plan and the longest records.
@@ -166,6 +166,15 @@ spec fn waits_for_rework(before: State, after: State) -> Bool {
   }
 }
 
+// No change lets a unit off a required operation, except by a waiver or a version without it.
+pub spec fn keeps_units_bound(before: State, after: State) -> Bool {
+  every serial: Text {
+    if before.units.row(serial) is some(earlier) {
+      after.units.row(serial) is some(later) and stays_bound(earlier, later)
+    }
+  }
+}
+
 pub proof fn new_state_is_valid() { claim State {}.is_valid() }
 
 pub State is saved_state.Stored {
@@ -212,6 +221,14 @@ pub State is saved_state.Stored {
       tx.keeps_rule("work that was issued or recorded never changes", history_stays)
     proved require kept_history_stays
 
+    held_stay = units.all_changes(before.units, (_, was, now) => {
+      earlier = was else return true
+      not earlier.is_held() or now?.reached == earlier.reached
+    })
+
+    kept_held_stay = tx.keeps_rule("a held unit never moves on", held_stay)
+    proved require kept_held_stay
+
     waived_by_supervisor = units.all_changes(before.units, (_, was, now) => {
       (now?.waivers.size else 0) <= (was?.waivers.size else 0) or access.allows(tx, :waive)
     })
@@ -232,6 +249,7 @@ pub State is saved_state.Stored {
       proved require if before.is_valid() { after.is_valid() }
       proved require releases_only_drafts(before, after)
       proved require waits_for_rework(before, after)
+      proved require if before.is_valid() { keeps_units_bound(before, after) }
     }
   }
 }

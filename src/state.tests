@@ -114,3 +114,10 @@ test "a waiver is never changed or lost" {
   expect broken_in(state, :supervisor, it => it.units.put("P1", reworded)) == rule
   expect broken_in(state, :supervisor, it => it.units.put("P1", held_pump())) == rule
 }
+
+test "a held unit never moves on" {
+  var state = factory()
+  state.units.put("P1", held_pump())
+  expect broken_in(state, :operator, it => it.units.put("P1", pump_after(4)))
+    == "a held unit never moves on"
+}

@@ -65,6 +65,35 @@ pub spec fn is_owed(unit: Unit, id: Text) -> Bool {
   any debt in unit.debts { debt.operation == id }
 }
 
+// The unit gets the operation in this version's wording or a later one, or else is held for it.
+pub spec fn is_bound_to(unit: Unit, id: Text, version: Int) -> Bool {
+  gets(unit, id, version)
+    or any debt in unit.debts { debt.operation == id and debt.version >= version }
+}
+
+// The unit is still bound to all that it was, except what has been waived since, and what's missing
+// from a version that it has switched to.
+pub spec fn stays_bound(earlier: Unit, later: Unit) -> Bool {
+  every id: Text, version: Int {
+    if is_bound_to(earlier, id, version) {
+      is_bound_to(later, id, version)
+        or (any i in earlier.waivers.size..later.waivers.size { later.waivers[i].operation == id })
+        or (later.version > earlier.version and every step in later.steps { step.operation != id })
+    }
+  }
+}
+
+// A finished unit has a record of all that it was bound to.
+pub proof fn finishes_with_fix(unit: Unit, id: Text, version: Int) {
+  require unit.is_finished(), is_bound_to(unit, id, version)
+  claim (any i in 0..unit.sign_offs.size {
+    unit.steps[i].operation == id and unit.steps[i].version >= version
+  })
+    or any rework in unit.reworks {
+      rework.operation == id and rework.version >= version and rework.done is not none
+    }
+}
+
 // Something that the operation depends on is waiting for rework.
 pub spec fn must_wait(unit: Unit, plan: Plan, id: Text) -> Bool {
   any rework in unit.reworks {
@@ -336,6 +365,15 @@ fn Unit.is_getting(self, id: Text, version: Int) -> Bool {
     or @reworks.any(rework => rework.version >= version and rework.operation == id)
 }
 
+// Each step that hasn't been issued is in the wording of the unit's version, and repeats no issued
+// one.
+pub spec fn Unit.has_fresh_steps_ahead(self) -> Bool {
+  every i in @issued..@steps.size {
+    @steps[i].version == @version
+      and every j in 0..@issued { @steps[j].operation != @steps[i].operation }
+  }
+}
+
 // There's some order and choice of stations ahead that lets the unit finish under the plan.
 pub spec fn can_switch(unit: Unit, plan: Plan, version: Int) -> Bool {
   any steps: List<Step> {
@@ -346,7 +384,7 @@ pub spec fn can_switch(unit: Unit, plan: Plan, version: Int) -> Bool {
 // Puts the unit on another version, or fails with an Obstacle. Issued steps count as done, even if
 // they haven't been recorded, since an operator may be halfway through them.
 pub fn Unit.switch_to(edit self, plan: Plan, version: Int) {
-  require plan.stations == @last_station
+  require plan.stations == @last_station, version > @version
   proved require @is_on_line()
   claim succeeds == can_switch(old self, plan, version)
   claim if succeeds {
@@ -367,6 +405,7 @@ pub fn Unit.switch_to(edit self, plan: Plan, version: Int) {
     }
   }
 
+  claim if (old self).has_fresh_steps_ahead() { stays_bound(old self, self) }
   claim if fails { self == old self }
   claim self == Unit { ..old self, version: @version, steps: @steps, debts: @debts }
 
@@ -375,11 +414,27 @@ pub fn Unit.switch_to(edit self, plan: Plan, version: Int) {
   @debts = @debts.filter(debt => {
     plan.operations.has(debt.operation) and not @is_getting(debt.operation, debt.version)
   })
+
+  prove every step in @steps { plan.operations.has(step.operation) }
+  prove every id: Text, since: Int {
+    if (old self).has_fresh_steps_ahead()
+        and gets(old self, id, since)
+        and plan.operations.has(id) {
+      gets(self, id, since)
+    }
+  } by {
+    prove every i, step in old @steps {
+      if step.operation == id and i >= @issued {
+        every j in 0..@issued { @steps[j].operation != id }
+      }
+    }
+  }
 }
 
 // Has the unit owe each operation that a new version requires, unless it gets it in that wording.
 // This takes the place of any older debt for the operation.
 pub fn Unit.owe(edit self, plan: Plan, version: Int) {
+  require every debt in @debts { debt.version <= version }
   proved require @scrapped is none
   claim every debt: Debt {
     @debts.has(debt)
@@ -388,6 +443,11 @@ pub fn Unit.owe(edit self, plan: Plan, version: Int) {
       } else {
         (old @debts).has(debt)
       }
+  }
+
+  claim every id in plan.required { is_bound_to(self, id, version) }
+  claim every id: Text, since: Int {
+    if is_bound_to(old self, id, since) { is_bound_to(self, id, since) }
   }
 
   claim self == Unit { ..old self, debts: @debts }
@@ -424,6 +484,10 @@ pub fn Unit.can_rework_debts(self, plan: Plan) -> Bool {
 pub fn Unit.rework_debts(edit self, stamp: Stamp) {
   require every debt in @debts { debt.version <= @version }
   claim @debts.is_empty() and every debt in old @debts { gets(self, debt.operation, @version) }
+  claim every id: Text, since: Int {
+    if is_bound_to(old self, id, since) { is_bound_to(self, id, since) }
+  }
+
   claim (old @reworks).is_prefix_of(@reworks)
   claim every i in (old @reworks).size..@reworks.size {
     operation = @reworks[i].operation

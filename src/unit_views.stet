@@ -4,7 +4,7 @@ import ./plan { Plan }
 import ./routing { has_each_once, is_in_order }
 import ./stamp { Stamp }
 import ./state { State }
-import ./unit { Rework, Unit, Waiver, is_clear }
+import ./unit { Rework, Unit, Waiver, is_clear, is_owed }
 
 // A unit's whole record.
 pub data UnitView {
@@ -138,6 +138,7 @@ pub spec fn WorkView.shows(self, state: State, serial: Str, unit: Unit) -> Bool 
     and @station == unit.reached
     and lists_steps_left(@steps, state, unit)
     and lists_reworks_left(@reworks, state, unit)
+    and every id: Text { @owes.has(id) == is_owed(unit, id) }
 }
 
 // The first thing listed can be recorded, and nothing is listed only if there's nothing left to do.
