@@ -94,4 +94,4 @@ None.
 - A line has at most 100 stations, 100 drafts and 500 unfinished units. A draft has 1 to 250
   operations, each with at most 20 prerequisites, 10 catch-up stations and 4,000 bytes of
   instruction, and a note of up to 4,000 bytes. A unit has at most 100 reworks, each with a reason
-  of up to 200 bytes. These let a release be saved as one change.
+  of up to 200 bytes. These let a release be saved as one change. Debts and waivers have no limit.

@@ -12,6 +12,13 @@ each station and record its steps. A release sorts the line's unfinished units i
   new version lacks, `out_of_order` if it had one before a new prerequisite, or `no_catch_up` if no
   station ahead can do one in a valid order.
 
+A draft can also make a fix **required**. A unit on the line then *owes* that operation unless it
+gets it in the new wording, and the release has two more lists for those units:
+
+- **reworked**: the release has ordered rework of all that the unit owed.
+- **held**: the unit can't move on or finish while it owes anything. A supervisor can have the
+  operation reworked, waive it or scrap the unit, and a later release may put it right.
+
 ## Running it
 
 Build it with `stet build`, and start it with a name and password for its admin:
@@ -23,6 +30,9 @@ It listens on `HOST` and `PORT` (127.0.0.1:8080), and keeps its data in the fold
 Drafts and versions are also kept in memory, and engineers have no quota. One of 50 short operations
 takes about 30 KB, and the largest takes about 1.7 MB, so about 300 of those fill a server of
 512 MB. Discarding a draft frees its memory, but versions are kept for good.
+
+A release saves all of a line's units as one change, of at most 64 MiB. Nothing limits a unit's
+waivers or debts, so with 500 units at every other limit, about 100 waivers on each would pass that.
 
 `ADMIN_PASSWORD` only counts the first time that its name is used. If an admin's password is lost or
 has leaked, have another admin reset or disable the account. If there's none, restart with a new
@@ -62,6 +72,28 @@ call $oli POST /units/P1/scan '{"station": 4}'    # Step 1 is the screw, as a ca
 call $oli POST /units/P1/steps/1/done
 ```
 
+This goes on to require a corrected torque, when P1 has its screw and P2's is being fitted:
+
+```sh
+call $oli POST /lines/pumps/units '{"serial": "P2"}'
+for n in 1 2; do call $oli POST /units/P2/scan '{"station": '$n'}'; done
+
+draft=$(call $eve POST /lines/pumps/drafts '{"based_on": 2, "required": ["screw"], "operations": [
+  {"id": "screw", "station": 2, "instruction": "Tighten the M4 screw to 3 Nm."},
+  {"id": "cover", "station": 6, "instruction": "Close the cover.", "after": ["screw"]}]}' | field id)
+call $sam GET /lines/pumps/drafts/$draft/impact   # P1 is listed under reworked, and P2 under held.
+call $sam POST /lines/pumps/drafts/$draft/release
+
+call $oli POST /units/P1/scan '{"station": 4}'    # Rework 1 is the screw, at 3 Nm.
+call $oli POST /units/P1/reworks/1/done
+
+call $oli POST /units/P2/steps/1/done             # This was in the old wording.
+call $oli POST /units/P2/scan '{"station": 3}'    # 409 held
+call $sam GET /lines/pumps/units                  # P2 owes the screw.
+call $sam POST /units/P2/waivers '{"operation": "screw", "reason": "Measured at 3 Nm."}'
+call $oli POST /units/P2/scan '{"station": 3}'    # It moves on.
+```
+
 ## Routes
 
 Anyone who is signed in may read, but only an admin lists accounts. A supervisor may also do what an
@@ -75,18 +107,20 @@ operator does.
 | `DELETE /people/:name` | admin | | Disables an account |
 | `POST /lines` | engineer | `name`, `stations` | Adds a line |
 | `GET /lines` | | | Lists the lines, with their current versions |
-| `POST /lines/:line/drafts` | engineer | `based_on`, `operations`, optional `note` | Drafts the line's whole instructions |
+| `POST /lines/:line/drafts` | engineer | `based_on`, `operations`, optional `note` and `required` | Drafts the line's whole instructions |
 | `GET /lines/:line/drafts`, `…/drafts/:id` | | | Lists the drafts, or shows one |
 | `DELETE /lines/:line/drafts/:id` | engineer | | Discards a draft |
 | `GET /lines/:line/drafts/:id/impact` | | | Says what a release would do to each unit now |
 | `POST /lines/:line/drafts/:id/release` | supervisor | | Releases someone else's draft, and says what that did to each unit |
 | `GET /lines/:line/versions`, `…/versions/:number` | | | Lists the versions or shows one, with `units_needing` it |
 | `POST /lines/:line/units` | operator | `serial` | Starts a unit on the current version |
-| `GET /units/:serial` | | | Shows a unit's steps and reworks, and who recorded each |
-| `POST /units/:serial/scan` | operator | `station` | Moves the unit there, and returns the `reworks` and `steps` to do |
+| `GET /lines/:line/units` | | | Lists the units on the line: `serial`, `station`, `version` and `owes` |
+| `GET /units/:serial` | | | Shows a unit's steps and reworks, who recorded each, what it `owes` and its `waivers` |
+| `POST /units/:serial/scan` | operator | `station` | Moves the unit there, and returns the `reworks` and `steps` to do, and what it `owes` |
 | `POST /units/:serial/steps/:number/done` | operator | | Records a step |
 | `POST /units/:serial/reworks` | supervisor | `operation`, `reason` | Orders an operation done again |
 | `POST /units/:serial/reworks/:number/done` | operator | | Records a rework |
+| `POST /units/:serial/waivers` | supervisor | `operation`, `reason` | Ends the unit's debt for that operation |
 | `POST /units/:serial/scrap` | supervisor | | Takes a unit off the line for good |
 | `GET /healthz` | | | Says that the server is ready, with no sign-in |
 
@@ -95,6 +129,10 @@ prerequisites, and `catch_up_at` names later stations that can do it for a unit 
 
 **Engineers: `after` is all that a release knows of the order.** A catch-up can be put under a cover
 that's already on, unless the cover lists it in `after`.
+
+**Supervisors: rework is in the wording of the unit's own version.** So it doesn't free a held unit
+that stayed on a version older than the fix. That takes a waiver, or a release that it can switch
+to. Rework that you order doesn't repeat the work on top of it either, so order that too.
 
 A unit's steps, and not its `version`, tell how it was built. Each step names the version whose
 wording it had. A finished unit that's back for rework switches like any other, so it can show a
@@ -123,23 +161,31 @@ pages: pass a page's `next` as `?from=`. Send an `idempotency-key` header to ret
   has just the operations of a draft that was based on the version before.
 - A new version never names the same account as its drafter and its releaser. That those names are
   the callers' is only tested.
+- Once a unit owes an operation or has it among its steps, it can't finish without a record of it in
+  that wording or a later one, unless it's waived or the unit switches to a version without it.
+- A unit that owes anything doesn't move on. Only a supervisor adds a waiver, and none is ever
+  changed or lost.
 
 **Proved of a unit, a scan and a release**
-- A unit moves one station at a time. A scan moves it on exactly when it isn't scrapped and its
-  steps and reworks so far are all recorded. Steps are recorded once each, in order, while the unit
-  is at their station. The next step there, or an open rework, is refused only if the unit is
-  scrapped or the work depends on an open rework.
+- A unit moves one station at a time. A scan moves it on exactly when it isn't scrapped, owes
+  nothing, and has all its steps and reworks so far recorded. Steps are recorded once each, in
+  order, while the unit is at their station. The next step there, or an open rework, is refused only
+  if the unit is scrapped or the work depends on an open rework.
 - A scan lists exactly the steps left at that station and the open reworks, each once, in the
   wording of the version that each one names. Steps are in the order that they're to be done, and
   reworks in the order that the unit first had their operations.
 - The first thing that a scan lists, reworks before steps, can be recorded. A scan lists nothing
-  only if the unit has nothing left to do there.
+  only if the unit has nothing left to do there. Its `owes` has just what the unit owes.
 - Rework is only for an operation that has been recorded, and takes the wording of the unit's
   version when it's ordered.
 - A switch succeeds exactly when some order and choice of allowed stations ahead lets the unit keep
   what it was issued and finish under the new version. One that's refused changes nothing, and
   names an operation that was dropped, was had too soon or is still missing, as its reason says.
-- A release saves each unit that it finds on the new version, unless it can't switch.
+- A release saves each unit that it finds on the new version, unless it can't switch. Each
+  of them then has every required operation as a step or a rework in the new wording, or owes it.
+- A release records no work, and orders rework only for a unit that it switches.
+- A waiver succeeds exactly when the unit owes the operation and isn't scrapped, and ends no other
+  debt. Rework ends the debt for its operation exactly when its wording is recent enough.
 - A unit is filed under its line exactly while it's unfinished and not scrapped. Until then it's
   also filed under its own version and those of its unrecorded steps and reworks, and no others.
 
@@ -153,13 +199,16 @@ pages: pass a page's `next` as `?from=`. Send an `idempotency-key` header to ret
 
 **Checked at every change, and tested**
 - No unit joins a line that has 500 unfinished ones, whether it's new or back for rework.
-- The rules above on lines, versions, issued and recorded work, and who drafts and releases are
-  checked as well as proved.
+- The rules above on lines, versions, issued and recorded work, held units, waivers, and who drafts
+  and releases are checked as well as proved.
+- A release never takes a unit or a debt back to an older version.
 
 **Only tested**
 - Random runs of two lines, with releases, rework, scrapping and restarts, agree with a plain model
   on scans, refusals, units' records, a release's lists and `units_needing`. A release does what
   the preview said, if no unit has moved.
+- So do random runs of required fixes and waivers: on what each unit owes, which units a release
+  reworks or holds, how it numbers those reworks, and the line's list of units.
 - Which refusal is given when several apply.
 - A new unit has the operations in the order listed, and a catch-up goes to the first station that
   can do it.
