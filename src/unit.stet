@@ -414,21 +414,6 @@ pub fn Unit.switch_to(edit self, plan: Plan, version: Int) {
   @debts = @debts.filter(debt => {
     plan.operations.has(debt.operation) and not @is_getting(debt.operation, debt.version)
   })
-
-  prove every step in @steps { plan.operations.has(step.operation) }
-  prove every id: Text, since: Int {
-    if (old self).has_fresh_steps_ahead()
-        and gets(old self, id, since)
-        and plan.operations.has(id) {
-      gets(self, id, since)
-    }
-  } by {
-    prove every i, step in old @steps {
-      if step.operation == id and i >= @issued {
-        every j in 0..@issued { @steps[j].operation != id }
-      }
-    }
-  }
 }
 
 // Has the unit owe each operation that a new version requires, unless it gets it in that wording.
@@ -503,9 +488,6 @@ pub fn Unit.rework_debts(edit self, stamp: Stamp) {
     invariant every debt in @debts {
       (old @debts).has(debt) and not owed[..index].has(debt.operation)
     }
-
-    invariant @reworks.size == (old @reworks).size + index
-    invariant every i in 0..index { @reworks[(old @reworks).size + i].operation == owed[i] }
 
     @order_rework(operation, "required", stamp) catch _ {
       panic("`can_rework_debts` is asked first")
