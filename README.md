@@ -32,7 +32,8 @@ takes about 30 KB, and the largest takes about 1.7 MB, so about 300 of those fil
 512 MB. Discarding a draft frees its memory, but versions are kept for good.
 
 A release saves all of a line's units as one change, of at most 64 MiB. Nothing limits a unit's
-waivers or debts, so with 500 units at every other limit, about 100 waivers on each would pass that.
+waivers or debts. With 500 units at every other limit, a release fits with 110 waivers on each. With
+120 it's refused as `too_large`, until some of those units leave the line.
 
 `ADMIN_PASSWORD` only counts the first time that its name is used. If an admin's password is lost or
 has leaked, have another admin reset or disable the account. If there's none, restart with a new
