@@ -1,14 +1,17 @@
 # Notes
 
 ## Open questions about the spec
-None.
+- Should cancelling the rework of a required fix let the unit go? The ticket on cancelling doesn't
+  mention required fixes, and rule 11 says no. So the cancellation succeeds, but the unit owes the
+  operation again, and is held until that's reworked or waived.
 
 ## Rules that must always hold
 1. My unit's instructions have every operation of its version exactly once, and no others. Only
    rework that a supervisor ordered repeats one.
 2. My unit switches versions only if the work it has had, followed by the work it has left, is in
    an order that the new version allows, at stations that are still ahead of it.
-3. What a scan told me to do doesn't change while I'm doing it, and what I recorded is never lost.
+3. What a scan told me to do doesn't change while I'm doing it, unless a supervisor cancels a
+   rework, and what I recorded is never lost.
 4. No unit moves on from a station while it has work left there.
 5. Nothing is recorded on my unit while something that it depends on is waiting for rework.
 6. While my unit has work left at its station and isn't scrapped, the first thing that a scan lists,
@@ -22,6 +25,8 @@ None.
     version without it.
 12. A held unit never moves on.
 13. Only a supervisor waives, and a waiver is never changed or lost.
+14. Only a supervisor cancels a rework, and a cancellation is never changed or lost.
+15. No rework is both recorded and cancelled.
 
 ## Other rules
 - The order of operations is the prerequisites that an engineer lists in each operation's `after`,
@@ -33,8 +38,7 @@ None.
 - A catch-up is only at a station that the engineer lists in `catch_up_at`. Units never go back.
 - A unit has to be scanned at every station in turn, even one with no work for it. Scanning again at
   the same station shows what's left there.
-- A scan or a rework can't be undone. A scan of the wrong serial number moves that unit on, and a
-  rework that was ordered by mistake has to be recorded as done.
+- A scan or a record can't be undone. A scan of the wrong serial number moves that unit on.
 - A line's list of units has all that are unfinished and not scrapped, by serial number, unpaged.
 - A release counts what a scan has issued as done, recorded or not, and adds no step at the station
   where the unit is. Those steps keep their old wording, even if the unit switches.
@@ -48,8 +52,13 @@ None.
 - Versions and units' records are kept for good. A serial number is never used again, on any line.
 - A line's number of stations is fixed. A station may have no operations.
 - Rework is for an operation that the unit has had. It's done where the unit is, in the wording of
-  the unit's version when it was ordered, and the unit can't move on until it's recorded. Work
+  the unit's version when it was ordered, and the unit can't move on while it's open. Work
   that depends on the reworked operation isn't repeated unless that's ordered too.
+- A rework is open until it's recorded or cancelled, and can be cancelled even after a scan has
+  listed it. Cancelling is refused with 409 `scrapped`, then `not_ordered`, `already_recorded` or
+  `already_cancelled`. Recording a cancelled rework gets `already_cancelled`, after `scrapped`.
+- A cancelled rework keeps its number and its place in the unit's record, with `cancelled` and no
+  `done`, and counts toward the limit of 100. Its operation can be ordered again.
 - A step or a rework gets 409 `rework_first`, if nothing else refuses it, while a prerequisite of
   its operation has an open rework, however far back. The prerequisites are those of the version
   that the unit is on, whatever the work's wording. Other work can be recorded meanwhile, though
@@ -68,6 +77,11 @@ None.
   operation in the wording of the latest version that required it or a later one, when the unit
   switches to a version without the operation, or when a supervisor waives it. So rework doesn't end
   the debt of a unit that stayed on an older version.
+- Cancelling a rework brings back the debt that it ended, whether a supervisor or a release ordered
+  it, and a later release may order it again. If the operation has been required again since, only
+  that newer debt counts, so nothing comes back once it's waived.
+- A rework from before cancelling existed doesn't say which debt it ended, so that's worked out from
+  the versions and the times in the unit's record. If those leave it in doubt, the unit owes.
 - Any release that switches a unit, even with catch-ups, orders rework of all that it still owes or
   of none of it. It does if each owed operation is recorded and has no open rework, no issued
   operation but an owed one depends on one however far back in the new version, and the unit stays
