@@ -15,11 +15,16 @@ pub data Rework { operation: Text, version: Int, reason: Text, ordered: Stamp, d
 // An operation that the unit has to get in the wording of `version` or a later one.
 pub data Debt { operation: Text, version: Int }
 
+fn Debt.is_paid_by(self, operation: Str, version: Int) -> Bool {
+  @operation == operation and @version <= version
+}
+
 // A supervisor's decision that the unit can do without what it owed.
 pub data Waiver { operation: Text, reason: Text, waived: Stamp }
 
 // The first `issued` of `steps` have been shown to an operator by a scan, and may be under way.
-// `sign_offs` has an entry for each of those that's done, in the same order.
+// `sign_offs` has an entry for each of those that's done, in the same order. A debt moves from
+// `debts` to `debts_in_rework` when its rework is ordered, and is kept there until that's recorded.
 pub type Unit {
   pub readonly line: Text,
   pub readonly last_station: Station,
@@ -32,6 +37,7 @@ pub type Unit {
   pub readonly scrapped: Stamp? = none,
   pub readonly debts: List<Debt> = [],
   pub readonly waivers: List<Waiver> = [],
+  pub readonly debts_in_rework: List<Debt> = [],
 }
   claim @sign_offs.size <= @issued <= @steps.size
   claim only_moves_forward(@steps)
@@ -55,19 +61,32 @@ pub spec fn is_clear(unit: Unit) -> Bool {
   }) and every rework in unit.reworks { rework.done is not none }
 }
 
-// A step or a rework, recorded or not, has the operation in this version's wording or a later one.
+// A step, recorded or not, or a recorded rework has the operation in this version's wording or a
+// later one.
 pub spec fn gets(unit: Unit, id: Text, version: Int) -> Bool {
   (any step in unit.steps { step.operation == id and step.version >= version })
-    or any rework in unit.reworks { rework.operation == id and rework.version >= version }
+    or any rework in unit.reworks {
+      rework.operation == id and rework.version >= version and rework.done is not none
+    }
+}
+
+// The unit owed the operation in this version's wording or a later one, and its rework is open.
+pub spec fn is_in_rework(unit: Unit, id: Text, version: Int) -> Bool {
+  (any debt in unit.debts_in_rework { debt.operation == id and debt.version >= version })
+    and any rework in unit.reworks {
+      rework.operation == id and rework.version >= version and rework.done is none
+    }
 }
 
 pub spec fn is_owed(unit: Unit, id: Text) -> Bool {
   any debt in unit.debts { debt.operation == id }
 }
 
-// The unit gets the operation in this version's wording or a later one, or else is held for it.
+// The unit gets the operation in this version's wording or a later one, or else is being reworked
+// or held for it.
 pub spec fn is_bound_to(unit: Unit, id: Text, version: Int) -> Bool {
   gets(unit, id, version)
+    or is_in_rework(unit, id, version)
     or any debt in unit.debts { debt.operation == id and debt.version >= version }
 }
 
@@ -140,7 +159,7 @@ pub fn Unit.new(line: Str, plan: Plan, version: Int) -> Unit {
   }
 
   claim result.reworks.is_empty() and result.scrapped is none
-  claim result.debts.is_empty() and result.waivers.is_empty()
+  claim result.debts.is_empty() and result.debts_in_rework.is_empty() and result.waivers.is_empty()
 
   steps = routing.route([], 0, plan, version) catch _ { panic("a new unit can follow any plan") }
   Unit { line, last_station: plan.stations, version, steps }
@@ -315,8 +334,14 @@ pub fn Unit.order_rework(edit self, operation: Str, reason: Str, stamp: Stamp) {
     }
   }
 
+  claim every debt: Debt {
+    @debts_in_rework.has(debt)
+      == ((old @debts_in_rework).has(debt) or ((old @debts).has(debt) and not @debts.has(debt)))
+  }
+
   claim if succeeds { not is_clear(self) }
-  claim self == Unit { ..old self, reworks: @reworks, debts: @debts }
+  claim self
+    == Unit { ..old self, reworks: @reworks, debts: @debts, debts_in_rework: @debts_in_rework }
   claim if fails { self == old self }
 
   if @is_scrapped() { fail Refusal.scrapped }
@@ -326,7 +351,8 @@ pub fn Unit.order_rework(edit self, operation: Str, reason: Str, stamp: Stamp) {
 
   version = @version
   @reworks.push(Rework { operation, version, reason, ordered: stamp })
-  @debts.retain(debt => debt.operation != operation or debt.version > version)
+  @debts_in_rework += @debts.filter(debt => debt.is_paid_by(operation, version))
+  @debts.retain(debt => not debt.is_paid_by(operation, version))
 }
 
 pub spec fn Unit.can_sign_off_rework(self, plan: Plan, number: Int) -> Bool {
@@ -347,7 +373,8 @@ pub fn Unit.sign_off_rework(edit self, plan: Plan, number: Int, stamp: Stamp) {
     })
   }
 
-  claim self == Unit { ..old self, reworks: @reworks }
+  claim stays_bound(old self, self)
+  claim self == Unit { ..old self, reworks: @reworks, debts_in_rework: @debts_in_rework }
   claim if fails { self == old self }
 
   if @is_scrapped() { fail Refusal.scrapped }
@@ -356,13 +383,15 @@ pub fn Unit.sign_off_rework(edit self, plan: Plan, number: Int, stamp: Stamp) {
   if @is_held_up(plan, @reworks[number - 1].operation) { fail Refusal.rework_first }
 
   @reworks[number - 1].done = stamp
+  rework = @reworks[number - 1]
+  @debts_in_rework.retain(debt => not debt.is_paid_by(rework.operation, rework.version))
 }
 
 fn Unit.is_getting(self, id: Text, version: Int) -> Bool {
   claim result == gets(self, id, version)
 
   @steps.any(step => step.version >= version and step.operation == id)
-    or @reworks.any(rework => rework.version >= version and rework.operation == id)
+    or @reworks.any(it => it.version >= version and it.operation == id and it.done is not none)
 }
 
 // Each step that hasn't been issued is in the wording of the unit's version, and repeats no issued
@@ -417,9 +446,10 @@ pub fn Unit.switch_to(edit self, plan: Plan, version: Int) {
 }
 
 // Has the unit owe each operation that a new version requires, unless it gets it in that wording.
-// This takes the place of any older debt for the operation.
+// This takes the place of any older debt for the operation, even one that's in rework.
 pub fn Unit.owe(edit self, plan: Plan, version: Int) {
   require every debt in @debts { debt.version <= version }
+  require every debt in @debts_in_rework { debt.version <= version }
   proved require @scrapped is none
   claim every debt: Debt {
     @debts.has(debt)
@@ -430,15 +460,21 @@ pub fn Unit.owe(edit self, plan: Plan, version: Int) {
       }
   }
 
+  claim every debt: Debt {
+    @debts_in_rework.has(debt)
+      == ((old @debts_in_rework).has(debt) and every id in plan.required { id != debt.operation })
+  }
+
   claim every id in plan.required { is_bound_to(self, id, version) }
   claim every id: Text, since: Int {
     if is_bound_to(old self, id, since) { is_bound_to(self, id, since) }
   }
 
-  claim self == Unit { ..old self, debts: @debts }
+  claim self == Unit { ..old self, debts: @debts, debts_in_rework: @debts_in_rework }
 
   for operation in plan.required {
     @debts.retain(debt => debt.operation != operation)
+    @debts_in_rework.retain(debt => debt.operation != operation)
     if not @is_getting(operation, version) { @debts.push(Debt { operation, version }) }
   }
 }
@@ -468,7 +504,12 @@ pub fn Unit.can_rework_debts(self, plan: Plan) -> Bool {
 // Orders rework of all that the unit owes, in the order that it had the operations.
 pub fn Unit.rework_debts(edit self, stamp: Stamp) {
   require every debt in @debts { debt.version <= @version }
-  claim @debts.is_empty() and every debt in old @debts { gets(self, debt.operation, @version) }
+  claim @debts.is_empty() and every debt in old @debts {
+    @debts_in_rework.has(debt) and any rework in @reworks {
+      rework.operation == debt.operation and rework.version == @version and rework.done is none
+    }
+  }
+
   claim every id: Text, since: Int {
     if is_bound_to(old self, id, since) { is_bound_to(self, id, since) }
   }
@@ -480,7 +521,8 @@ pub fn Unit.rework_debts(edit self, stamp: Stamp) {
       and @reworks[i] == Rework { operation, version: @version, reason: "required", ordered: stamp }
   }
 
-  claim self == Unit { ..old self, reworks: @reworks, debts: @debts }
+  claim self
+    == Unit { ..old self, reworks: @reworks, debts: @debts, debts_in_rework: @debts_in_rework }
 
   owed = @owes().sorted_by(id => @place_of(id))
   prove every debt in @debts { owed.has(debt.operation) }
