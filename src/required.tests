@@ -2,80 +2,14 @@
 import json
 import tasks
 import server/scenarios { Reply, kill, start }
-import ./plan { CatchUpStations, Operation }
+import ./chain_line {
+  chain, line_with, order_for, outcome, record, rework, sealed, shown, torque_fix, units_on_line,
+  waive,
+}
 import ./samples { operation }
-import ./scenes {
-  Crew, build, draft_and_release, draft_path, open_line, rows, scan_at, start_unit, with_server,
-}
+import ./scenes { Crew, draft_and_release, draft_path, rows, scan_at, start_unit, with_server }
 
-// One operation at each of four stations, with these in a new wording.
-fn chain(reworded: [Text] = []) -> List<Operation> {
-  var listed: List<Operation> = [
-    operation("base", 1),
-    operation("screw", 2, after: ["base"]),
-    operation("cover", 3, after: ["screw"]),
-    operation("test", 4, after: ["cover"]),
-  ]
-
-  for edit it in listed {
-    if reworded.any(id => id == it.id) { it.instruction = "Fit the {it.id} with care." }
-  }
-
-  listed
-}
-
-fn sealed(take catch_up_at: CatchUpStations) -> List<Operation> {
-  [operation("seal", 1, [], catch_up_at)] + chain()
-}
-
-// Releases `chain`, and builds each of these units through its station.
-fn line_with(units: [(Str, Int)]) -> Crew {
-  crew = open_line(stations: 4)
-  _ = draft_and_release(crew, 0, chain())
-  for (serial, station) in units {
-    _ = start_unit(crew, serial)
-    _ = build(crew, serial, 1, station)
-  }
-
-  crew
-}
-
-fn torque_fix(crew: Crew) -> Reply { draft_and_release(crew, 1, chain(["screw"]), ["screw"]) }
 fn seal_fix(crew: Crew) -> Reply { draft_and_release(crew, 1, sealed([2]), ["seal"]) }
-
-// Returns the status, followed by the code if it's a refusal.
-fn outcome(reply: Reply) -> Text {
-  if reply.status() < 400 {
-    "{reply.status()}"
-  } else {
-    "{reply.status()} " + reply.text_at("error")
-  }
-}
-
-fn record(crew: Crew, serial: Str, list: Str, number: Int) -> Text {
-  outcome(crew.operator.post("/units/{serial}/{list}/{number}/done", ""))
-}
-
-fn order_for(id: Str) -> Text {
-  json.object().put("operation", id).put("reason", "Checked").finish()
-}
-
-fn rework(crew: Crew, serial: Str, id: Str) -> Reply {
-  crew.supervisor.post("/units/{serial}/reworks", order_for(id))
-}
-
-fn waive(crew: Crew, serial: Str, id: Str) -> Reply {
-  crew.supervisor.post("/units/{serial}/waivers", order_for(id))
-}
-
-fn shown(crew: Crew, serial: Str, field: Str) -> Text {
-  crew.operator.get("/units/{serial}").json_at(field)
-}
-
-fn units_on_line(crew: Crew) -> List<Text> {
-  rows(crew.operator.get("/lines/pumps/units"), "units", ["serial"])
-}
-
 fn owing(impact: Reply, list: Str) -> List<Text> { rows(impact, list, ["serial", "operations"]) }
 
 test "a unit whose screw is under its cover is held until a supervisor has it reworked"
