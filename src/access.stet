@@ -14,12 +14,21 @@ pub table Role | number: Int {
 
 pub Role is Json
 
-pub type Action = add_line | draft | release | build | rework | waive | scrap | manage_accounts
+pub type Action =
+  | add_line
+  | draft
+  | release
+  | build
+  | rework
+  | cancel
+  | waive
+  | scrap
+  | manage_accounts
 
 table may(role: Role, action: Action) -> Bool {
   :operator   | :build              => true
   :engineer   | :add_line or :draft => true
-  :supervisor | :release or :build or :rework or :waive or :scrap => true
+  :supervisor | :release or :build or :rework or :cancel or :waive or :scrap => true
   :admin      | :manage_accounts    => true
   _           | _                   => false
 }

@@ -10,7 +10,24 @@ import ./stamp { Stamp }
 const max_reworks = 100
 
 // An order to do an operation again, in the wording of `version`.
-pub data Rework { operation: Text, version: Int, reason: Text, ordered: Stamp, done: Stamp? = none }
+pub data Rework {
+  operation: Text,
+  version: Int,
+  reason: Text,
+  ordered: Stamp,
+  done: Stamp? = none,
+  cancelled: Stamp? = none,
+}
+
+pub spec fn is_outstanding(rework: Rework) -> Bool {
+  rework.done is none and rework.cancelled is none
+}
+
+pub fn Rework.is_open(self) -> Bool {
+  claim result == is_outstanding(self)
+
+  @done is none and @cancelled is none
+}
 
 // An operation that the unit has to get in the wording of `version` or a later one.
 pub data Debt { operation: Text, version: Int }
@@ -24,7 +41,7 @@ pub data Waiver { operation: Text, reason: Text, waived: Stamp }
 
 // The first `issued` of `steps` have been shown to an operator by a scan, and may be under way.
 // `sign_offs` has an entry for each of those that's done, in the same order. A debt moves from
-// `debts` to `debts_in_rework` when its rework is ordered, and is kept there until that's recorded.
+// `debts` to `debts_in_rework` when its rework is ordered, and back if that's cancelled.
 pub type Unit {
   pub readonly line: Text,
   pub readonly last_station: Station,
@@ -46,6 +63,7 @@ pub type Unit {
   claim every i in 0..@steps.size { (i < @issued) == (@steps[i].station <= @reached) }
   // No work is left behind at a station that the unit has passed.
   claim every i in @sign_offs.size..@steps.size { @steps[i].station >= @reached }
+  claim every rework in @reworks { rework.done is none or rework.cancelled is none }
   claim every method { keeps_history(old self, self) }
   // A unit moves one station at a time, and only when it has nothing left to do where it was
   // and owes nothing.
@@ -54,11 +72,11 @@ pub type Unit {
       or (@reached == (old @reached) + 1 and is_clear(old self) and (old @debts).is_empty())
   }
 
-// Every step up to the unit's station has been recorded, and so has every rework.
+// Every step up to the unit's station has been recorded, and no rework is open.
 pub spec fn is_clear(unit: Unit) -> Bool {
   (every i, step in unit.steps {
     if step.station <= unit.reached { i < unit.sign_offs.size }
-  }) and every rework in unit.reworks { rework.done is not none }
+  }) and every rework in unit.reworks { not is_outstanding(rework) }
 }
 
 // A step, recorded or not, or a recorded rework has the operation in this version's wording or a
@@ -74,7 +92,7 @@ pub spec fn gets(unit: Unit, id: Text, version: Int) -> Bool {
 pub spec fn is_in_rework(unit: Unit, id: Text, version: Int) -> Bool {
   (any debt in unit.debts_in_rework { debt.operation == id and debt.version >= version })
     and any rework in unit.reworks {
-      rework.operation == id and rework.version >= version and rework.done is none
+      rework.operation == id and rework.version >= version and is_outstanding(rework)
     }
 }
 
@@ -116,7 +134,7 @@ pub proof fn finishes_with_fix(unit: Unit, id: Text, version: Int) {
 // Something that the operation depends on is waiting for rework.
 pub spec fn must_wait(unit: Unit, plan: Plan, id: Text) -> Bool {
   any rework in unit.reworks {
-    rework.done is none and plan.depends_on(id, rework.operation)
+    is_outstanding(rework) and plan.depends_on(id, rework.operation)
   }
 }
 
@@ -134,20 +152,21 @@ pub spec fn records_in_order(earlier: Unit, later: Unit, plan: Plan) -> Bool {
 
 pub Unit is store.Row, Equal
 
-pub table Refusal  | words: Literal {
-  wrong_station    | "Scan the unit at the station where it is, or at the next one."
-  work_left        | "The unit has work left before it can move on."
-  held             | "The unit is held until a supervisor deals with what it owes."
-  already_recorded | "That work has already been recorded."
-  not_issued       | "No scan has issued that step."
-  out_of_turn      | "An earlier step has to be recorded first."
-  rework_first     | "An operation that this work depends on has to be reworked first."
-  not_done         | "Only an operation that the unit has had can be reworked."
-  already_ordered  | "That operation is already waiting for rework."
-  too_many_reworks | "The unit has been reworked too often."
-  not_ordered      | "No such rework has been ordered."
-  not_owed         | "The unit doesn't owe that operation."
-  scrapped         | "The unit has been scrapped."
+pub table Refusal   | words: Literal {
+  wrong_station     | "Scan the unit at the station where it is, or at the next one."
+  work_left         | "The unit has work left before it can move on."
+  held              | "The unit is held until a supervisor deals with what it owes."
+  already_recorded  | "That work has already been recorded."
+  already_cancelled | "That rework has been cancelled."
+  not_issued        | "No scan has issued that step."
+  out_of_turn       | "An earlier step has to be recorded first."
+  rework_first      | "An operation that this work depends on has to be reworked first."
+  not_done          | "Only an operation that the unit has had can be reworked."
+  already_ordered   | "That operation is already waiting for rework."
+  too_many_reworks  | "The unit has been reworked too often."
+  not_ordered       | "No such rework has been ordered."
+  not_owed          | "The unit doesn't owe that operation."
+  scrapped          | "The unit has been scrapped."
 }
 
 // A unit that's waiting for the first station.
@@ -168,7 +187,7 @@ pub fn Unit.new(line: Str, plan: Plan, version: Int) -> Unit {
 fn Unit.has_work_here(self) -> Bool {
   claim result == not is_clear(self)
 
-  @sign_offs.size < @issued or @reworks.any(rework => rework.done is none)
+  @sign_offs.size < @issued or @reworks.any(rework => rework.is_open())
 }
 
 pub fn Unit.is_held(self) -> Bool { not @debts.is_empty() }
@@ -200,7 +219,7 @@ pub fn Unit.is_on_line(self) -> Bool {
 pub spec fn needs_version(unit: Unit, version: Int) -> Bool {
   unit.version == version
     or (any i in unit.sign_offs.size..unit.steps.size { unit.steps[i].version == version })
-    or any rework in unit.reworks { rework.done is none and rework.version == version }
+    or any rework in unit.reworks { is_outstanding(rework) and rework.version == version }
 }
 
 // The unit's own version, and any older one whose wording is on work that's still to be done.
@@ -210,7 +229,7 @@ pub fn Unit.versions_needed(self) -> List<Int> {
   var versions: List<Int> = [@version]
   for step in @steps[@sign_offs.size..] { versions.push_unique(step.version) }
   for rework in @reworks {
-    if rework.done is none { versions.push_unique(rework.version) }
+    if rework.is_open() { versions.push_unique(rework.version) }
   }
 
   versions
@@ -271,11 +290,12 @@ fn Unit.is_held_up(self, plan: Plan, id: Text) -> Bool {
   var waiting = Set<Text>()
   for index, rework in @reworks {
     invariant every other: Text {
-      waiting.has(other)
-        == any i in 0..index { @reworks[i].done is none and @reworks[i].operation == other }
+      waiting.has(other) == any i in 0..index {
+        is_outstanding(@reworks[i]) and @reworks[i].operation == other
+      }
     }
 
-    if rework.done is none { waiting.add(rework.operation) }
+    if rework.is_open() { waiting.add(rework.operation) }
   }
 
   not waiting.is_empty() and plan.dependents_of(waiting).has(id)
@@ -312,14 +332,14 @@ fn Unit.has_recorded(self, id: Str) -> Bool {
 }
 
 fn Unit.has_open_rework(self, id: Str) -> Bool {
-  @reworks.any(rework => rework.done is none and rework.operation == id)
+  @reworks.any(rework => rework.is_open() and rework.operation == id)
 }
 
 // Has an operation done again where the unit is now, and keeps the unit there until it is. Rework
 // is kept apart from `steps`, so a switch can't move it or lose it.
 pub fn Unit.order_rework(edit self, operation: Str, reason: Str, stamp: Stamp) {
   spec has_had_it = any i in 0..(old @sign_offs).size { (old @steps)[i].operation == operation }
-  spec is_waiting = any it in old @reworks { it.operation == operation and it.done is none }
+  spec is_waiting = any it in old @reworks { it.operation == operation and is_outstanding(it) }
   claim succeeds
     == (@scrapped is none and has_had_it and not is_waiting and (old @reworks).size < 100)
   claim if succeeds {
@@ -355,15 +375,22 @@ pub fn Unit.order_rework(edit self, operation: Str, reason: Str, stamp: Stamp) {
   @debts.retain(debt => not debt.is_paid_by(operation, version))
 }
 
+// Fails unless the rework can still be recorded or cancelled. Reworks are numbered from 1.
+fn Unit.check_is_open(self, number: Int) {
+  if @is_scrapped() { fail Refusal.scrapped }
+  if number < 1 or number > @reworks.size { fail Refusal.not_ordered }
+  if @reworks[number - 1].done is not none { fail Refusal.already_recorded }
+  if @reworks[number - 1].cancelled is not none { fail Refusal.already_cancelled }
+}
+
 pub spec fn Unit.can_sign_off_rework(self, plan: Plan, number: Int) -> Bool {
   @scrapped is none
     and @reworks.get(number - 1) is some(rework)
-    and rework.done is none
+    and is_outstanding(rework)
     and not must_wait(self, plan, rework.operation)
 }
 
-// Records that a rework is done. Reworks are numbered from 1, and `plan` is that of the unit's
-// version.
+// Records that a rework is done. `plan` is that of the unit's version.
 pub fn Unit.sign_off_rework(edit self, plan: Plan, number: Int, stamp: Stamp) {
   claim succeeds == (old self).can_sign_off_rework(plan, number)
   claim if succeeds {
@@ -377,14 +404,22 @@ pub fn Unit.sign_off_rework(edit self, plan: Plan, number: Int, stamp: Stamp) {
   claim self == Unit { ..old self, reworks: @reworks, debts_in_rework: @debts_in_rework }
   claim if fails { self == old self }
 
-  if @is_scrapped() { fail Refusal.scrapped }
-  if number < 1 or number > @reworks.size { fail Refusal.not_ordered }
-  if @reworks[number - 1].done is not none { fail Refusal.already_recorded }
+  @check_is_open(number)
   if @is_held_up(plan, @reworks[number - 1].operation) { fail Refusal.rework_first }
 
   @reworks[number - 1].done = stamp
   rework = @reworks[number - 1]
   @debts_in_rework.retain(debt => not debt.is_paid_by(rework.operation, rework.version))
+}
+
+// Takes back an open rework. If it was to pay a debt, the unit owes that again.
+pub fn Unit.cancel_rework(edit self, number: Int, stamp: Stamp) {
+  @check_is_open(number)
+
+  @reworks[number - 1].cancelled = stamp
+  operation = @reworks[number - 1].operation
+  @debts += @debts_in_rework.filter(debt => debt.operation == operation)
+  @debts_in_rework.retain(debt => debt.operation != operation)
 }
 
 fn Unit.is_getting(self, id: Text, version: Int) -> Bool {
@@ -484,7 +519,7 @@ pub fn Unit.can_rework_debts(self, plan: Plan) -> Bool {
   claim result
     == (@debts.size > 0 and @reworks.size + @debts.size <= 100 and every debt in @debts {
       (any i in 0..@sign_offs.size { @steps[i].operation == debt.operation })
-        and (every it in @reworks { it.operation != debt.operation or it.done is not none })
+        and (every it in @reworks { it.operation != debt.operation or not is_outstanding(it) })
         and every i in 0..@issued {
           is_owed(self, @steps[i].operation)
             or not plan.depends_on(@steps[i].operation, debt.operation)
@@ -506,7 +541,7 @@ pub fn Unit.rework_debts(edit self, stamp: Stamp) {
   require every debt in @debts { debt.version <= @version }
   claim @debts.is_empty() and every debt in old @debts {
     @debts_in_rework.has(debt) and any rework in @reworks {
-      rework.operation == debt.operation and rework.version == @version and rework.done is none
+      rework.operation == debt.operation and rework.version == @version and is_outstanding(rework)
     }
   }
 
@@ -560,7 +595,7 @@ pub fn Unit.waive(edit self, operation: Str, reason: Str, stamp: Stamp) {
   @waivers.push(Waiver { operation, reason, waived: stamp })
 }
 
-// Nothing that had been issued, ordered, recorded or waived is lost or changed.
+// Nothing that had been issued, ordered, recorded, cancelled or waived is lost or changed.
 pub spec fn keeps_history(earlier: Unit, later: Unit) -> Bool {
   later.line == earlier.line
     and (if earlier.scrapped is not none { later == earlier })
@@ -572,8 +607,13 @@ pub spec fn keeps_history(earlier: Unit, later: Unit) -> Bool {
     and earlier.waivers.is_prefix_of(later.waivers)
     and later.reworks.size >= earlier.reworks.size
     and every i, was in earlier.reworks {
-      later.reworks[i]
-        == if was.done is none { Rework { ..was, done: later.reworks[i].done } } else { was }
+      now = later.reworks[i]
+      now
+        == if is_outstanding(was) {
+          Rework { ..was, done: now.done, cancelled: now.cancelled }
+        } else {
+          was
+        }
     }
 }
 
@@ -591,6 +631,6 @@ pub fn Unit.has_history_of(self, earlier: Unit) -> Bool {
     and @reworks.size >= earlier.reworks.size
     and every i in 0..earlier.reworks.size {
       earlier.reworks[i] == @reworks[i]
-        or earlier.reworks[i] == Rework { ..@reworks[i], done: none }
+        or earlier.reworks[i] == Rework { ..@reworks[i], done: none, cancelled: none }
     }
 }

@@ -4,7 +4,7 @@ import ./plan { Plan }
 import ./routing { has_each_once, is_in_order }
 import ./stamp { Stamp }
 import ./state { State }
-import ./unit { Rework, Unit, Waiver, is_clear, is_owed }
+import ./unit { Rework, Unit, Waiver, is_clear, is_outstanding, is_owed }
 
 // A unit's whole record.
 pub data UnitView {
@@ -31,7 +31,15 @@ pub data StepView {
   done: Stamp?,
 }
 
-pub data ReworkView { number: Int, operation: Text, reason: Text, ordered: Stamp, done: Stamp? }
+pub data ReworkView {
+  number: Int,
+  operation: Text,
+  reason: Text,
+  ordered: Stamp,
+  done: Stamp?,
+  cancelled: Stamp?,
+}
+
 pub data WaiverView { number: Int, operation: Text, reason: Text, waived: Stamp }
 
 pub fn UnitView.new(serial: Str, unit: Unit) -> UnitView {
@@ -49,8 +57,8 @@ pub fn UnitView.new(serial: Str, unit: Unit) -> UnitView {
 
   var reworks = List<ReworkView>()
   for index, rework in unit.reworks {
-    Rework { operation, reason, ordered, done, .. } = rework
-    reworks.push(ReworkView { number: index + 1, operation, reason, ordered, done })
+    Rework { operation, reason, ordered, done, cancelled, .. } = rework
+    reworks.push(ReworkView { number: index + 1, operation, reason, ordered, done, cancelled })
   }
 
   var waivers = List<WaiverView>()
@@ -115,7 +123,7 @@ spec fn lists_steps_left(listed: [StepToDo], state: State, unit: Unit) -> Bool {
 // The same for the unit's open reworks, which are in the order that it first had their operations.
 spec fn lists_reworks_left(listed: [ReworkToDo], state: State, unit: Unit) -> Bool {
   (every i, rework in unit.reworks {
-    (rework.done is none) == any item in listed { item.number == i + 1 }
+    is_outstanding(rework) == any item in listed { item.number == i + 1 }
   })
     and (every i in 0..listed.size {
       every j in 0..i {
@@ -178,7 +186,7 @@ fn reworks_to_do(state: State, unit: Unit) -> List<ReworkToDo> {
 
   var reworks = List<ReworkToDo>()
   for index, rework in unit.reworks {
-    if rework.done is not none { continue }
+    if not rework.is_open() { continue }
 
     Rework { operation, version, reason, .. } = rework
     instruction = state.instruction(unit.line, version, operation)
@@ -191,7 +199,7 @@ fn reworks_to_do(state: State, unit: Unit) -> List<ReworkToDo> {
   }
 
   prove every i, rework in unit.reworks {
-    (rework.done is none) == any item in reworks { item.number == i + 1 }
+    is_outstanding(rework) == any item in reworks { item.number == i + 1 }
   }
 
   reworks.sort_by(rework => unit.place_of(rework.operation))

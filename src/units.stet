@@ -20,6 +20,7 @@ pub fn add_routes(edit router: http.Router<Text>) {
   router.write("POST /units/:serial/steps/:number/done", record_step)
   router.write("POST /units/:serial/reworks", order_rework)
   router.write("POST /units/:serial/reworks/:number/done", record_rework)
+  router.write("POST /units/:serial/reworks/:number/cancel", cancel_rework)
   router.write("POST /units/:serial/waivers", waive)
   router.write("POST /units/:serial/scrap", scrap)
 }
@@ -153,6 +154,14 @@ fn record_rework(caller: SignedIn<Text>, request: Request, serial: Str, number: 
   database.write(request, caller, (state, tx) => {
     access.permit(tx, :build)
     _ = change_unit(edit state, serial, (it, plan) => it.sign_off_rework(plan, number, Stamp(tx)))
+    http.empty(204)
+  })
+}
+
+fn cancel_rework(caller: SignedIn<Text>, request: Request, serial: Str, number: Int) -> Response {
+  database.write(request, caller, (state, tx) => {
+    access.permit(tx, :cancel)
+    _ = change_unit(edit state, serial, (it, _) => it.cancel_rework(number, Stamp(tx)))
     http.empty(204)
   })
 }

@@ -36,6 +36,8 @@ fn set_up_shift(name: Str) -> Customer {
   _ = operator.post("/units/{name}/steps/1/done", "")
   _ = supervisor.post("/units/{name}/reworks", `{"operation":"base","reason":"Loose"}`)
   _ = operator.post("/units/{name}/reworks/1/done", "")
+  _ = supervisor.post("/units/{name}/reworks", `{"operation":"base","reason":"A mistake"}`)
+  _ = supervisor.post("/units/{name}/reworks/2/cancel", "")
 
   // The unit is held, since this release finds its motor under way.
   for station in 2..=3 {
