@@ -42,7 +42,7 @@ pub fn allows(tx: Tx, action: Action) -> Bool {
     result == (tx.user_id != "" and tx.role == Role.engineer.number)
   }
 
-  claim if action is :release | :waive {
+  claim if action is :release | :cancel | :waive {
     result == (tx.user_id != "" and tx.role == Role.supervisor.number)
   }
 

@@ -236,6 +236,17 @@ pub State is saved_state.Stored {
     kept_waived_by_supervisor = tx.keeps_rule("only a supervisor waives", waived_by_supervisor)
     proved require kept_waived_by_supervisor
 
+    cancelled_by_supervisor = units.all_changes(before.units, (_, was, now) => {
+      later = now else return true
+      access.allows(tx, :cancel) or every i in 0..later.reworks.size {
+        later.reworks[i].cancelled is none or was?.reworks.get(i)?.cancelled is not none
+      }
+    })
+
+    kept_cancelled_by_supervisor =
+      tx.keeps_rule("only a supervisor cancels a rework", cancelled_by_supervisor)
+    proved require kept_cancelled_by_supervisor
+
     // This one is only guarded, since a proof can't count by a disk table's index.
     has_room = units.all_changes(before.units, (_, was, now) => {
       later = now else return true

@@ -121,3 +121,40 @@ test "a held unit never moves on" {
   expect broken_in(state, :operator, it => it.units.put("P1", pump_after(4)))
     == "a held unit never moves on"
 }
+
+// At station 3, with a rework of the base that's still open.
+fn pump_in_rework() -> Unit {
+  var unit = pump_after(3)
+  unit.order_rework("base", "loose", by_ann())
+  unit
+}
+
+test "only a supervisor cancels a rework" {
+  (rule, role) = ("only a supervisor cancels a rework", each(access.Role.all))
+  var state = factory(), cancelled = pump_in_rework()
+  state.units.put("P1", pump_in_rework())
+  cancelled.cancel_rework(1, by_ann())
+  broken = broken_in(state, role, it => it.units.put(each("P1", "new"), cancelled))
+  expect if role is :supervisor { broken is none } else { broken == rule }
+
+  state.units.put("P1", cancelled)
+  cancelled.scan(4)
+  expect broken_in(state, role, it => it.units.put("P1", cancelled)) is none
+}
+
+test "a cancellation is never changed or lost, and never takes the place of a record" {
+  var cancelled = pump_in_rework(), by_bo = pump_in_rework(), recorded = pump_in_rework()
+  cancelled.cancel_rework(1, by_ann())
+  by_bo.cancel_rework(1, Stamp { ..by_ann(), by: "bo" })
+  recorded.sign_off_rework(samples.pump_plan(), 1, by_ann())
+
+  var state = factory()
+  rule = "work that was issued or recorded never changes"
+  state.units.put("P1", cancelled)
+  for other in [by_bo, recorded, pump_in_rework(), pump_after(3)] {
+    expect broken_in(state, :supervisor, it => it.units.put("P1", other)) == rule
+  }
+
+  state.units.put("P1", recorded)
+  expect broken_in(state, :supervisor, it => it.units.put("P1", cancelled)) == rule
+}
