@@ -131,7 +131,7 @@ fn to_do(line: Str, given: [Work], order: [Int]) -> List<Text> {
   var left = List<Text>()
   for index in order {
     work = given[index]
-    if work.is_done { continue }
+    if not work.is_left() { continue }
     left.push(
       "{index + 1} {work.operation} {work.version} {wording(line, work.version, work.operation)}"
     )
@@ -142,7 +142,7 @@ fn to_do(line: Str, given: [Work], order: [Int]) -> List<Text> {
 
 // The number of the work that's due, or now and then any number.
 fn pick_number(given: [Work], edit rng: random.Rng) -> Int {
-  if given.find_where(work => not work.is_done) is some(due) and rng.below(5) > 0 {
+  if given.find_where(work => work.is_left()) is some(due) and rng.below(5) > 0 {
     due + 1
   } else {
     rng.below(given.size + 2)
@@ -174,6 +174,15 @@ fn ModelLine.order_rework(edit self, crew: Crew, index: Int, edit rng: random.Rn
   )
 }
 
+fn ModelLine.cancel_rework(edit self, crew: Crew, index: Int, edit rng: random.Rng) {
+  edit piece = @pieces[index]
+  number = pick_number(piece.reworks, edit rng)
+  expect_outcome(
+    crew.supervisor.post("/units/{piece.serial}/reworks/{number}/cancel", ""),
+    piece.cancel_rework(number),
+  )
+}
+
 // Waives something that the unit owes, or else tries to waive its base.
 fn ModelLine.waive(edit self, crew: Crew, index: Int, edit rng: random.Rng) {
   edit piece = @pieces[index]
@@ -188,13 +197,14 @@ fn ModelLine.waive(edit self, crew: Crew, index: Int, edit rng: random.Rng) {
 
 fn ModelLine.work_on(edit self, crew: Crew, index: Int, edit rng: random.Rng) {
   (path, station) = ("/units/{@pieces[index].serial}", @pieces[index].station)
-  match rng.below(60) {
+  match rng.below(63) {
     0..=21 => @scan(crew, index, station + 1)
     22..=27 => @scan(crew, index, max(station, 1))
     28..=29 => @scan(crew, index, 1 + rng.below(7))
     30..=45 => _ = @record_step(crew, index, pick_number(@pieces[index].steps, edit rng))
     46..=50 => @order_rework(crew, index, edit rng)
     51..=58 => _ = @record_rework(crew, index, pick_number(@pieces[index].reworks, edit rng))
+    59..=61 => @cancel_rework(crew, index, edit rng)
     else => expect_outcome(crew.supervisor.post("{path}/scrap", ""), @pieces[index].scrap())
   }
 }
@@ -215,8 +225,9 @@ fn expect_record(crew: Crew, piece: Piece) {
       is_done: step.done is not none,
     })
 
-  expect record.reworks.map(it => (copy it.operation, it.done is not none))
-    == piece.reworks.map(it => (copy it.operation, it.is_done))
+  expect record.reworks.map(
+    it => (copy it.operation, it.done is not none, it.cancelled is not none)
+  ) == piece.reworks.map(it => (copy it.operation, it.is_done, it.is_cancelled))
   expect record.waivers.map(it => copy it.operation) == piece.waived
 }
 
@@ -305,6 +316,7 @@ test "however reworks pile up, they're done in order and a scan shows a way on" 
         if rng.below(3) == 0 {
           for _ in 0..4 { line.order_rework(crew, index, edit rng) }
           if rng.below(3) == 0 { line.release(crew, edit rng) }
+          if rng.below(3) == 0 { line.cancel_rework(crew, index, edit rng) }
 
           piece = copy line.pieces[index]
           _ = line.record_step(crew, index, pick_number(piece.steps, edit rng))
@@ -329,11 +341,13 @@ test "through many required fixes, units owe what the model says" (seed: u64) wi
     for round in 1..=10 {
       line.start_unit(crew)
       for index in 0..line.pieces.size {
-        for _ in 0..rng.below(8) {
+        for _ in 0..rng.below(10) {
           if not line.pieces[index].is_on_line() { break }
-          match rng.below(10) {
+          match rng.below(13) {
             0 => line.waive(crew, index, edit rng)
             1..=2 => line.work_on(crew, index, edit rng)
+            3 => line.order_rework(crew, index, edit rng)
+            4..=5 => line.cancel_rework(crew, index, edit rng)
             else => line.follow_scan(crew, index)
           }
         }

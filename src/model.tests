@@ -32,7 +32,10 @@ pub data Work {
   station: Int,
   is_catch_up: Bool,
   is_done: Bool = false,
+  is_cancelled: Bool = false,
 }
+
+pub fn Work.is_left(self) -> Bool { not @is_done and not @is_cancelled }
 
 pub data Piece {
   serial: Text,
@@ -47,7 +50,7 @@ pub data Piece {
   ahead: List<Text> = [],  // what its version has that it hasn't been given yet
 }
 
-pub fn Piece.work_left(self) -> List<Work> { (@steps + @reworks).filter(work => not work.is_done) }
+pub fn Piece.work_left(self) -> List<Work> { (@steps + @reworks).filter(work => work.is_left()) }
 
 pub fn Piece.is_finished(self) -> Bool {
   @station == 6 and @work_left().is_empty() and @owes().is_empty()
@@ -56,11 +59,15 @@ pub fn Piece.is_finished(self) -> Bool {
 pub fn Piece.is_on_line(self) -> Bool { not @is_scrapped and not @is_finished() }
 pub fn Piece.had(self) -> List<Text> { @steps.map(step => copy step.operation) }
 
-// This is worked out afresh each time, where the server ends each debt as it's paid.
+// This is worked out afresh each time, where the server ends each debt as it's paid, and
+// brings it back if its rework is cancelled.
 pub fn Piece.owes(self) -> List<Text> {
   var owed = List<Text>()
   for id, version in @required {
-    is_given = (@steps + @reworks).any(work => work.operation == id and work.version >= version)
+    is_given = (@steps + @reworks).any(work => {
+      work.operation == id and work.version >= version and not work.is_cancelled
+    })
+
     is_coming = @ahead.has(id) and @version >= version
     if not is_given and not is_coming { owed.push(id) }
   }
@@ -103,7 +110,7 @@ pub fn Piece.move_on(edit self, listed: [Operation]) {
 fn Piece.must_wait(self, id: Str, listed: [Operation]) -> Bool {
   operation = listed.first_where(it => it.id == id) else panic("a unit follows its version")
   operation.after.any(needed => {
-    @reworks.any(it => it.operation == needed and not it.is_done) or @must_wait(needed, listed)
+    @reworks.any(it => it.operation == needed and it.is_left()) or @must_wait(needed, listed)
   })
 }
 
@@ -119,7 +126,7 @@ pub fn Piece.rework_for_release(edit self, listed: [Operation]) -> Bool {
   if owed.is_empty() or @reworks.size + owed.size > 100 { return false }
   for id in owed {
     if not @steps.any(step => step.operation == id and step.is_done) { return false }
-    if @reworks.any(it => it.operation == id and not it.is_done) { return false }
+    if @reworks.any(it => it.operation == id and it.is_left()) { return false }
     if @had().any(other => not owed.has(other) and depends_on(other, id, listed)) { return false }
   }
 
@@ -168,7 +175,7 @@ pub fn Piece.record_step(edit self, number: Int, listed: [Operation]) -> Text? {
 pub fn Piece.order_rework(edit self, operation: Str) -> Text? {
   if @is_scrapped { return "scrapped" }
   if not @steps.any(step => step.operation == operation and step.is_done) { return "not_done" }
-  if @reworks.any(it => it.operation == operation and not it.is_done) { return "already_ordered" }
+  if @reworks.any(it => it.operation == operation and it.is_left()) { return "already_ordered" }
 
   @reworks.push(Work { operation, version: @version, station: @station, is_catch_up: false })
   none
@@ -178,9 +185,20 @@ pub fn Piece.record_rework(edit self, number: Int, listed: [Operation]) -> Text?
   if @is_scrapped { return "scrapped" }
   rework = @reworks.get(number - 1) else return "not_ordered"
   if rework.is_done { return "already_recorded" }
+  if rework.is_cancelled { return "already_cancelled" }
   if @must_wait(rework.operation, listed) { return "rework_first" }
 
   @reworks[number - 1].is_done = true
+  none
+}
+
+pub fn Piece.cancel_rework(edit self, number: Int) -> Text? {
+  if @is_scrapped { return "scrapped" }
+  rework = @reworks.get(number - 1) else return "not_ordered"
+  if rework.is_done { return "already_recorded" }
+  if rework.is_cancelled { return "already_cancelled" }
+
+  @reworks[number - 1].is_cancelled = true
   none
 }
 
