@@ -17,6 +17,7 @@ pub data Rework {
   ordered: Stamp,
   done: Stamp? = none,
   cancelled: Stamp? = none,
+  is_tracked: Bool = false,  // It's false if it was ordered before units kept `debts_in_rework`.
 }
 
 pub spec fn is_outstanding(rework: Rework) -> Bool {
@@ -343,7 +344,9 @@ pub fn Unit.order_rework(edit self, operation: Str, reason: Str, stamp: Stamp) {
   claim succeeds
     == (@scrapped is none and has_had_it and not is_waiting and (old @reworks).size < 100)
   claim if succeeds {
-    @reworks == old @reworks + [Rework { operation, version: @version, reason, ordered: stamp }]
+    @reworks
+      == old @reworks
+        + [Rework { operation, version: @version, reason, ordered: stamp, is_tracked: true }]
   }
 
   // It ends a debt for the operation, unless its wording is too old for that.
@@ -370,7 +373,7 @@ pub fn Unit.order_rework(edit self, operation: Str, reason: Str, stamp: Stamp) {
   if @reworks.size >= max_reworks { fail Refusal.too_many_reworks }
 
   version = @version
-  @reworks.push(Rework { operation, version, reason, ordered: stamp })
+  @reworks.push(Rework { operation, version, reason, ordered: stamp, is_tracked: true })
   @debts_in_rework += @debts.filter(debt => debt.is_paid_by(operation, version))
   @debts.retain(debt => not debt.is_paid_by(operation, version))
 }
@@ -412,17 +415,19 @@ pub fn Unit.sign_off_rework(edit self, plan: Plan, number: Int, stamp: Stamp) {
   @debts_in_rework.retain(debt => not debt.is_paid_by(rework.operation, rework.version))
 }
 
-// Takes back an open rework. If it was to pay a debt, the unit owes that again.
-pub fn Unit.cancel_rework(edit self, number: Int, stamp: Stamp) {
+// Takes back an open rework. If it was to pay a debt, the unit owes that again. `untracked`
+// is that debt, if the rework is too old for the unit to have kept it.
+pub fn Unit.cancel_rework(edit self, number: Int, stamp: Stamp, untracked: Debt? = none) {
   @check_is_open(number)
 
   @reworks[number - 1].cancelled = stamp
   operation = @reworks[number - 1].operation
   @debts += @debts_in_rework.filter(debt => debt.operation == operation)
   @debts_in_rework.retain(debt => debt.operation != operation)
+  if untracked is some(debt) { @debts.push(debt) }
 }
 
-fn Unit.is_getting(self, id: Text, version: Int) -> Bool {
+pub fn Unit.is_getting(self, id: Text, version: Int) -> Bool {
   claim result == gets(self, id, version)
 
   @steps.any(step => step.version >= version and step.operation == id)
@@ -553,7 +558,13 @@ pub fn Unit.rework_debts(edit self, stamp: Stamp) {
   claim every i in (old @reworks).size..@reworks.size {
     operation = @reworks[i].operation
     is_owed(old self, operation)
-      and @reworks[i] == Rework { operation, version: @version, reason: "required", ordered: stamp }
+      and @reworks[i] == Rework {
+        operation,
+        version: @version,
+        reason: "required",
+        ordered: stamp,
+        is_tracked: true,
+      }
   }
 
   claim self

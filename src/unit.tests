@@ -213,3 +213,9 @@ test "a debt is kept until its rework is recorded, or a newer debt takes its pla
   unit.owe(Plan(6, samples.pump(), ["motor"]), 4)
   expect unit.debts == [Debt { operation: "motor", version: 4 }] and unit.debts_in_rework.is_empty()
 }
+
+// The unit as it's read from the data of a build that couldn't cancel a rework.
+pub fn as_old_data(unit: Unit) -> Unit {
+  reworks = unit.reworks.map(rework => Rework { ..rework, is_tracked: false })
+  Unit { ..unit, reworks, debts_in_rework: [] }
+}

@@ -6,6 +6,7 @@ import server/rules
 import server/verbs { Verbs }
 import ./access
 import ./names { Name, Station }
+import ./old_reworks
 import ./plan { Plan }
 import ./stamp { Stamp }
 import ./state { database, State }
@@ -161,9 +162,14 @@ fn record_rework(caller: SignedIn<Text>, request: Request, serial: Str, number: 
 fn cancel_rework(caller: SignedIn<Text>, request: Request, serial: Str, number: Int) -> Response {
   database.write(request, caller, (state, tx) => {
     access.permit(tx, :cancel)
-    _ = change_unit(edit state, serial, (it, _) => it.cancel_rework(number, Stamp(tx)))
+    cancel_on_unit(edit state, serial, number, Stamp(tx))
     http.empty(204)
   })
+}
+
+pub fn cancel_on_unit(edit state: State, serial: Str, number: Int, stamp: Stamp) {
+  untracked = old_reworks.untracked_debt(state, error.found(state.units.get(serial)), number)
+  _ = change_unit(edit state, serial, (it, _) => it.cancel_rework(number, stamp, untracked))
 }
 
 fn waive(caller: SignedIn<Text>, request: Request, serial: Str, new: Decision) -> Response {

@@ -1,0 +1,191 @@
+// Each test builds a unit's history, drops what the old build didn't store, and cancels a rework.
+import random
+import ./chain_line { chain, sealed }
+import ./plan { Operation, Plan, Required }
+import ./stamp { Stamp }
+import ./unit { as_old_data }
+import ./units
+import ./samples
+
+// One unit on a line. `tick` is how far the clock moves between one change and the next.
+data Story { state: State, unit: Unit, tick: Duration = 1ms, now: Moment = Moment.epoch() }
+
+// On a line of five stations, the last one is idle.
+fn Story.new(built_through: Int, stations: Int = 4) -> Story {
+  plan = Plan(stations, chain())
+  var story = Story { state: State {}, unit: Unit("pumps", plan, 1) }
+  _ = story.add_version(plan)
+  while story.unit.reached < built_through or story.unit.sign_offs.size < story.unit.issued {
+    story.advance()
+  }
+
+  story
+}
+
+fn Story.stamp(edit self) -> Stamp {
+  @now += @tick
+  Stamp { by: "ann", at: @now }
+}
+
+fn Story.add_version(edit self, plan: Plan) -> Stamp {
+  (number, released) = (@state.current_version("pumps") + 1, @stamp())
+  @state.versions.insert(("pumps", number), Version { note: "", drafted: released, released, plan })
+  released
+}
+
+fn Story.release(edit self, listed: [Operation], take required: Required = []) {
+  plan = Plan(@unit.last_station, listed, required)
+  released = @add_version(plan)
+  if not @unit.is_on_line() { return }
+
+  number = @state.current_version("pumps")
+  @unit.switch_to(plan, number) catch _ {}  // It stays.
+  @unit.owe(plan, number)
+  if @unit.version == number and @unit.can_rework_debts(plan) { @unit.rework_debts(released) }
+}
+
+// Records the first work that's left at the unit's station, or else moves it on.
+fn Story.advance(edit self) {
+  plan = (@state.versions.get(("pumps", @unit.version)) else panic("it's stored")).plan
+  open = @open_reworks().sorted_by(number => @unit.place_of(@unit.reworks[number - 1].operation))
+  stamp = @stamp()
+  if open.first() is some(number) {
+    @unit.sign_off_rework(plan, number, stamp)
+  } else if @unit.sign_offs.size < @unit.issued {
+    @unit.sign_off(plan, @unit.sign_offs.size + 1, stamp)
+  } else if @unit.reached < @unit.last_station and not @unit.is_held() {
+    @unit.scan(@unit.reached + 1)
+  }
+}
+
+fn Story.open_reworks(self) -> List<Int> {
+  List.filled_by(@unit.reworks.size, at => at + 1).filter(it => @unit.reworks[it - 1].is_open())
+}
+
+// The reason is the one that a release gives, so that it tells nothing.
+fn Story.rework(edit self, id: Str) {
+  stamp = @stamp()
+  @unit.order_rework(id, "required", stamp)
+}
+
+fn Story.waive(edit self, id: Str) {
+  stamp = @stamp()
+  @unit.waive(id, "Checked", stamp)
+}
+
+fn Story.debts_after_cancelling(self, saved: Unit, number: Int) -> List<Debt> {
+  var state = copy @state
+  state.units.put("A", saved)
+  units.cancel_on_unit(edit state, "A", number, samples.by_ann())
+  (state.units.get("A") else panic("it's stored")).debts
+}
+
+// What the unit would owe, as old data, if its latest rework were cancelled.
+fn Story.would_owe(self) -> List<Text> {
+  @debts_after_cancelling(as_old_data(@unit), @unit.reworks.size)
+    .map(debt => "{debt.operation} {debt.version}")
+}
+
+test "an old rework of a required fix brings its debt back, whoever ordered it" {
+  var story = Story(built_through: each(2, 3))
+  story.release(chain(), ["screw"])
+  if story.unit.is_held() { story.rework("screw") }
+  story.release(chain())
+  expect story.would_owe() == ["screw 2"]
+}
+
+test "an old rework brings back no debt that was paid, or that the unit never had" {
+  var story = Story(built_through: each(1, 2))
+  story.release(chain(), ["screw"])
+  for _ in 0..2 { story.advance() }
+  story.rework("screw")
+  expect story.would_owe().is_empty()
+}
+
+test "a waiver settles an old rework's debt, unless the fix was required again since" {
+  var story = Story(built_through: 3)
+  story.release(chain(), ["screw"])
+  story.tick = each(1ms, 0ms, -5ms)
+  story.waive("screw")
+
+  var settled = copy story
+  settled.rework("screw")
+  expect settled.would_owe().is_empty()
+
+  story.tick = each(1ms, 0ms)
+  story.release(chain(), ["screw"])
+  story.rework("screw")
+  expect story.would_owe() == ["screw 3"]
+}
+
+test "a waiver from while the unit stayed behind doesn't settle a later debt" {
+  var story = Story(built_through: 1)
+  story.release(sealed([]), ["screw"])
+  story.waive("screw")
+  story.release(chain())
+  for _ in 0..2 { story.advance() }
+  story.release(chain(), ["screw"])
+  expect story.would_owe() == ["screw 4"]
+}
+
+// The unit is back for rework after version 2 has required its screw, switches to version 3, and
+// has the screw reworked in that wording.
+fn returning(take story: Story, second: [Operation]) -> Story {
+  story.release(second, ["screw"])
+  story.rework("base")
+  story.release(chain())
+  story.rework("screw")
+  story
+}
+
+test "a unit that was finished when a fix was released owes nothing" {
+  (stations, second) = each((4, chain()), (5, chain()), (4, sealed([])))
+  expect returning(Story(built_through: stations, stations), second).would_owe().is_empty()
+}
+
+test "old data can't tell if a unit was finished or short of an idle station, so both owe" {
+  is_finished = each(false, true)
+  story = returning(Story(built_through: 4 + Int(is_finished), stations: 5), sealed([]))
+  expect story.would_owe() == ["screw 2"]
+  expect story.debts_after_cancelling(story.unit, 2).is_empty() == is_finished
+}
+
+test "a unit that was held at the last station wasn't finished" {
+  var story = Story(built_through: 3)
+  story.release(sealed([]), ["seal"])
+  story.waive("seal")
+  story.advance()
+  story.release(sealed([]), ["seal"])
+  story.advance()
+  expect returning(story, sealed([])).would_owe() == ["screw 4"]
+}
+
+// The debts are the very same, unless the unit has had to stay or two changes have the same time.
+test "in any history, an old rework brings back all that a new one would" (seed: u64) {
+  (has_seals, has_ties) = (each(false, true), each(false, true))
+  var rng = random.new(seed), story = Story(built_through: 1, stations: 4 + rng.below(2))
+  for _ in 0..60 {
+    story.tick = if has_ties and rng.below(2) == 0 { 0ms } else { 1ms }
+    listed = if has_seals and rng.below(3) == 0 { sealed([]) } else { chain() }
+    id = listed[rng.below(listed.size)].id
+    match rng.below(12) {
+      0 => story.release(listed)
+      1..=2 => story.release(listed, [id])
+      3..=4 => story.rework(id) catch _ {}  // The unit may refuse it.
+      5..=6 => if story.unit.owes().first() is some(owed) { story.waive(owed) }
+      else => story.advance()
+    }
+
+    for number in story.open_reworks() {
+      kept = story.debts_after_cancelling(story.unit, number)
+      traced = story.debts_after_cancelling(as_old_data(story.unit), number)
+      if has_seals or has_ties {
+        expect kept.all(debt => {
+          traced.any(it => it.operation == debt.operation and it.version >= debt.version)
+        })
+      } else {
+        expect traced == kept
+      }
+    }
+  }
+}
