@@ -1,6 +1,6 @@
 // Runs the built server at its limits: the largest plan is revised while its line is full, the
 // server is killed, a unit then has as many reworks as it can, and all the others get the largest
-// required fix.
+// required fix, whose reworks are cancelled.
 import error
 import exec
 import json { Json }
@@ -156,23 +156,38 @@ fn record_rework(client: web.Client, serial: Str, number: Int) -> Bool {
 }
 
 // Requires all the work of the first four stations, which every unit but the first has just had.
-fn require_twice(engineer: web.Client, supervisor: web.Client) {
+fn require_fix(engineer: web.Client, supervisor: web.Client) {
   required = List.filled_by(most_required, number => long_name(number))
 
-  // The second release finds the reworks of the first still open, so it holds the units.
-  for index, list in ["reworked", "held"] {
+  // The second release finds the reworks of the first cancelled, so it orders them again. The third
+  // finds those still open, so it holds the units.
+  for index, list in ["reworked", "reworked", "held"] {
     id = draft(engineer, 2 + index, screw_station: 5, required)
     began = Clock.monotonic()
     impact = post(supervisor, "/lines/pumps/drafts/{id}/release")
     Console.print("The release that {list} every unit took {Clock.monotonic() - began}.")
     expect_of_every_unit(impact.at(list), "operations", required)
+
+    if index == 0 { cancel_reworks(supervisor) }
+    expect_of_every_unit(
+      engineer.get_json<json.Tree>("/lines/pumps/units").at("units"),
+      "owes",
+      if index == 1 { [] } else { required },
+    )
+  }
+}
+
+fn cancel_reworks(supervisor: web.Client) {
+  began = Clock.monotonic()
+  for unit in 1..units {
+    for number in 1..=most_required {
+      _ = supervisor.request("/units/{long_name(unit)}/reworks/{number}/cancel", web.Request {
+        method: "POST",
+      })
+    }
   }
 
-  expect_of_every_unit(
-    engineer.get_json<json.Tree>("/lines/pumps/units").at("units"),
-    "owes",
-    required,
-  )
+  Console.print("Cancelling every unit's reworks took {Clock.monotonic() - began}.")
 }
 
 fn expect_of_every_unit(list: json.Node, field: Str, ids: List<Text>) {
@@ -216,7 +231,7 @@ fn main() {
     _ = build(operator, long_name(number), if number < 40 { 4 } else { 1 }, 4)
   }
 
-  require_twice(engineer, supervisor)
+  require_fix(engineer, supervisor)
 
   // On Windows, :term is a kill.
   stopped = exec.stop(server, :term, 10s)
