@@ -418,6 +418,31 @@ pub fn Unit.sign_off_rework(edit self, plan: Plan, number: Int, stamp: Stamp) {
 // Takes back an open rework. If it was to pay a debt, the unit owes that again. `untracked`
 // is that debt, if the rework is too old for the unit to have kept it.
 pub fn Unit.cancel_rework(edit self, number: Int, stamp: Stamp, untracked: Debt? = none) {
+  claim succeeds
+    == (@scrapped is none and (old @reworks).get(number - 1) is some(it) and is_outstanding(it))
+  claim if succeeds {
+    @reworks == (old @reworks).with_item_at(number - 1, Rework {
+      ..(old @reworks)[number - 1],
+      cancelled: stamp,
+    })
+  }
+
+  claim if succeeds {
+    every debt: Debt {
+      is_its_own = debt.operation == @reworks[number - 1].operation
+      was_in_rework = (old @debts_in_rework).has(debt)
+      @debts.has(debt)
+          == ((old @debts).has(debt) or (was_in_rework and is_its_own) or untracked == debt)
+        and @debts_in_rework.has(debt) == (was_in_rework and not is_its_own)
+    }
+  }
+
+  // It's no way around a required fix.
+  claim stays_bound(old self, self)
+  claim self
+    == Unit { ..old self, reworks: @reworks, debts: @debts, debts_in_rework: @debts_in_rework }
+  claim if fails { self == old self }
+
   @check_is_open(number)
 
   @reworks[number - 1].cancelled = stamp

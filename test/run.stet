@@ -172,7 +172,7 @@ fn require_fix(engineer: web.Client, supervisor: web.Client) {
     expect_of_every_unit(
       engineer.get_json<json.Tree>("/lines/pumps/units").at("units"),
       "owes",
-      if index == 1 { [] } else { required },
+      if index == 1 { [] } else { required[..] },
     )
   }
 }
@@ -190,9 +190,11 @@ fn cancel_reworks(supervisor: web.Client) {
   Console.print("Cancelling every unit's reworks took {Clock.monotonic() - began}.")
 }
 
-fn expect_of_every_unit(list: json.Node, field: Str, ids: List<Text>) {
+fn expect_of_every_unit(list: json.Node, field: Str, ids: [Text]) {
   listed = list.items().map(it => it.at(field).decode<List<Text>>())
-  if listed != List.filled(units - 1, ids) { panic("a unit's list of what's required is wrong") }
+  if listed != List.filled(units - 1, copy ids) {
+    panic("a unit's list of what's required is wrong")
+  }
 }
 
 fn main() {
