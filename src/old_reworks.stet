@@ -15,9 +15,10 @@ pub fn untracked_debt(state: State, unit: Unit, number: Int) -> Debt? {
   for earlier in 1..=rework.version {
     state.versions.read((unit.line, earlier), version => {
       required = version.plan.required
-      if required.is_empty() or was_finished_at(unit, version, earlier, may_be_held) { return }
+      if required.is_empty() { return }
 
-      may_be_held = may_be_held or required.any(id => not has_step(unit, id, earlier))
+      was_found = not was_finished_at(unit, version, earlier, may_be_held)
+      if was_found and required.any(id => not has_step(unit, id, earlier)) { may_be_held = true }
       if not required.any(id => id == operation) { return }
 
       // A waiver can't be older than the first release that required it, whatever the clock said.
@@ -26,8 +27,10 @@ pub fn untracked_debt(state: State, unit: Unit, number: Int) -> Debt? {
           and (not was_required_before or it.waived.at > version.released.at)
       })
 
-      is_settled = is_waived or unit.is_getting(operation, earlier)
-      debt = if is_settled { none } else { Debt { operation, version: earlier } }
+      if was_found and not is_waived and not unit.is_getting(operation, earlier) {
+        debt = Debt { operation, version: earlier }
+      }
+
       was_required_before = true
     }) else panic("a version is never removed")
   }
@@ -43,20 +46,20 @@ fn has_step(unit: Unit, id: Str, version: Int) -> Bool {
 // released. `may_be_held` says whether an earlier release could have left it owing something.
 fn was_finished_at(unit: Unit, version: Version, number: Int, may_be_held: Bool) -> Bool {
   released = version.released.at
-  had_done_all = unit.reached == unit.last_station
+
+  // A scan leaves no time, so the unit may still have had idle stations ahead. That's no matter,
+  // since it can only have passed them by settling all that it owed.
+  was_built = unit.reached == unit.last_station
     and unit.sign_offs.size == unit.steps.size
     and unit.sign_offs.all(done => done.at < released)
-    and unit.reworks.all(it => {
+  was_left_behind = unit.reworks.any(it => it.ordered.at > released and it.version < number)
+  if not was_built or not was_left_behind { return false }
+
+  // If it could have switched, the release can't have found it. Otherwise it may have stayed.
+  _ = routing.route(unit.steps, unit.reached, version.plan, number) catch _ {
+    return not may_be_held and unit.reworks.all(it => {
       it.ordered.at > released or (it.done is some(done) and done.at < released)
     })
-
-  was_left_behind = unit.reworks.any(it => it.ordered.at > released and it.version < number)
-  if not had_done_all or not was_left_behind { return false }
-
-  // If it could have switched, the release can't have found it. Otherwise it may have stayed, while
-  // it was held or had only idle stations ahead, since a scan leaves no time.
-  _ = routing.route(unit.steps, unit.reached, version.plan, number) catch _ {
-    return not may_be_held and unit.steps.last()?.station == unit.last_station
   }
 
   true

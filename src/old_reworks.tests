@@ -139,15 +139,12 @@ fn returning(take story: Story, second: [Operation]) -> Story {
 }
 
 test "a unit that was finished when a fix was released owes nothing" {
-  (stations, second) = each((4, chain()), (5, chain()), (4, sealed([])))
+  (stations, second) = (each(4, 5), each(chain(), sealed([])))
   expect returning(Story(built_through: stations, stations), second).would_owe().is_empty()
 }
 
-test "old data can't tell if a unit was finished or short of an idle station, so both owe" {
-  is_finished = each(false, true)
-  story = returning(Story(built_through: 4 + Int(is_finished), stations: 5), sealed([]))
-  expect story.would_owe() == ["screw 2"]
-  expect story.debts_after_cancelling(story.unit, 2).is_empty() == is_finished
+test "a unit that stayed just short of an idle station wasn't finished" {
+  expect returning(Story(built_through: 4, stations: 5), sealed([])).would_owe() == ["screw 2"]
 }
 
 test "a unit that was held at the last station wasn't finished" {
