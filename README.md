@@ -121,6 +121,7 @@ operator does.
 | `POST /units/:serial/steps/:number/done` | operator | | Records a step |
 | `POST /units/:serial/reworks` | supervisor | `operation`, `reason` | Orders an operation done again |
 | `POST /units/:serial/reworks/:number/done` | operator | | Records a rework |
+| `POST /units/:serial/reworks/:number/cancel` | supervisor | | Cancels an open rework, which stays in the unit's record as `cancelled` |
 | `POST /units/:serial/waivers` | supervisor | `operation`, `reason` | Ends the unit's debt for that operation |
 | `POST /units/:serial/scrap` | supervisor | | Takes a unit off the line for good |
 | `GET /healthz` | | | Says that the server is ready, with no sign-in |
@@ -134,6 +135,10 @@ that's already on, unless the cover lists it in `after`.
 **Supervisors: rework is in the wording of the unit's own version.** So it doesn't free a held unit
 that stayed on a version older than the fix. That takes a waiver, or a release that it can switch
 to. Rework that you order doesn't repeat the work on top of it either, so order that too.
+
+**Supervisors: tell the operator when you cancel a rework,** since a scan may already have listed it.
+Cancelling the rework of a required fix doesn't let the unit off. It owes the fix again, and is held
+until that's reworked or waived.
 
 A unit's steps, and not its `version`, tell how it was built. Each step names the version whose
 wording it had. A finished unit that's back for rework switches like any other, so it can show a
@@ -153,7 +158,7 @@ pages: pass a page's `next` as `?from=`. Send an `idempotency-key` header to ret
   gives its wording.
 - That version is stored for every step and rework, however old, and so is the unit's own. A line
   or a released version is never changed or removed.
-- A step that a scan has issued, a rework that was ordered and a sign-off are never changed or
+- A step that a scan has issued, the order for a rework and a sign-off are never changed or
   lost. No step is added at the station where a unit is, a unit never goes back, and a scrapped
   unit's record is final.
 - No step or rework is recorded while a prerequisite of its operation, however far back in the
@@ -164,14 +169,18 @@ pages: pass a page's `next` as `?from=`. Send an `idempotency-key` header to ret
   the callers' is only tested.
 - Once a unit owes an operation or has it among its steps, it can't finish without a record of it in
   that wording or a later one, unless it's waived or the unit switches to a version without it.
+  That holds even if its rework is cancelled, but is only tested for a rework that was ordered
+  before cancelling existed.
 - A unit that owes anything doesn't move on. Only a supervisor adds a waiver, and none is ever
   changed or lost.
+- Only a supervisor cancels a rework, and no cancellation is ever changed or lost. No rework is both
+  recorded and cancelled.
 
 **Proved of a unit, a scan and a release**
 - A unit moves one station at a time. A scan moves it on exactly when it isn't scrapped, owes
-  nothing, and has all its steps and reworks so far recorded. Steps are recorded once each, in
-  order, while the unit is at their station. The next step there, or an open rework, is refused only
-  if the unit is scrapped or the work depends on an open rework.
+  nothing, has all its steps so far recorded and has no open rework. Steps are recorded once each,
+  in order, while the unit is at their station. The next step there, or an open rework, is refused
+  only if the unit is scrapped or the work depends on an open rework.
 - A scan lists exactly the steps left at that station and the open reworks, each once, in the
   wording of the version that each one names. Steps are in the order that they're to be done, and
   reworks in the order that the unit first had their operations.
@@ -179,16 +188,20 @@ pages: pass a page's `next` as `?from=`. Send an `idempotency-key` header to ret
   only if the unit has nothing left to do there. Its `owes` has just what the unit owes.
 - Rework is only for an operation that has been recorded, and takes the wording of the unit's
   version when it's ordered.
+- Cancelling succeeds exactly when the rework is open and the unit isn't scrapped, and changes no
+  step and no other rework. A cancelled rework can't be recorded.
 - A switch succeeds exactly when some order and choice of allowed stations ahead lets the unit keep
   what it was issued and finish under the new version. One that's refused changes nothing, and
   names an operation that was dropped, was had too soon or is still missing, as its reason says.
 - A release saves each unit that it finds on the new version, unless it can't switch. Each
-  of them then has every required operation as a step or a rework in the new wording, or owes it.
-- A release records no work, and orders rework only for a unit that it switches.
+  of them then has every required operation as a step, or as a rework that isn't cancelled, in the
+  new wording, or owes it.
+- A release records and cancels no work, and orders rework only for a unit that it switches.
 - A waiver succeeds exactly when the unit owes the operation and isn't scrapped, and ends no other
   debt. Rework ends the debt for its operation exactly when its wording is recent enough.
 - A unit is filed under its line exactly while it's unfinished and not scrapped. Until then it's
-  also filed under its own version and those of its unrecorded steps and reworks, and no others.
+  also filed under its own version and those of its unrecorded steps and open reworks, and no
+  others.
 
 **Where the proofs stop**
 - They trust the library's store, and its sign-in to say who is calling and in what role.
@@ -200,16 +213,20 @@ pages: pass a page's `next` as `?from=`. Send an `idempotency-key` header to ret
 
 **Checked at every change, and tested**
 - No unit joins a line that has 500 unfinished ones, whether it's new or back for rework.
-- The rules above on lines, versions, issued and recorded work, held units, waivers, and who drafts
-  and releases are checked as well as proved.
+- The rules above on lines, versions, issued and recorded work, held units, waivers, cancellations,
+  and who drafts and releases are checked as well as proved.
 - A release never takes a unit or a debt back to an older version.
 
 **Only tested**
-- Random runs of two lines, with releases, rework, scrapping and restarts, agree with a plain model
-  on scans, refusals, units' records, a release's lists and `units_needing`. A release does what
-  the preview said, if no unit has moved.
+- Random runs of two lines, with releases, rework, cancelling, scrapping and restarts, agree with a
+  plain model on scans, refusals, units' records, a release's lists and `units_needing`. A release
+  does what the preview said, if no unit has moved.
 - So do random runs of required fixes and waivers: on what each unit owes, which units a release
   reworks or holds, how it numbers those reworks, and the line's list of units.
+- Cancelling a rework brings back no debt that was paid or waived, or that the unit never had.
+- A rework from before cancelling existed brings back the debt that a new one would. That's worked
+  out from the stored times, so it trusts that the clock wasn't set back. If they leave a doubt, as
+  when two changes share a millisecond, the unit may owe a fix that a supervisor then has to waive.
 - Which refusal is given when several apply.
 - A new unit has the operations in the order listed, and a catch-up goes to the first station that
   can do it.
