@@ -156,31 +156,33 @@ pages: pass a page's `next` as `?from=`. Send an `idempotency-key` header to ret
 - Each unit's steps have every operation of its version exactly once, nothing else, and each after
   its prerequisites. Each is at its own station or a listed catch-up station, in the version that
   gives its wording.
-- That version is stored for every step and rework, however old, and so is the unit's own. A line
-  or a released version is never changed or removed.
-- A step that a scan has issued, the order for a rework and a sign-off are never changed or
+- The instructions for every step and rework stay stored, however old, and so does the unit's own
+  version. A line or a released version is never changed or removed.
+- A step that a scan has issued, the order for a rework and a record of work are never changed or
   lost. No step is added at the station where a unit is, a unit never goes back, and a scrapped
   unit's record is final.
 - No step or rework is recorded while a prerequisite of its operation, however far back in the
-  version that the unit is on, has an open rework.
+  version that the unit is on, has an open rework. But work doesn't wait for a prerequisite that's
+  only owed, such as a required fix whose rework was cancelled.
 - Only an engineer adds a draft, and nobody edits one. Only a supervisor releases a version, and it
   has just the operations of a draft that was based on the version before.
-- A new version never names the same account as its drafter and its releaser. That those names are
-  the callers' is only tested.
-- Once a unit owes an operation or has it among its steps, it can't finish without a record of it in
-  that wording or a later one, unless it's waived or the unit switches to a version without it.
-  That holds even if its rework is cancelled, but is only tested for a rework that was ordered
-  before cancelling existed.
+- A new version never names the same account as its drafter and its releaser.
+- A unit can't finish without a record of each of its steps, and of each fix that it has owed, in
+  the wording that was asked for or a later one. The only ways out are a waiver of that operation,
+  and a switch to a version without it.
+- Cancelling a fix's rework is no way out. For a rework that was ordered before cancelling existed,
+  that's only tested.
 - A unit that owes anything doesn't move on. Only a supervisor adds a waiver, and none is ever
   changed or lost.
 - Only a supervisor cancels a rework, and no cancellation is ever changed or lost. No rework is both
   recorded and cancelled.
 
 **Proved of a unit, a scan and a release**
-- A unit moves one station at a time. A scan moves it on exactly when it isn't scrapped, owes
-  nothing, has all its steps so far recorded and has no open rework. Steps are recorded once each,
-  in order, while the unit is at their station. The next step there, or an open rework, is refused
-  only if the unit is scrapped or the work depends on an open rework.
+- A unit moves one station at a time. A scan at the next one moves it on exactly when it isn't
+  scrapped, owes nothing, has all its steps so far recorded and has no open rework.
+- Steps are recorded once each, in order, while the unit is at their station. Recording the next
+  step there, or an open rework, is refused only if the unit is scrapped or the work depends on an
+  open rework.
 - A scan lists exactly the steps left at that station and the open reworks, each once, in the
   wording of the version that each one names. Steps are in the order that they're to be done, and
   reworks in the order that the unit first had their operations.
@@ -189,24 +191,28 @@ pages: pass a page's `next` as `?from=`. Send an `idempotency-key` header to ret
 - Rework is only for an operation that has been recorded, and takes the wording of the unit's
   version when it's ordered.
 - Cancelling succeeds exactly when the rework is open and the unit isn't scrapped, and changes no
-  step and no other rework. A cancelled rework can't be recorded.
+  step and no other rework. A cancelled rework can't be recorded. It isn't proved that cancelling
+  brings back only a debt that the unit really had, and REVIEWS.md has a case where it doesn't.
 - A switch succeeds exactly when some order and choice of allowed stations ahead lets the unit keep
-  what it was issued and finish under the new version. One that's refused changes nothing, and
-  names an operation that was dropped, was had too soon or is still missing, as its reason says.
-- A release saves each unit that it finds on the new version, unless it can't switch. Each
-  of them then has every required operation as a step, or as a rework that isn't cancelled, in the
-  new wording, or owes it.
+  what it was issued and finish under the new version. Otherwise the unit keeps its version and
+  steps, because an operation really was dropped, was done too soon or is still missing.
+- A release switches every unit that it finds and that can switch. Whether it switched or not, each
+  unit then either owes each required operation, or has a step or a rework of it in the new wording.
+  A cancelled rework doesn't count.
 - A release records and cancels no work, and orders rework only for a unit that it switches.
 - A waiver succeeds exactly when the unit owes the operation and isn't scrapped, and ends no other
-  debt. Rework ends the debt for its operation exactly when its wording is recent enough.
-- A unit is filed under its line exactly while it's unfinished and not scrapped. Until then it's
-  also filed under its own version and those of its unrecorded steps and open reworks, and no
-  others.
+  debt.
+- Ordering rework ends the debt for that operation exactly when the unit is on the latest version
+  that required it, or a later one.
+- A unit counts as on its line exactly while it's unfinished and not scrapped. During that time it
+  needs its own version and those of its unrecorded steps and open reworks, and no others.
 
 **Where the proofs stop**
 - They trust the library's store, and its sign-in to say who is calling and in what role.
-- They can't see into the index that units are filed in. That a release finds every unfinished
-  unit, and that `units_needing` counts them, is only tested.
+- They can't see into the store's index of units. That a release and a line's list find every
+  unfinished unit, and that `units_needing` counts them, is only tested.
+- They don't cover who is named in a record. That each `by` is the caller is only tested.
+- They don't check the serial numbers and details in a release's five lists. Those are only tested.
 - They're about calls that return, so they don't rule out a 500.
 - They end before the JSON. That a route passes on what was asked, and sends what was worked out,
   is only tested.
