@@ -2,17 +2,10 @@
 import tasks
 import server/scenarios { kill, start }
 import ./chain_line {
-  chain, line_with, outcome, record, rework, sealed, shown, torque_fix, units_on_line, waive,
+  cancel, chain, line_with, outcome, record, rework, sealed, shown, torque_fix, units_needing,
+  units_on_line, waive,
 }
-import ./scenes { Crew, draft_and_release, logged_in, rows, scan_at, with_server }
-
-fn cancel(crew: Crew, serial: Str, number: Int) -> Text {
-  outcome(crew.supervisor.post("/units/{serial}/reworks/{number}/cancel", ""))
-}
-
-fn units_needing(crew: Crew, version: Int) -> Int {
-  crew.operator.get("/lines/pumps/versions/{version}").int_at("units_needing")
-}
+import ./scenes { draft_and_release, logged_in, rows, scan_at, with_server }
 
 test "a cancelled rework stays on record, and no longer keeps the unit" with scenarios {
   with_server(() => {

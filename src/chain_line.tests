@@ -60,6 +60,10 @@ pub fn rework(crew: Crew, serial: Str, id: Str) -> Reply {
   crew.supervisor.post("/units/{serial}/reworks", order_for(id))
 }
 
+pub fn cancel(crew: Crew, serial: Str, number: Int) -> Text {
+  outcome(crew.supervisor.post("/units/{serial}/reworks/{number}/cancel", ""))
+}
+
 pub fn waive(crew: Crew, serial: Str, id: Str) -> Reply {
   crew.supervisor.post("/units/{serial}/waivers", order_for(id))
 }
@@ -70,4 +74,8 @@ pub fn shown(crew: Crew, serial: Str, field: Str) -> Text {
 
 pub fn units_on_line(crew: Crew) -> List<Text> {
   rows(crew.operator.get("/lines/pumps/units"), "units", ["serial"])
+}
+
+pub fn units_needing(crew: Crew, version: Int) -> Int {
+  crew.operator.get("/lines/pumps/versions/{version}").int_at("units_needing")
 }

@@ -1,0 +1,69 @@
+// A rework never repeats an instruction that a required fix has replaced.
+import server/scenarios
+import ./chain_line {
+  cancel, chain, line_with, outcome, record, rework, sealed, shown, units_needing,
+}
+import ./plan { Instruction, Operation }
+import ./scenes { Crew, draft_and_release, rows, scan_at, with_server }
+
+fn with_torque(take listed: List<Operation>, torque: Instruction) -> List<Operation> {
+  for edit it in listed {
+    if it.id == "screw" { it.instruction = torque }
+  }
+
+  listed
+}
+
+fn reworks_listed(crew: Crew, station: Int) -> List<Text> {
+  rows(scan_at(crew, "A", station), "reworks", ["number", "version", "instruction"])
+}
+
+test "a finished unit that's recalled gets the fix's wording, and stays on its version"
+    with scenarios {
+  with_server(() => {
+    crew = line_with([("A", 4)])
+    _ = draft_and_release(crew, 1, with_torque(chain(), "3 Nm"), ["screw"])
+    _ = rework(crew, "A", "screw")
+    expect reworks_listed(crew, 4) == ["1 2 3 Nm"]
+    expect (units_needing(crew, 1), units_needing(crew, 2)) == (1, 1)
+
+    expect record(crew, "A", "reworks", 1) == "204"
+    expect (shown(crew, "A", "is_finished"), shown(crew, "A", "version")) == ("true", "1")
+    _ = rework(crew, "A", "cover")
+    expect reworks_listed(crew, 4) == ["2 1 Fit the cover at station 3."]
+  })
+}
+
+test "a rework has the wording of the latest version that required it, and not just the latest"
+    with scenarios {
+  with_server(() => {
+    crew = line_with([("A", 4)])
+    _ = draft_and_release(crew, 1, with_torque(chain(), "3 Nm"), ["screw"])
+    _ = draft_and_release(crew, 2, with_torque(chain(), "4 Nm"))
+    _ = rework(crew, "A", "screw")
+    expect reworks_listed(crew, 4) == ["1 2 3 Nm"]
+    expect cancel(crew, "A", 1) == "204"
+    expect (shown(crew, "A", "is_finished"), shown(crew, "A", "owes")) == ("true", "[]")
+
+    _ = draft_and_release(crew, 3, with_torque(chain(), "5 Nm"), ["screw"])
+    _ = rework(crew, "A", "screw")
+    expect reworks_listed(crew, 4) == ["2 4 5 Nm"]
+  })
+}
+
+test "rework frees a held unit that stayed, and cancelling it holds the unit again" with scenarios {
+  with_server(() => {
+    crew = line_with([("A", 2)])
+    fix = draft_and_release(crew, 1, with_torque(sealed([]), "3 Nm"), ["screw"])
+    expect rows(fix, "stays", ["serial"]) == ["A"] and rows(fix, "held", ["serial"]) == ["A"]
+
+    _ = rework(crew, "A", "screw")
+    expect reworks_listed(crew, 2) == ["1 2 3 Nm"] and scan_at(crew, "A", 2).json_at("owes") == "[]"
+    expect cancel(crew, "A", 1) == "204"
+    expect shown(crew, "A", "owes") == `["screw"]`
+
+    _ = rework(crew, "A", "screw")
+    expect record(crew, "A", "reworks", 2) == "204"
+    expect outcome(scan_at(crew, "A", 3)) == "200" and shown(crew, "A", "version") == "1"
+  })
+}
