@@ -13,6 +13,7 @@ data ModelLine {
   versions: List<List<Operation>> = [],
   pieces: List<Piece> = [],
   requires_fixes: Bool = false,
+  fixes: Map<Text, Int> = Map(),
 }
 
 // No two lines or versions word an operation alike.
@@ -76,6 +77,7 @@ fn ModelLine.release(edit self, crew: Crew, edit rng: random.Rng) {
   expect rows(impact, "catches_up", ["serial", "station"]) == catches_up
   expect rows(impact, "stays", ["serial", "station", "version"]) == stays
   @versions.push(listed)
+  for operation in required { @fixes[operation] = number }
 
   var reworked = List<Text>(), held = List<Text>()
   for index in found {
@@ -170,7 +172,7 @@ fn ModelLine.order_rework(edit self, crew: Crew, index: Int, edit rng: random.Rn
   order = json.object().put("operation", operation).put("reason", "Loose").finish()
   expect_outcome(
     crew.supervisor.post("/units/{piece.serial}/reworks", order),
-    piece.order_rework(operation),
+    piece.order_rework(operation, @fixes),
   )
 }
 
@@ -341,6 +343,11 @@ test "through many required fixes, units owe what the model says" (seed: u64) wi
     for round in 1..=10 {
       line.start_unit(crew)
       for index in 0..line.pieces.size {
+        // A finished unit may be recalled, long after the fixes that it missed.
+        if line.pieces[index].is_finished() and rng.below(2) == 0 {
+          line.order_rework(crew, index, edit rng)
+        }
+
         for _ in 0..rng.below(10) {
           if not line.pieces[index].is_on_line() { break }
           match rng.below(13) {

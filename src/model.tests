@@ -172,12 +172,14 @@ pub fn Piece.record_step(edit self, number: Int, listed: [Operation]) -> Text? {
   none
 }
 
-pub fn Piece.order_rework(edit self, operation: Str) -> Text? {
+// `fixes` has each operation that the line has ever required, with the latest version that did so.
+pub fn Piece.order_rework(edit self, operation: Str, fixes: Map<Text, Int>) -> Text? {
   if @is_scrapped { return "scrapped" }
   if not @steps.any(step => step.operation == operation and step.is_done) { return "not_done" }
   if @reworks.any(it => it.operation == operation and it.is_left()) { return "already_ordered" }
 
-  @reworks.push(Work { operation, version: @version, station: @station, is_catch_up: false })
+  version = if fixes.get(operation) is some(fix) and fix > @version { fix } else { @version }
+  @reworks.push(Work { operation, version, station: @station, is_catch_up: false })
   none
 }
 

@@ -196,13 +196,15 @@ fn switch_units(
 
   claim if (old state).is_valid() { keeps_units_bound(old state, state) }
 
-  // It records and cancels nothing.
+  // It records and cancels nothing, and any rework that it orders is in the new wording.
   claim every serial: Text {
     if (old state).units.row(serial) is some(was) {
       state.units.row(serial) is some(now)
         and now.sign_offs == was.sign_offs
         and was.reworks.is_prefix_of(now.reworks)
-        and every i in was.reworks.size..now.reworks.size { is_outstanding(now.reworks[i]) }
+        and every i in was.reworks.size..now.reworks.size {
+          is_outstanding(now.reworks[i]) and now.reworks[i].version == number
+        }
     }
   }
 

@@ -7,7 +7,7 @@ import ./names { Station }
 import ./plan { Plan }
 import ./routing { has_each_once, is_at_allowed_station, is_in_order }
 import ./stamp { Stamp }
-import ./unit { Unit, needs_version, records_in_order, stays_bound }
+import ./unit { Rework, Unit, needs_version, records_in_order, stays_bound }
 
 // A release goes through all of a line's unfinished units in one change, which the store holds to
 // about a second and 64 MiB. This many fit, with the largest plan and the longest records.
@@ -139,6 +139,13 @@ pub spec fn State.is_valid(self) -> Bool {
   }
 }
 
+// No version comes after its line's current one.
+spec fn State.ends_at_current(self) -> Bool {
+  every line: Text, number: Int {
+    if @versions.row((line, number)) is not none { number <= @versions.count_in(:under(line)) }
+  }
+}
+
 // Each new version is just what an engineer had drafted, as a revision of the version before it.
 spec fn releases_only_drafts(before: State, after: State) -> Bool {
   every line: Text, number: Int {
@@ -166,6 +173,30 @@ spec fn waits_for_rework(before: State, after: State) -> Bool {
   }
 }
 
+// The line's version with this number required the operation.
+pub spec fn State.requires(self, line: Text, number: Int, id: Text) -> Bool {
+  @versions.row((line, number)) is some(version)
+    and any other in version.plan.required { other == id }
+}
+
+// No version after that of the rework's wording has required its operation.
+spec fn State.is_up_to_date(self, line: Text, rework: Rework) -> Bool {
+  every number: Int {
+    if @requires(line, number, rework.operation) { number <= rework.version }
+  }
+}
+
+// No rework is ordered in a wording that a required fix has replaced, whoever orders it.
+spec fn orders_no_stale_rework(before: State, after: State) -> Bool {
+  every serial: Text {
+    if after.units.row(serial) is some(unit) {
+      every i in (before.units.row(serial)?.reworks.size else 0)..unit.reworks.size {
+        after.is_up_to_date(unit.line, unit.reworks[i])
+      }
+    }
+  }
+}
+
 // No change lets a unit off a required operation, except by a waiver or a version without it.
 pub spec fn keeps_units_bound(before: State, after: State) -> Bool {
   every serial: Text {
@@ -175,7 +206,7 @@ pub spec fn keeps_units_bound(before: State, after: State) -> Bool {
   }
 }
 
-pub proof fn new_state_is_valid() { claim State {}.is_valid() }
+pub proof fn new_state_is_valid() { claim State {}.is_valid() and State {}.ends_at_current() }
 
 pub State is saved_state.Stored {
   keeps_members = true
@@ -258,8 +289,10 @@ pub State is saved_state.Stored {
 
     if not tx.skips_proof {
       proved require if before.is_valid() { after.is_valid() }
+      proved require if before.ends_at_current() { after.ends_at_current() }
       proved require releases_only_drafts(before, after)
       proved require waits_for_rework(before, after)
+      proved require if before.ends_at_current() { orders_no_stale_rework(before, after) }
       proved require if before.is_valid() { keeps_units_bound(before, after) }
     }
   }
