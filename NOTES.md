@@ -27,6 +27,8 @@
 13. Only a supervisor waives, and a waiver is never changed or lost.
 14. Only a supervisor cancels a rework, and a cancellation is never changed or lost.
 15. No rework is both recorded and cancelled.
+16. No rework is ordered in a wording older than the latest version of its line that required its
+    operation.
 
 ## Other rules
 - The order of operations is the prerequisites that an engineer lists in each operation's `after`,
@@ -51,9 +53,12 @@
 - Engineers have no quota, and there's no limit on lines or versions.
 - Versions and units' records are kept for good. A serial number is never used again, on any line.
 - A line's number of stations is fixed. A station may have no operations.
-- Rework is for an operation that the unit has had. It's done where the unit is, in the wording of
-  the unit's version when it was ordered, and the unit can't move on while it's open. Work
-  that depends on the reworked operation isn't repeated unless that's ordered too.
+- Rework is for an operation that the unit has had. It's done where the unit is, and the unit can't
+  move on while it's open. Work that depends on the reworked operation isn't repeated unless that's
+  ordered too.
+- A new rework takes the wording of the unit's version, unless a later version of its line required
+  the operation. Then it takes the wording of the latest one that did, even if the unit doesn't owe
+  it. The unit doesn't switch, and a rework keeps its wording once it's ordered.
 - A rework is open until it's recorded or cancelled, and can be cancelled even after a scan has
   listed it. Cancelling is refused with 409 `scrapped`, then `not_ordered`, `already_recorded` or
   `already_cancelled`. Recording a cancelled rework gets `already_cancelled`, after `scrapped`.
@@ -75,8 +80,8 @@
   owes nothing for that release.
 - A debt outlasts later releases. It ends only when the unit gets a step or a rework of the
   operation in the wording of the latest version that required it or a later one, when the unit
-  switches to a version without the operation, or when a supervisor waives it. So rework doesn't end
-  the debt of a unit that stayed on an older version.
+  switches to a version without the operation, or when a supervisor waives it. So ordering rework ends
+  the debt, even of a unit that stayed on an older version.
 - Cancelling a rework brings back the debt that it ended, whether a supervisor or a release ordered
   it, and a later release may order it again. If the operation has been required again since, only
   that newer debt counts, so nothing comes back once it's waived.

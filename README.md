@@ -132,9 +132,10 @@ prerequisites, and `catch_up_at` names later stations that can do it for a unit 
 **Engineers: `after` is all that a release knows of the order.** A catch-up can be put under a cover
 that's already on, unless the cover lists it in `after`.
 
-**Supervisors: rework is in the wording of the unit's own version.** So it doesn't free a held unit
-that stayed on a version older than the fix. That takes a waiver, or a release that it can switch
-to. Rework that you order doesn't repeat the work on top of it either, so order that too.
+**Supervisors: rework is in the wording of the unit's own version, unless a later one required the
+operation.** Then it's in the wording of the latest that did, so a recalled unit gets the fix, and so
+does a held one that stayed behind. A rework that's already ordered keeps its wording. Rework that
+you order doesn't repeat the work on top of it, so order that too.
 
 **Supervisors: tell the operator when you cancel a rework,** since a scan may already have listed it.
 Cancelling the rework of a required fix doesn't let the unit off. It owes the fix again, and is held
@@ -164,6 +165,8 @@ pages: pass a page's `next` as `?from=`. Send an `idempotency-key` header to ret
 - No step or rework is recorded while a prerequisite of its operation, however far back in the
   version that the unit is on, has an open rework. But work doesn't wait for a prerequisite that's
   only owed, such as a required fix whose rework was cancelled.
+- No rework is ordered, by a supervisor or by a release, in a wording older than the latest version
+  of its line that required its operation.
 - Only an engineer adds a draft, and nobody edits one. Only a supervisor releases a version, and it
   has just the operations of a draft that was based on the version before.
 - A new version never names the same account as its drafter and its releaser.
@@ -188,8 +191,8 @@ pages: pass a page's `next` as `?from=`. Send an `idempotency-key` header to ret
   reworks in the order that the unit first had their operations.
 - The first thing that a scan lists, reworks before steps, can be recorded. A scan lists nothing
   only if the unit has nothing left to do there. Its `owes` has just what the unit owes.
-- Rework is only for an operation that has been recorded, and takes the wording of the unit's
-  version when it's ordered.
+- Rework is only for an operation that has been recorded. It takes the wording of the unit's
+  version, or of a later one that required the operation.
 - Cancelling succeeds exactly when the rework is open and the unit isn't scrapped, and changes no
   step and no other rework. A cancelled rework can't be recorded. It isn't proved that cancelling
   brings back only a debt that the unit really had, and REVIEWS.md has a case where it doesn't.
@@ -202,8 +205,8 @@ pages: pass a page's `next` as `?from=`. Send an `idempotency-key` header to ret
 - A release records and cancels no work, and orders rework only for a unit that it switches.
 - A waiver succeeds exactly when the unit owes the operation and isn't scrapped, and ends no other
   debt.
-- Ordering rework ends the debt for that operation exactly when the unit is on the latest version
-  that required it, or a later one.
+- Ordering rework ends the debt for that operation exactly when its wording is the one that's owed,
+  or a later one. That it always is, even for a unit that stayed, is only tested.
 - A unit counts as on its line exactly while it's unfinished and not scrapped. During that time it
   needs its own version and those of its unrecorded steps and open reworks, and no others.
 

@@ -30,6 +30,7 @@ pub type Plan {
 }
   // `route` goes through the list once for each station, and would otherwise miss some ways.
   claim lists_prerequisites_first(@operations)
+  claim every id in @required { @operations.has(id) }
 
 pub Plan is store.Row, Equal
 

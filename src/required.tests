@@ -58,14 +58,14 @@ test "a debt outlasts a version without the operation, if the unit can't switch 
   })
 }
 
-test "a unit that stays owes even what's ahead, and rework in its old wording doesn't pay"
-    with scenarios {
+test "a unit that stays owes even what's ahead, which no rework can pay" with scenarios {
   with_server(() => {
     crew = line_with([("B", 2)])
     _ = draft_and_release(crew, 1, sealed([]), ["test", "screw"])
     expect rework(crew, "B", "screw").status() == 201
     expect record(crew, "B", "reworks", 1) == "204"
-    expect shown(crew, "B", "owes") == `["screw","test"]`
+    expect outcome(rework(crew, "B", "test")) == "409 not_done"
+    expect shown(crew, "B", "owes") == `["test"]`
     expect outcome(scan_at(crew, "B", 3)) == "409 held"
   })
 }
@@ -76,7 +76,8 @@ test "rework has to be in the wording of the latest version that required it" wi
     _ = torque_fix(crew)
     expect owing(draft_and_release(crew, 2, sealed([]), ["screw"]), "held") == ["C [screw]"]
     _ = rework(crew, "C", "screw")
-    expect (shown(crew, "C", "version"), shown(crew, "C", "owes")) == ("2", `["screw"]`)
+    expect rows(scan_at(crew, "C", 3), "reworks", ["version"]) == ["3"]
+    expect (shown(crew, "C", "version"), shown(crew, "C", "owes")) == ("2", "[]")
   })
 }
 

@@ -110,6 +110,28 @@ pub fn State.instruction(self, line: Str, number: Int, id: Str) -> Text {
   }) else panic("a version is never removed")
 }
 
+// The line's version with this number required the operation.
+pub spec fn State.requires(self, line: Text, number: Int, id: Text) -> Bool {
+  @versions.row((line, number)) is some(version)
+    and any other in version.plan.required { other == id }
+}
+
+// The latest of the line's versions from `first` through `last` that required the operation.
+pub fn State.last_to_require(self, line: Text, id: Text, first: Int, last: Int) -> Int? {
+  claim if result is some(found) { first <= found <= last and @requires(line, found, id) }
+  claim every number in first..=last {
+    if @requires(line, number, id) { result is some(found) and number <= found }
+  }
+
+  for number in reverse first..last + 1 {
+    is_required = @versions.read((line, number), it => it.plan.required.any(other => other == id))
+      else panic("a version is never removed")
+    if is_required { return number }
+  }
+
+  none
+}
+
 // The unit's version is stored, and the unit has each of its operations once, in a valid order.
 pub spec fn follows_its_version(unit: Unit, versions: store.Table<(Text, Int), Version>) -> Bool {
   versions.row((unit.line, unit.version)) is some(version)
@@ -171,12 +193,6 @@ spec fn waits_for_rework(before: State, after: State) -> Bool {
       records_in_order(earlier, later, version.plan)
     }
   }
-}
-
-// The line's version with this number required the operation.
-pub spec fn State.requires(self, line: Text, number: Int, id: Text) -> Bool {
-  @versions.row((line, number)) is some(version)
-    and any other in version.plan.required { other == id }
 }
 
 // No version after that of the rework's wording has required its operation.

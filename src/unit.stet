@@ -223,7 +223,7 @@ pub spec fn needs_version(unit: Unit, version: Int) -> Bool {
     or any rework in unit.reworks { is_outstanding(rework) and rework.version == version }
 }
 
-// The unit's own version, and any older one whose wording is on work that's still to be done.
+// The unit's own version, and any other whose wording is on work that's still to be done.
 pub fn Unit.versions_needed(self) -> List<Int> {
   claim every version: Int { result.has(version) == needs_version(self, version) }
 
@@ -337,8 +337,10 @@ fn Unit.has_open_rework(self, id: Str) -> Bool {
 }
 
 // Has an operation done again where the unit is now, and keeps the unit there until it is. Rework
-// is kept apart from `steps`, so a switch can't move it or lose it.
-pub fn Unit.order_rework(edit self, operation: Str, reason: Str, stamp: Stamp) {
+// is kept apart from `steps`, so a switch can't move it or lose it. `fix` is the latest version
+// that required the operation, which only matters if it's later than the unit's own.
+pub fn Unit.order_rework(edit self, operation: Str, reason: Str, stamp: Stamp, fix: Int? = none) {
+  spec wording = if fix is some(later) and later > old @version { later } else { old @version }
   spec has_had_it = any i in 0..(old @sign_offs).size { (old @steps)[i].operation == operation }
   spec is_waiting = any it in old @reworks { it.operation == operation and is_outstanding(it) }
   claim succeeds
@@ -346,14 +348,14 @@ pub fn Unit.order_rework(edit self, operation: Str, reason: Str, stamp: Stamp) {
   claim if succeeds {
     @reworks
       == old @reworks
-        + [Rework { operation, version: @version, reason, ordered: stamp, is_tracked: true }]
+        + [Rework { operation, version: wording, reason, ordered: stamp, is_tracked: true }]
   }
 
   // It ends a debt for the operation, unless its wording is too old for that.
   claim if succeeds {
     every debt: Debt {
       @debts.has(debt)
-        == ((old @debts).has(debt) and (debt.operation != operation or debt.version > @version))
+        == ((old @debts).has(debt) and (debt.operation != operation or debt.version > wording))
     }
   }
 
@@ -372,7 +374,7 @@ pub fn Unit.order_rework(edit self, operation: Str, reason: Str, stamp: Stamp) {
   if @has_open_rework(operation) { fail Refusal.already_ordered }
   if @reworks.size >= max_reworks { fail Refusal.too_many_reworks }
 
-  version = @version
+  version = max(@version, fix else @version)
   @reworks.push(Rework { operation, version, reason, ordered: stamp, is_tracked: true })
   @debts_in_rework += @debts.filter(debt => debt.is_paid_by(operation, version))
   @debts.retain(debt => not debt.is_paid_by(operation, version))

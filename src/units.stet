@@ -141,14 +141,30 @@ data Numbered is Json { number: Int }
 fn order_rework(caller: SignedIn<Text>, request: Request, serial: Str, new: Decision) -> Response {
   database.write(request, caller, (state, tx) => {
     access.permit(tx, :rework)
-    changed = change_unit(
-      edit state,
-      serial,
-      (it, _) => it.order_rework(new.operation, new.reason, Stamp(tx)),
-    )
+    changed = order_on_unit(edit state, serial, new, Stamp(tx))
     check_not_overfull(state, changed.line)  // Rework puts a finished unit back on its line.
     Created(Numbered { number: changed.reworks.size }).respond()
   })
+}
+
+fn order_on_unit(edit state: State, serial: Str, order: Decision, stamp: Stamp) -> Unit {
+  // The wording is that of the unit's own version, or else of one that required the operation.
+  claim if succeeds {
+    result.reworks.last() is some(rework)
+      and rework.operation == order.operation
+      and rework.version >= result.version
+      and (rework.version == result.version
+        or state.requires(result.line, rework.version, rework.operation))
+  }
+
+  found = error.found(state.units.get(serial))
+  current = state.current_version(found.line)
+  fix = state.last_to_require(found.line, order.operation, found.version, current)
+  change_unit(
+    edit state,
+    serial,
+    (it, _) => it.order_rework(order.operation, order.reason, stamp, fix),
+  )
 }
 
 fn record_rework(caller: SignedIn<Text>, request: Request, serial: Str, number: Int) -> Response {
