@@ -2,6 +2,7 @@
 import json
 import random
 import server/scenarios { Reply, kill, start }
+import ./chain_line { outcome }
 import ./model { Piece, Work, can_finish }
 import ./plan { Operation }
 import ./samples { random_operations }
@@ -289,19 +290,26 @@ test "the server agrees with a plain model of two lines" (seed: u64) with scenar
   })
 }
 
-// Records the first thing that a scan lists, which has to work whatever the model says. If there's
-// nothing, the unit moves on.
+// Records the first thing that a scan lists, which has to work unless the unit owes something
+// that it depends on. If there's nothing, the unit moves on.
 fn ModelLine.follow_scan(edit self, crew: Crew, index: Int) {
   station = max(@pieces[index].station, 1)
   @scan(crew, index, station)
   listed = scan_at(crew, @pieces[index].serial, station)
   if listed.int_at("reworks.size") > 0 {
-    expect @record_rework(crew, index, listed.int_at("reworks.0.number")).status() == 204
+    expected = @outcome_of_first(index, listed.text_at("reworks.0.operation"))
+    expect outcome(@record_rework(crew, index, listed.int_at("reworks.0.number"))) == expected
   } else if listed.int_at("steps.size") > 0 {
-    expect @record_step(crew, index, listed.int_at("steps.0.number")).status() == 204
+    expected = @outcome_of_first(index, listed.text_at("steps.0.operation"))
+    expect outcome(@record_step(crew, index, listed.int_at("steps.0.number"))) == expected
   } else {
     @scan(crew, index, station + 1)
   }
+}
+
+fn ModelLine.outcome_of_first(self, index: Int, id: Str) -> Text {
+  piece = @pieces[index]
+  if piece.owes_for(id, @versions[piece.version - 1]) { "409 held" } else { "204" }
 }
 
 // The run above seldom has several reworks open on one unit.

@@ -119,6 +119,11 @@ fn depends_on(id: Str, other: Str, listed: [Operation]) -> Bool {
   operation.after.any(needed => needed == other or depends_on(needed, other, listed))
 }
 
+// Whether the unit owes any of the operation's prerequisites, however far back it is.
+pub fn Piece.owes_for(self, id: Str, listed: [Operation]) -> Bool {
+  @owes().any(owed => depends_on(id, owed, listed))
+}
+
 // A release that has switched the unit orders rework of all that it owes or of none of it. Returns
 // whether it ordered any.
 pub fn Piece.rework_for_release(edit self, listed: [Operation]) -> Bool {
@@ -167,6 +172,7 @@ pub fn Piece.record_step(edit self, number: Int, listed: [Operation]) -> Text? {
   if step.is_done { return "already_recorded" }
   if @steps[..number - 1].any(earlier => not earlier.is_done) { return "out_of_turn" }
   if @must_wait(step.operation, listed) { return "rework_first" }
+  if @owes_for(step.operation, listed) { return "held" }
 
   @steps[number - 1].is_done = true
   none
@@ -189,6 +195,7 @@ pub fn Piece.record_rework(edit self, number: Int, listed: [Operation]) -> Text?
   if rework.is_done { return "already_recorded" }
   if rework.is_cancelled { return "already_cancelled" }
   if @must_wait(rework.operation, listed) { return "rework_first" }
+  if @owes_for(rework.operation, listed) { return "held" }
 
   @reworks[number - 1].is_done = true
   none

@@ -184,8 +184,9 @@ spec fn releases_only_drafts(before: State, after: State) -> Bool {
 }
 
 // Nothing is recorded on a unit while something that it depends on, in the version that the unit
-// is on, is waiting for rework. This is about a change, so older records needn't have kept to it.
-spec fn waits_for_rework(before: State, after: State) -> Bool {
+// is on, is owed or waiting for rework. This is about a change, so older records needn't have kept
+// to it.
+spec fn waits_for_prerequisites(before: State, after: State) -> Bool {
   every serial: Text {
     if before.units.row(serial) is some(earlier)
         and after.units.row(serial) is some(later)
@@ -307,7 +308,7 @@ pub State is saved_state.Stored {
       proved require if before.is_valid() { after.is_valid() }
       proved require if before.ends_at_current() { after.ends_at_current() }
       proved require releases_only_drafts(before, after)
-      proved require waits_for_rework(before, after)
+      proved require waits_for_prerequisites(before, after)
       proved require if before.ends_at_current() { orders_no_stale_rework(before, after) }
       proved require if before.is_valid() { keeps_units_bound(before, after) }
     }

@@ -139,14 +139,24 @@ pub spec fn must_wait(unit: Unit, plan: Plan, id: Text) -> Bool {
   }
 }
 
-// No step or rework that's been recorded since `earlier` had to wait then.
+// The unit owes something that the operation depends on.
+pub spec fn rests_on_debt(unit: Unit, plan: Plan, id: Text) -> Bool {
+  any debt in unit.debts { plan.depends_on(id, debt.operation) }
+}
+
+// Nothing that the operation depends on is still to be put right.
+spec fn is_ready_for(unit: Unit, plan: Plan, id: Text) -> Bool {
+  not must_wait(unit, plan, id) and not rests_on_debt(unit, plan, id)
+}
+
+// The unit was ready then for each step or rework that's been recorded since `earlier`.
 pub spec fn records_in_order(earlier: Unit, later: Unit, plan: Plan) -> Bool {
   (every i in earlier.sign_offs.size..later.sign_offs.size {
-    not must_wait(earlier, plan, later.steps[i].operation)
+    is_ready_for(earlier, plan, later.steps[i].operation)
   })
     and every i, rework in later.reworks {
       if rework.done is not none and earlier.reworks.get(i)?.done is none {
-        not must_wait(earlier, plan, rework.operation)
+        is_ready_for(earlier, plan, rework.operation)
       }
     }
 }
