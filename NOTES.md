@@ -13,9 +13,10 @@
 3. What a scan told me to do doesn't change while I'm doing it, unless a supervisor cancels a
    rework, and what I recorded is never lost.
 4. No unit moves on from a station while it has work left there.
-5. Nothing is recorded on my unit while something that it depends on is waiting for rework.
+5. Nothing is recorded on my unit while something that the work depends on is waiting for rework, or
+   is owed.
 6. While my unit has work left at its station and isn't scrapped, the first thing that a scan lists,
-   reworks before steps, can be recorded.
+   reworks before steps, can be recorded, unless it depends on something that the unit owes.
 7. Released instructions never change, and stay available while any unit needs them.
 8. Only an engineer drafts instructions, and only a supervisor releases them.
 9. Nobody releases a draft that their own account wrote.
@@ -66,10 +67,11 @@
   `done`, and counts toward the limit of 100. Its operation can be ordered again.
 - A step or a rework gets 409 `rework_first`, if nothing else refuses it, while a prerequisite of
   its operation has an open rework, however far back. The prerequisites are those of the version
-  that the unit is on, whatever the work's wording. Other work can be recorded meanwhile, though
-  steps still go in turn. A record that was made out of order before this rule stays valid.
+  that the unit is on, whatever the work's wording. Failing that, it gets 409 `held` while the unit
+  owes such a prerequisite. Other work can be recorded meanwhile, even an owed operation's own step,
+  though steps still go in turn. A record that was made out of order before these rules stays valid.
 - A scan lists open reworks in the order that the unit first had their operations, and lists even
-  the steps that have to wait. Reworks are numbered, and listed in a unit's record, as ordered.
+  the work that has to wait. Reworks are numbered, and listed in a unit's record, as ordered.
 - Rework puts a finished unit back on its line, where a release switches it like any other. A
   finished unit can be scrapped too, and then still shows `is_finished`.
 - A draft's `required` is up to 10 different ids of its own operations. Showing one draft or version
@@ -93,8 +95,9 @@
   within 100 reworks. They're ordinary reworks by the releasing supervisor, with the reason
   `required`, numbered in the order that the unit had the operations.
 - A unit that owes anything is held. A scan at the next station gets 409 `held`, if nothing else
-  refuses it. It can still be scanned where it is, worked on, reworked and scrapped. It isn't
-  finished, so it counts on its line and later releases find it. Scrapping leaves `owes` as it was.
+  refuses it. It can still be scanned where it is, reworked and scrapped, and have work recorded
+  that doesn't depend on what it owes. It isn't finished, so it counts on its line and later
+  releases find it. Scrapping leaves `owes` as it was.
 - A waiver ends one debt, and a later release can require the operation again. It takes a reason as
   a rework does, and is refused with 409 `scrapped`, and then 409 `not_owed`.
 - A release's `held` has every unit that's held afterwards, even for an earlier release. It and

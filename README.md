@@ -16,8 +16,9 @@ A draft can also make a fix **required**. A unit on the line then *owes* that op
 gets it in the new wording, and the release has two more lists for those units:
 
 - **reworked**: the release has ordered rework of all that the unit owed.
-- **held**: the unit can't move on or finish while it owes anything. A supervisor can have the
-  operation reworked, waive it or scrap the unit, and a later release may put it right.
+- **held**: the unit can't move on or finish while it owes anything, or have work recorded that
+  depends on what it owes. A supervisor can have the operation reworked, waive it or scrap the unit,
+  and a later release may put it right.
 
 ## Running it
 
@@ -146,7 +147,9 @@ wording it had. A finished unit that's back for rework switches like any other, 
 version that none of its steps were done under.
 
 Do the work in the order that a scan lists it, reworks first. Work that depends on an open rework is
-still listed, but recording it gets 409 `rework_first`.
+still listed, but recording it gets 409 `rework_first`. So is work that depends on something that
+the unit owes, which gets 409 `held`, even if it's listed first. **Operators: if a scan's `owes`
+isn't empty, ask a supervisor before you start.**
 
 A refusal looks like `{"error": "work_left", "message": "…"}`. Accounts, lines and versions come in
 pages: pass a page's `next` as `?from=`. Send an `idempotency-key` header to retry a write safely.
@@ -163,8 +166,7 @@ pages: pass a page's `next` as `?from=`. Send an `idempotency-key` header to ret
   lost. No step is added at the station where a unit is, a unit never goes back, and a scrapped
   unit's record is final.
 - No step or rework is recorded while a prerequisite of its operation, however far back in the
-  version that the unit is on, has an open rework. But work doesn't wait for a prerequisite that's
-  only owed, such as a required fix whose rework was cancelled.
+  version that the unit is on, is owed or has an open rework.
 - No rework is ordered, by a supervisor or by a release, in a wording older than the latest version
   of its line that required its operation.
 - Only an engineer adds a draft, and nobody edits one. Only a supervisor releases a version, and it
@@ -185,12 +187,13 @@ pages: pass a page's `next` as `?from=`. Send an `idempotency-key` header to ret
   scrapped, owes nothing, has all its steps so far recorded and has no open rework.
 - Steps are recorded once each, in order, while the unit is at their station. Recording the next
   step there, or an open rework, is refused only if the unit is scrapped or the work depends on an
-  open rework.
+  open rework or on something that the unit owes.
 - A scan lists exactly the steps left at that station and the open reworks, each once, in the
   wording of the version that each one names. Steps are in the order that they're to be done, and
   reworks in the order that the unit first had their operations.
-- The first thing that a scan lists, reworks before steps, can be recorded. A scan lists nothing
-  only if the unit has nothing left to do there. Its `owes` has just what the unit owes.
+- The first thing that a scan lists, reworks before steps, can be recorded, unless it depends on
+  something that the unit owes. A scan lists nothing only if the unit has nothing left to do there.
+  Its `owes` has just what the unit owes.
 - Rework is only for an operation that has been recorded. It takes the wording of the unit's
   version, or of a later one that required the operation.
 - Cancelling succeeds exactly when the rework is open and the unit isn't scrapped, and changes no

@@ -44,15 +44,16 @@ fn Story.release(edit self, listed: [Operation], take required: Required = []) {
   if @unit.version == number and @unit.can_rework_debts(plan) { @unit.rework_debts(released) }
 }
 
-// Records the first work that's left at the unit's station, or else moves it on.
+// Records the first work that's left at the unit's station, unless that waits for a debt, or else
+// moves it on.
 fn Story.advance(edit self) {
   plan = (@state.versions.get(("pumps", @unit.version)) else panic("it's stored")).plan
   open = @open_reworks().sorted_by(number => @unit.place_of(@unit.reworks[number - 1].operation))
   stamp = @stamp()
   if open.first() is some(number) {
-    @unit.sign_off_rework(plan, number, stamp)
+    @unit.sign_off_rework(plan, number, stamp) catch :held {}
   } else if @unit.sign_offs.size < @unit.issued {
-    @unit.sign_off(plan, @unit.sign_offs.size + 1, stamp)
+    @unit.sign_off(plan, @unit.sign_offs.size + 1, stamp) catch :held {}
   } else if @unit.reached < @unit.last_station and not @unit.is_held() {
     @unit.scan(@unit.reached + 1)
   }

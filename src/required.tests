@@ -250,6 +250,8 @@ test "an open rework in the old wording doesn't pay, and stops a release from or
     _ = rework(crew, "B", "screw")
     expect owing(draft_and_release(crew, 1, chain(), ["base", "screw"]), "held")
       == ["B [base,screw]"]
+    expect record(crew, "B", "reworks", 1) == "409 held"
+    _ = waive(crew, "B", "base")
     expect record(crew, "B", "reworks", 1) == "204"
     expect outcome(scan_at(crew, "B", 3)) == "409 held"
   })

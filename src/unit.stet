@@ -312,11 +312,19 @@ fn Unit.is_held_up(self, plan: Plan, id: Text) -> Bool {
   not waiting.is_empty() and plan.dependents_of(waiting).has(id)
 }
 
+// Fails if something that the operation depends on is waiting for rework, or is owed.
+fn Unit.check_is_ready_for(self, plan: Plan, id: Text) {
+  claim succeeds == is_ready_for(self, plan, id)
+
+  if @is_held_up(plan, id) { fail Refusal.rework_first }
+  if @is_held() and plan.dependents_of(Set.of(@owes())).has(id) { fail Refusal.held }
+}
+
 pub spec fn Unit.can_sign_off(self, plan: Plan, number: Int) -> Bool {
   @scrapped is none
     and number == @sign_offs.size + 1
     and number <= @issued
-    and not must_wait(self, plan, @steps[number - 1].operation)
+    and is_ready_for(self, plan, @steps[number - 1].operation)
 }
 
 // Records that a step is done. Steps are numbered from 1, and `plan` is that of the unit's version.
@@ -333,7 +341,7 @@ pub fn Unit.sign_off(edit self, plan: Plan, number: Int, stamp: Stamp) {
   if number < 1 or number > @issued { fail Refusal.not_issued }
   if number <= @sign_offs.size { fail Refusal.already_recorded }
   if number > @sign_offs.size + 1 { fail Refusal.out_of_turn }
-  if @is_held_up(plan, @steps[number - 1].operation) { fail Refusal.rework_first }
+  @check_is_ready_for(plan, @steps[number - 1].operation)
 
   @sign_offs.push(stamp)
 }
@@ -402,7 +410,7 @@ pub spec fn Unit.can_sign_off_rework(self, plan: Plan, number: Int) -> Bool {
   @scrapped is none
     and @reworks.get(number - 1) is some(rework)
     and is_outstanding(rework)
-    and not must_wait(self, plan, rework.operation)
+    and is_ready_for(self, plan, rework.operation)
 }
 
 // Records that a rework is done. `plan` is that of the unit's version.
@@ -420,7 +428,7 @@ pub fn Unit.sign_off_rework(edit self, plan: Plan, number: Int, stamp: Stamp) {
   claim if fails { self == old self }
 
   @check_is_open(number)
-  if @is_held_up(plan, @reworks[number - 1].operation) { fail Refusal.rework_first }
+  @check_is_ready_for(plan, @reworks[number - 1].operation)
 
   @reworks[number - 1].done = stamp
   rework = @reworks[number - 1]

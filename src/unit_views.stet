@@ -4,7 +4,7 @@ import ./plan { Plan }
 import ./routing { has_each_once, is_in_order }
 import ./stamp { Stamp }
 import ./state { State }
-import ./unit { Rework, Unit, Waiver, is_clear, is_outstanding, is_owed }
+import ./unit { Rework, Unit, Waiver, is_clear, is_outstanding, is_owed, rests_on_debt }
 
 // A unit's whole record.
 pub data UnitView {
@@ -149,12 +149,14 @@ pub spec fn WorkView.shows(self, state: State, serial: Str, unit: Unit) -> Bool 
     and every id: Text { @owes.has(id) == is_owed(unit, id) }
 }
 
-// The first thing listed can be recorded, and nothing is listed only if there's nothing left to do.
+// The first thing listed can be recorded, unless it depends on something that the unit owes.
+// Nothing is listed only if there's nothing left to do.
 pub spec fn WorkView.shows_a_way_on(self, unit: Unit, plan: Plan) -> Bool {
   if @reworks.size > 0 {
     unit.can_sign_off_rework(plan, @reworks[0].number)
+      or rests_on_debt(unit, plan, @reworks[0].operation)
   } else if @steps.size > 0 {
-    unit.can_sign_off(plan, @steps[0].number)
+    unit.can_sign_off(plan, @steps[0].number) or rests_on_debt(unit, plan, @steps[0].operation)
   } else {
     is_clear(unit)
   }

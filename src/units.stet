@@ -112,7 +112,7 @@ fn scan_unit(edit state: State, serial: Str, station: Station) -> WorkView {
       and result.shows(state, serial, saved)
   }
 
-  // They can always go on by doing the first thing that they're shown.
+  // They can go on by doing the first thing that they're shown, unless it waits for a debt.
   claim if succeeds and (old state).is_valid() {
     state.units.row(serial) is some(saved)
       and state.versions.row((saved.line, saved.version)) is some(version)
