@@ -119,6 +119,16 @@ test "a waiver settles an old rework's debt, unless the fix was required again s
   expect story.would_owe() == ["screw 3"]
 }
 
+test "an old rework's fix isn't lost if the clock went back between a waiver and a release" {
+  var story = Story(built_through: 3)
+  story.release(chain(), ["screw"])
+  story.waive("screw")
+  story.now -= 1m
+  story.release(chain(), ["screw"])
+  story.rework("screw")
+  expect story.would_owe() == ["screw 3"]
+}
+
 test "a waiver from while the unit stayed behind doesn't settle a later debt" {
   var story = Story(built_through: 1)
   story.release(sealed([]), ["screw"])
