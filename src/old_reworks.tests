@@ -168,12 +168,12 @@ test "a unit that was held at the last station wasn't finished" {
   expect returning(story, sealed([])).would_owe() == ["screw 4"]
 }
 
-// The debts are the very same, unless the unit has had to stay or two changes have the same time.
+// The debts are the very same, unless the unit has had to stay or the clock has misbehaved.
 test "in any history, an old rework brings back all that a new one would" (seed: u64) {
-  (has_seals, has_ties) = (each(false, true), each(false, true))
+  (has_seals, has_bad_clock) = (each(false, true), each(false, true))
   var rng = random.new(seed), story = Story(built_through: 1, stations: 4 + rng.below(2))
   for _ in 0..60 {
-    story.tick = if has_ties and rng.below(2) == 0 { 0ms } else { 1ms }
+    story.tick = if has_bad_clock { [1ms, 0ms, -1m][rng.below(3)] } else { 1ms }
     listed = if has_seals and rng.below(3) == 0 { sealed([]) } else { chain() }
     id = listed[rng.below(listed.size)].id
     match rng.below(12) {
@@ -187,7 +187,7 @@ test "in any history, an old rework brings back all that a new one would" (seed:
     for number in story.open_reworks() {
       kept = story.debts_after_cancelling(story.unit, number)
       traced = story.debts_after_cancelling(as_old_data(story.unit), number)
-      if has_seals or has_ties {
+      if has_seals or has_bad_clock {
         expect kept.all(debt => {
           traced.any(it => it.operation == debt.operation and it.version >= debt.version)
         })

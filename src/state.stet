@@ -7,7 +7,7 @@ import ./names { Station }
 import ./plan { Plan }
 import ./routing { has_each_once, is_at_allowed_station, is_in_order }
 import ./stamp { Stamp }
-import ./unit { Rework, Unit, needs_version, records_in_order, stays_bound }
+import ./unit { Rework, Unit, is_bound_to, is_outstanding, needs_version, records_in_order, stays_bound }
 
 // A release goes through all of a line's unfinished units in one change, which the store holds to
 // about a second and 64 MiB. This many fit, with the largest plan and the longest records.
@@ -223,6 +223,22 @@ pub spec fn keeps_units_bound(before: State, after: State) -> Bool {
   }
 }
 
+// A rework from before cancelling existed may have been for any fix of its operation, up to its own
+// version. Cancelling it lets the unit off none of those.
+spec fn cancels_no_old_fix(before: State, after: State) -> Bool {
+  every serial: Text {
+    if before.units.row(serial) is some(earlier) and after.units.row(serial) is some(later) {
+      every i, was in earlier.reworks {
+        if not was.is_tracked and is_outstanding(was) and later.reworks.get(i)?.cancelled is not none {
+          every number in 1..=was.version {
+            if before.requires(earlier.line, number, was.operation) { is_bound_to(later, was.operation, number) }
+          }
+        }
+      }
+    }
+  }
+}
+
 pub proof fn new_state_is_valid() { claim State {}.is_valid() and State {}.ends_at_current() }
 
 pub State is saved_state.Stored {
@@ -311,6 +327,7 @@ pub State is saved_state.Stored {
       proved require waits_for_prerequisites(before, after)
       proved require if before.ends_at_current() { orders_no_stale_rework(before, after) }
       proved require if before.is_valid() { keeps_units_bound(before, after) }
+      proved require cancels_no_old_fix(before, after)
     }
   }
 }
