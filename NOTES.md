@@ -87,8 +87,10 @@
 - Cancelling a rework brings back the debt that it ended, whether a supervisor or a release ordered
   it, and a later release may order it again. If the operation has been required again since, only
   that newer debt counts, so nothing comes back once it's waived.
-- A rework from before cancelling existed doesn't say which debt it ended, so that's worked out from
-  the versions and the times in the unit's record. If those leave it in doubt, the unit owes.
+- A rework from before cancelling existed has its own rule. Take the latest version, up to the
+  rework's own, that required its operation. If there is one, cancelling makes the unit owe the
+  operation, unless it has a step or a recorded rework of it in that wording or a later one. Times
+  and waivers play no part, and a newer debt for the operation stays as it is.
 - Any release that switches a unit, even with catch-ups, orders rework of all that it still owes or
   of none of it. It does if each owed operation is recorded and has no open rework, no issued
   operation but an owed one depends on one however far back in the new version, and the unit stays

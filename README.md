@@ -142,6 +142,11 @@ you order doesn't repeat the work on top of it, so order that too.
 Cancelling the rework of a required fix doesn't let the unit off. It owes the fix again, and is held
 until that's reworked or waived.
 
+A rework from before cancelling existed doesn't say which fix it was for. It's taken to be for the
+latest version, up to its own, that required its operation, unless the unit has had that wording or
+a later one. So after you cancel it, the unit may owe a fix that was waived, or that it never owed,
+as in REVIEWS.md. A supervisor then waives it.
+
 A unit's steps, and not its `version`, tell how it was built. Each step names the version whose
 wording it had. A finished unit that's back for rework switches like any other, so it can show a
 version that none of its steps were done under.
@@ -175,8 +180,8 @@ pages: pass a page's `next` as `?from=`. Send an `idempotency-key` header to ret
 - A unit can't finish without a record of each of its steps, and of each fix that it has owed, in
   the wording that was asked for or a later one. The only ways out are a waiver of that operation,
   and a switch to a version without it.
-- Cancelling a fix's rework is no way out. For a rework that was ordered before cancelling existed,
-  that's only tested.
+- Cancelling a fix's rework is no way out. Once a rework from before cancelling existed is
+  cancelled, the unit counts as having owed every fix of that operation, up to the rework's version.
 - A unit that owes anything doesn't move on. Only a supervisor adds a waiver, and none is ever
   changed or lost.
 - Only a supervisor cancels a rework, and no cancellation is ever changed or lost. No rework is both
@@ -197,8 +202,9 @@ pages: pass a page's `next` as `?from=`. Send an `idempotency-key` header to ret
 - Rework is only for an operation that has been recorded. It takes the wording of the unit's
   version, or of a later one that required the operation.
 - Cancelling succeeds exactly when the rework is open and the unit isn't scrapped, and changes no
-  step and no other rework. A cancelled rework can't be recorded. It isn't proved that cancelling
-  brings back only a debt that the unit really had, and REVIEWS.md has a case where it doesn't.
+  step and no other rework. A cancelled rework can't be recorded. A rework from before cancelling
+  existed is only taken to be for a fix that a version up to its own required, and that the unit
+  hasn't had.
 - A switch succeeds exactly when some order and choice of allowed stations ahead lets the unit keep
   what it was issued and finish under the new version. Otherwise the unit keeps its version and
   steps, because an operation really was dropped, was done too soon or is still missing.
@@ -235,10 +241,9 @@ pages: pass a page's `next` as `?from=`. Send an `idempotency-key` header to ret
   does what the preview said, if no unit has moved.
 - So do random runs of required fixes and waivers: on what each unit owes, which units a release
   reworks or holds, how it numbers those reworks, and the line's list of units.
-- Cancelling a rework brings back no debt that was paid or waived, or that the unit never had.
-- A rework from before cancelling existed brings back the debt that a new one would. That's worked
-  out from the stored times, so it trusts that the clock wasn't set back. If they leave a doubt, as
-  when two changes share a millisecond, the unit may owe a fix that a supervisor then has to waive.
+- Cancelling a rework brings back no debt that was paid or waived, or that the unit never had,
+  unless the rework is from before cancelling existed.
+- Such an old rework brings back at least the debt that a new one would, whatever the clock did.
 - Which refusal is given when several apply.
 - A new unit has the operations in the order listed, and a catch-up goes to the first station that
   can do it.

@@ -3,6 +3,7 @@ import random
 import ./chain_line { chain, sealed }
 import ./plan { Operation, Plan, Required }
 import ./stamp { Stamp }
+import ./state { Version }
 import ./unit { as_old_data }
 import ./units
 import ./samples
@@ -63,7 +64,8 @@ fn Story.open_reworks(self) -> List<Int> {
   List.filled_by(@unit.reworks.size, at => at + 1).filter(it => @unit.reworks[it - 1].is_open())
 }
 
-// The reason is the one that a release gives, so that it tells nothing.
+// It's in the unit's own wording, as the old build had it. The reason is the one that a release
+// gives, so that it tells nothing.
 fn Story.rework(edit self, id: Str) {
   stamp = @stamp()
   @unit.order_rework(id, "required", stamp)
@@ -95,7 +97,7 @@ test "an old rework of a required fix brings its debt back, whoever ordered it" 
   expect story.would_owe() == ["screw 2"]
 }
 
-test "an old rework brings back no debt that was paid, or that the unit never had" {
+test "an old rework brings back no fix that the unit has in a step or a recorded rework" {
   var story = Story(built_through: each(1, 2))
   story.release(chain(), ["screw"])
   for _ in 0..2 { story.advance() }
@@ -103,20 +105,38 @@ test "an old rework brings back no debt that was paid, or that the unit never ha
   expect story.would_owe().is_empty()
 }
 
-test "a waiver settles an old rework's debt, unless the fix was required again since" {
+test "a waiver doesn't settle an old rework's debt, whenever it was given" {
   var story = Story(built_through: 3)
   story.release(chain(), ["screw"])
   story.tick = each(1ms, 0ms, -5ms)
   story.waive("screw")
 
-  var settled = copy story
-  settled.rework("screw")
-  expect settled.would_owe().is_empty()
+  var waived = copy story
+  waived.rework("screw")
+  expect waived.would_owe() == ["screw 2"]
 
   story.tick = each(1ms, 0ms)
   story.release(chain(), ["screw"])
   story.rework("screw")
   expect story.would_owe() == ["screw 3"]
+}
+
+test "an old rework isn't for a fix that came after it, or for another operation's" {
+  var story = Story(built_through: 3)
+  story.release(chain(), ["test"])
+  story.rework("screw")
+  story.release(chain(), ["screw"])
+  story.waive("screw")
+  expect story.would_owe().is_empty()
+}
+
+test "an old rework's fix that's been required again is owed once, in the newer wording" {
+  var story = Story(built_through: 2)
+  for _ in 0..2 { story.release(chain(), ["screw"]) }
+  expect story.would_owe() == ["screw 3"]
+
+  story.waive("screw")
+  expect story.would_owe() == ["screw 2"]
 }
 
 test "an old rework's fix isn't lost if the clock went back between a waiver and a release" {
@@ -149,16 +169,16 @@ fn returning(take story: Story, second: [Operation]) -> Story {
   story
 }
 
-test "a unit that was finished when a fix was released owes nothing" {
+test "an old rework leaves a unit owing even a fix that was released while it was finished" {
   (stations, second) = (each(4, 5), each(chain(), sealed([])))
-  expect returning(Story(built_through: stations, stations), second).would_owe().is_empty()
+  expect returning(Story(built_through: stations, stations), second).would_owe() == ["screw 2"]
 }
 
-test "a unit that stayed just short of an idle station wasn't finished" {
+test "so does one of a unit that stayed just short of an idle station" {
   expect returning(Story(built_through: 4, stations: 5), sealed([])).would_owe() == ["screw 2"]
 }
 
-test "a unit that was held at the last station wasn't finished" {
+test "so does one of a unit that was held at the last station" {
   var story = Story(built_through: 3)
   story.release(sealed([]), ["seal"])
   story.waive("seal")
@@ -168,8 +188,24 @@ test "a unit that was held at the last station wasn't finished" {
   expect returning(story, sealed([])).would_owe() == ["screw 4"]
 }
 
-// The debts are the very same, unless the unit has had to stay or the clock has misbehaved.
-test "in any history, an old rework brings back all that a new one would" (seed: u64) {
+// What the unit should owe once this old rework is cancelled, as NOTES.md puts it.
+fn Story.plainly_owed(self, number: Int) -> List<Text> {
+  rework = @unit.reworks[number - 1]
+  id = rework.operation
+  fixes = @state.versions.all().to_list().filter_map((((_, at), version)) => {
+    if at <= rework.version and version.plan.required.any(it => it == id) { at } else { none }
+  })
+
+  had = @unit.steps.filter(it => it.operation == id).map(it => it.version)
+    + @unit.reworks.filter(it => it.operation == id and it.done is not none).map(it => it.version)
+  var owed = @unit.owes()
+  if fixes.max() is some(fix) and had.all(version => version < fix) { owed.push_unique(id) }
+  owed.sorted()
+}
+
+test "in any history, an old rework brings back all that a new one would, and what the rule says" (
+  seed: u64,
+) {
   (has_seals, has_bad_clock) = (each(false, true), each(false, true))
   var rng = random.new(seed), story = Story(built_through: 1, stations: 4 + rng.below(2))
   for _ in 0..60 {
@@ -187,13 +223,11 @@ test "in any history, an old rework brings back all that a new one would" (seed:
     for number in story.open_reworks() {
       kept = story.debts_after_cancelling(story.unit, number)
       traced = story.debts_after_cancelling(as_old_data(story.unit), number)
-      if has_seals or has_bad_clock {
-        expect kept.all(debt => {
-          traced.any(it => it.operation == debt.operation and it.version >= debt.version)
-        })
-      } else {
-        expect traced == kept
-      }
+      expect kept.all(debt => {
+        traced.any(it => it.operation == debt.operation and it.version >= debt.version)
+      })
+
+      expect traced.map(debt => copy debt.operation).sorted() == story.plainly_owed(number)
     }
   }
 }
