@@ -1,5 +1,6 @@
-// A rework never repeats an instruction that a required fix has replaced.
-import server/scenarios
+// A rework never repeats an instruction that a required fix has replaced, and the unit's record
+// says which wording it had.
+import server/scenarios { kill, start }
 import ./chain_line {
   cancel, chain, line_with, outcome, record, rework, sealed, shown, units_needing,
 }
@@ -48,6 +49,7 @@ test "a rework has the wording of the latest version that required it, and not j
     _ = draft_and_release(crew, 3, with_torque(chain(), "5 Nm"), ["screw"])
     _ = rework(crew, "A", "screw")
     expect reworks_listed(crew, 4) == ["2 4 5 Nm"]
+    expect rows(crew.operator.get("/units/A"), "reworks", ["number", "version"]) == ["1 2", "2 4"]
   })
 }
 
@@ -65,5 +67,23 @@ test "rework frees a held unit that stayed, and cancelling it holds the unit aga
     _ = rework(crew, "A", "screw")
     expect record(crew, "A", "reworks", 2) == "204"
     expect outcome(scan_at(crew, "A", 3)) == "200" and shown(crew, "A", "version") == "1"
+  })
+}
+
+test "a unit's record says which wording each rework had" with scenarios {
+  with_server(() => {
+    crew = line_with([("C", 2), ("D", 2)])
+    _ = rework(crew, "C", "screw")
+    impact = draft_and_release(crew, 1, with_torque(chain(), "3 Nm"))
+    expect rows(impact, "switches", ["serial"]) == ["C", "D"]
+    _ = rework(crew, "D", "screw")
+    for serial in ["C", "D"] { expect record(crew, serial, "reworks", 1) == "204" }
+
+    for _ in 0..2 {
+      expect shown(crew, "C", "reworks.0.version") == "1"
+      expect shown(crew, "D", "reworks.0.version") == "2"
+      kill()
+      start([])
+    }
   })
 }
