@@ -231,6 +231,7 @@ fn expect_record(crew: Crew, piece: Piece) {
   expect record.reworks.map(
     it => (copy it.operation, it.done is not none, it.cancelled is not none)
   ) == piece.reworks.map(it => (copy it.operation, it.is_done, it.is_cancelled))
+  expect rows(reply, "reworks", ["version"]) == piece.reworks.map(it => "{it.version}")
   expect record.waivers.map(it => copy it.operation) == piece.waived
 }
 
