@@ -147,9 +147,9 @@ latest version, up to its own, that required its operation, unless the unit has 
 a later one. So after you cancel it, the unit may owe a fix that was waived, or that it never owed,
 as in REVIEWS.md. A supervisor then waives it.
 
-A unit's steps, and not its `version`, tell how it was built. Each step names the version whose
-wording it had. A finished unit that's back for rework switches like any other, so it can show a
-version that none of its steps were done under.
+A unit's steps and reworks, and not its `version`, tell how it was built. Each names the `version`
+of its wording, even a cancelled rework. A finished unit that's back for rework switches like any
+other, so it can show a version that none of its steps were done under.
 
 Do the work in the order that a scan lists it, reworks first. Work that depends on an open rework is
 still listed, but recording it gets 409 `rework_first`. So is work that depends on something that

@@ -34,6 +34,7 @@ pub data StepView {
 pub data ReworkView {
   number: Int,
   operation: Text,
+  version: Int,
   reason: Text,
   ordered: Stamp,
   done: Stamp?,
@@ -57,8 +58,16 @@ pub fn UnitView.new(serial: Str, unit: Unit) -> UnitView {
 
   var reworks = List<ReworkView>()
   for index, rework in unit.reworks {
-    Rework { operation, reason, ordered, done, cancelled, .. } = rework
-    reworks.push(ReworkView { number: index + 1, operation, reason, ordered, done, cancelled })
+    Rework { operation, version, reason, ordered, done, cancelled, .. } = rework
+    reworks.push(ReworkView {
+      number: index + 1,
+      operation,
+      version,
+      reason,
+      ordered,
+      done,
+      cancelled,
+    })
   }
 
   var waivers = List<WaiverView>()
