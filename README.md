@@ -29,8 +29,12 @@ Build it with `stet build`, and start it with a name and password for its admin:
 It listens on `HOST` and `PORT` (127.0.0.1:8080), and keeps its data in the folder `DATA` (data).
 
 Drafts and versions are also kept in memory, and engineers have no quota. One of 50 short operations
-takes about 30 KB, and the largest takes about 1.7 MB, so about 300 of those fill a server of
-512 MB. Discarding a draft frees its memory, but versions are kept for good.
+takes about 30 KB, and the largest takes about 1.7 MB, and writes that add data are refused once
+three quarters of the memory is in use. So a server of 512 MB holds only about 228 of those, and has
+been seen to stop at 227. Discarding a draft frees its memory, but versions are kept for good.
+
+`/healthz` shows that the server is answering, and doesn't show that writes can be saved. If the
+data folder is replaced while the server runs, it gives 200 while every write gets 503.
 
 A release saves all of a line's units as one change, of at most 64 MiB. Nothing limits a unit's
 waivers or debts. With 500 units at every other limit, a release fits with 110 waivers on each. With
@@ -125,7 +129,7 @@ operator does.
 | `POST /units/:serial/reworks/:number/cancel` | supervisor | | Cancels an open rework, which stays in the unit's record as `cancelled` |
 | `POST /units/:serial/waivers` | supervisor | `operation`, `reason` | Ends the unit's debt for that operation |
 | `POST /units/:serial/scrap` | supervisor | | Takes a unit off the line for good |
-| `GET /healthz` | | | Says that the server is ready, with no sign-in |
+| `GET /healthz` | | | Says that the server is answering, with no sign-in. It doesn't show that writes can be saved |
 
 A draft lists its operations in the order that a new unit has them. `after` names an operation's
 prerequisites, and `catch_up_at` names later stations that can do it for a unit that missed it.
@@ -134,9 +138,9 @@ prerequisites, and `catch_up_at` names later stations that can do it for a unit 
 that's already on, unless the cover lists it in `after`.
 
 **Supervisors: rework is in the wording of the unit's own version, unless a later one required the
-operation.** Then it's in the wording of the latest that did, so a recalled unit gets the fix, and so
-does a held one that stayed behind. A rework that's already ordered keeps its wording. Rework that
-you order doesn't repeat the work on top of it, so order that too.
+operation.** Then it's in the wording of the latest that did, so a recalled unit gets the fix, and
+so does a held one that stayed behind. A rework that's already ordered keeps its wording. Rework
+that you order doesn't repeat the work on top of it, so order that too.
 
 **Supervisors: tell the operator when you cancel a rework,** since a scan may already have listed it.
 Cancelling the rework of a required fix doesn't let the unit off. It owes the fix again, and is held
