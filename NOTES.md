@@ -1,9 +1,7 @@
 # Notes
 
 ## Open questions about the spec
-- Should cancelling the rework of a required fix let the unit go? The ticket on cancelling doesn't
-  mention required fixes, and rule 11 says no. So the cancellation succeeds, but the unit owes the
-  operation again, and is held until that's reworked or waived.
+None.
 
 ## Rules that must always hold
 1. My unit's instructions have every operation of its version exactly once, and no others. Only
@@ -41,7 +39,8 @@
 - A catch-up is only at a station that the engineer lists in `catch_up_at`. Units never go back.
 - A unit has to be scanned at every station in turn, even one with no work for it. Scanning again at
   the same station shows what's left there.
-- A scan or a record can't be undone. A scan of the wrong serial number moves that unit on.
+- A scan, a record or a scrapping can't be undone. A scan of the wrong serial number moves that unit
+  on.
 - A line's list of units has all that are unfinished and not scrapped, by serial number, unpaged.
 - A release counts what a scan has issued as done, recorded or not, and adds no step at the station
   where the unit is. Those steps keep their old wording, even if the unit switches.
@@ -87,6 +86,7 @@
 - Cancelling a rework brings back the debt that it ended, whether a supervisor or a release ordered
   it, and a later release may order it again. If the operation has been required again since, only
   that newer debt counts, so nothing comes back once it's waived.
+- Cancelling doesn't undo what a release did while the rework was open, such as a switch or a debt.
 - A rework from before cancelling existed has its own rule. Take the latest version, up to the
   rework's own, that required its operation. If there is one, cancelling makes the unit owe the
   operation, unless it has a step or a recorded rework of it in that wording or a later one. Times
