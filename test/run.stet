@@ -1,6 +1,6 @@
 // Runs the built server at its limits: the largest plan is revised while its line is full, the
 // server is killed, a unit then has as many reworks as it can, and all the others get the largest
-// required fix, whose reworks are cancelled.
+// required fix, whose reworks are cancelled. Last, a unit that owes all of it is put right.
 import error
 import exec
 import json { Json }
@@ -190,6 +190,32 @@ fn cancel_reworks(supervisor: web.Client) {
   Console.print("Cancelling every unit's reworks took {Clock.monotonic() - began}.")
 }
 
+// The unit owes the whole fix, and has a rework of each operation that's open but too old to pay.
+// Each of those has to wait until the ones before it have been done again in the latest wording.
+fn pay_debts(supervisor: web.Client, serial: Str) {
+  began = Clock.monotonic()
+  for index in 0..most_required {
+    stale = most_required + index + 1
+    if not record_rework(supervisor, serial, stale) { panic("a rework waited for no debt") }
+    if index + 1 < most_required and record_rework(supervisor, serial, stale + 1) {
+      panic("a rework was recorded over a debt")
+    }
+
+    order = json.object().put("operation", long_name(index)).put("reason", "Owed").finish()
+    number = post(supervisor, "/units/{serial}/reworks", order).at("number").int()
+    if not record_rework(supervisor, serial, number) { panic("the fix was refused") }
+  }
+
+  Console.print("Paying a unit's debts took {Clock.monotonic() - began}.")
+  record = supervisor.get_json<json.Tree>("/units/{serial}")
+  versions = record.at("reworks").items().map(it => it.at("version").int())
+  if versions != List.filled_by(3 * most_required, index => 3 + index / most_required) {
+    panic("the reworks should have the wording of each release in turn")
+  }
+
+  if record.at("owes").items().count() > 0 { panic("the unit should owe nothing") }
+}
+
 fn expect_of_every_unit(list: json.Node, field: Str, ids: [Text]) {
   listed = list.items().map(it => it.at(field).decode<List<Text>>())
   if listed != List.filled(units - 1, copy ids) {
@@ -234,6 +260,7 @@ fn main() {
   }
 
   require_fix(engineer, supervisor)
+  pay_debts(supervisor, long_name(1))
 
   // On Windows, :term is a kill.
   stopped = exec.stop(server, :term, 10s)
