@@ -81,8 +81,8 @@ None.
   owes nothing for that release.
 - A debt outlasts later releases. It ends only when the unit gets a step or a rework of the
   operation in the wording of the latest version that required it or a later one, when the unit
-  switches to a version without the operation, or when a supervisor waives it. So ordering rework ends
-  the debt, even of a unit that stayed on an older version.
+  switches to a version without the operation, or when a supervisor waives it. So ordering rework
+  ends the debt, even of a unit that stayed on an older version.
 - Cancelling a rework brings back the debt that it ended, whether a supervisor or a release ordered
   it, and a later release may order it again. If the operation has been required again since, only
   that newer debt counts, so nothing comes back once it's waived.

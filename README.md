@@ -29,12 +29,12 @@ Build it with `stet build`, and start it with a name and password for its admin:
 It listens on `HOST` and `PORT` (127.0.0.1:8080), and keeps its data in the folder `DATA` (data).
 
 Drafts and versions are also kept in memory, and engineers have no quota. One of 50 short operations
-takes about 30 KB, and the largest takes about 1.7 MB, and writes that add data are refused once
-three quarters of the memory is in use. So a server of 512 MB holds only about 228 of those, and has
-been seen to stop at 227. Discarding a draft frees its memory, but versions are kept for good.
+takes about 30 KB, and the largest takes about 1.7 MB. Writes that add data are refused once three
+quarters of the memory is in use, so about 228 of the largest fill a server of 512 MB, and one has
+stopped at 227. Discarding a draft frees its memory, but versions are kept for good.
 
 `/healthz` shows that the server is answering, and doesn't show that writes can be saved. If the
-data folder is replaced while the server runs, it gives 200 while every write gets 503.
+data folder is replaced while the server runs, it can give 200 while every write gets 503.
 
 A release saves all of a line's units as one change, of at most 64 MiB. Nothing limits a unit's
 waivers or debts. With 500 units at every other limit, a release fits with 110 waivers on each. With
@@ -143,8 +143,8 @@ so does a held one that stayed behind. A rework that's already ordered keeps its
 that you order doesn't repeat the work on top of it, so order that too.
 
 **Supervisors: tell the operator when you cancel a rework,** since a scan may already have listed it.
-Cancelling the rework of a required fix doesn't let the unit off. It owes the fix again, and is held
-until that's reworked or waived.
+Cancelling the rework of a fix that the unit owed doesn't let it off. It owes the fix again, and is
+held until that's reworked or waived. A recalled unit that never owed the fix isn't held for it.
 
 A rework from before cancelling existed doesn't say which fix it was for. It's taken to be for the
 latest version, up to its own, that required its operation, unless the unit has had that wording or
