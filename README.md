@@ -147,9 +147,11 @@ Cancelling the rework of a fix that the unit owed doesn't let it off. It owes th
 held until that's reworked or waived. A recalled unit that never owed the fix isn't held for it.
 
 A rework from before cancelling existed doesn't say which fix it was for. It's taken to be for the
-latest version, up to its own, that required its operation, unless the unit has had that wording or
-a later one. So after you cancel it, the unit may owe a fix that was waived, or that it never owed,
-as in REVIEWS.md. A supervisor then waives it.
+latest version, up to the rework's own, that required its operation. Cancelling it makes the unit
+owe that fix, unless the unit has a step or a recorded rework in that wording or a later one. A
+newer debt for the operation stays as it is. Times and waivers play no part, so the unit may end up
+owing a fix that was waived, or one that it never owed because it was finished when the fix was
+released. A supervisor then waives it.
 
 A unit's steps and reworks, and not its `version`, tell how it was built. Each names the `version`
 of its wording, even a cancelled rework. A finished unit that's back for rework switches like any

@@ -1,5 +1,6 @@
-// A slow and plain model of a line of six stations, written from SPEC.md and NOTES.md. It calls
-// none of the server's code, and decides a unit's work only when the unit reaches a station.
+// A slow and plain model of a line of six stations, written from SPEC.md, NOTES.md and README.md.
+// It calls none of the server's code, and decides a unit's work only when the unit reaches a
+// station.
 import ./plan { Operation }
 
 // Tries every order and every station for the operations that are missing.

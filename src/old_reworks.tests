@@ -188,7 +188,7 @@ test "so does one of a unit that was held at the last station" {
   expect returning(story, sealed([])).would_owe() == ["screw 4"]
 }
 
-// What the unit should owe once this old rework is cancelled, as NOTES.md puts it.
+// What the unit should owe once this old rework is cancelled, as README.md puts it.
 fn Story.plainly_owed(self, number: Int) -> List<Text> {
   rework = @unit.reworks[number - 1]
   id = rework.operation
