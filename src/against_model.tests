@@ -2,11 +2,10 @@
 import json
 import random
 import server/scenarios { Reply, kill, start }
-import ./chain_line { outcome }
 import ./model { Piece, Work, can_finish }
 import ./plan { Operation }
 import ./samples { random_operations }
-import ./scenes { Crew, hire_crew, rows, scan_at, with_server }
+import ./scenes { Crew, hire_crew, outcome, rows, scan_at, with_server }
 import ./unit_views
 
 data ModelLine {

@@ -1,15 +1,15 @@
 // A supervisor takes back a rework.
 import tasks
 import server/scenarios { kill, start }
-import ./chain_line {
-  cancel, chain, line_with, outcome, record, rework, sealed, shown, torque_fix, units_needing,
-  units_on_line, waive,
+import ./chain_line { chain, sealed, torque_fix }
+import ./scenes {
+  cancel, draft_and_release, line_with, logged_in, outcome, record, rework, rows, scan_at, shown,
+  units_needing, units_on_line, waive, with_server,
 }
-import ./scenes { draft_and_release, logged_in, rows, scan_at, with_server }
 
 test "a cancelled rework stays on record, and no longer keeps the unit" with scenarios {
   with_server(() => {
-    crew = line_with([("A", 2)])
+    crew = line_with(chain(), [("A", 2)])
     _ = rework(crew, "A", "screw")
     expect rows(scan_at(crew, "A", 2), "reworks", ["number"]) == ["1"]
     expect outcome(scan_at(crew, "A", 3)) == "409 work_left"
@@ -32,7 +32,7 @@ test "a cancelled rework stays on record, and no longer keeps the unit" with sce
 
 test "no work waits for a cancelled rework, and the other reworks stay" with scenarios {
   with_server(() => {
-    crew = line_with([("A", 2)])
+    crew = line_with(chain(), [("A", 2)])
     _ = scan_at(crew, "A", 3)
     for id in ["base", "screw"] { _ = rework(crew, "A", id) }
     expect record(crew, "A", "reworks", 2) == "409 rework_first"
@@ -51,7 +51,7 @@ test "no work waits for a cancelled rework, and the other reworks stay" with sce
 
 test "only a supervisor cancels a rework, and only once" with scenarios {
   with_server(() => {
-    crew = line_with([("A", 2)])
+    crew = line_with(chain(), [("A", 2)])
     _ = rework(crew, "A", "screw")
     for other in [crew.operator, crew.engineer, logged_in("admin")] {
       expect other.post("/units/A/reworks/1/cancel", "").status() == 403
@@ -75,7 +75,7 @@ test "only a supervisor cancels a rework, and only once" with scenarios {
 test "it can be ordered again, but not cancelled once it's recorded or the unit is scrapped"
     with scenarios {
   with_server(() => {
-    crew = line_with([("A", 2)])
+    crew = line_with(chain(), [("A", 2)])
     _ = rework(crew, "A", "screw")
     expect cancel(crew, "A", 1) == "204"
     again = rework(crew, "A", "screw")
@@ -92,7 +92,7 @@ test "it can be ordered again, but not cancelled once it's recorded or the unit 
 
 test "a finished unit leaves the line again when its rework is cancelled" with scenarios {
   with_server(() => {
-    crew = line_with([("A", 4)])
+    crew = line_with(chain(), [("A", 4)])
     _ = rework(crew, "A", "test")
     expect units_on_line(crew) == ["A"] and units_needing(crew, 1) == 1
     expect cancel(crew, "A", 1) == "204"
@@ -103,7 +103,7 @@ test "a finished unit leaves the line again when its rework is cancelled" with s
 
 test "a cancelled rework doesn't need the version of its wording" with scenarios {
   with_server(() => {
-    crew = line_with([("A", 2)])
+    crew = line_with(chain(), [("A", 2)])
     _ = rework(crew, "A", "screw")
     expect rows(draft_and_release(crew, 1, chain(["test"])), "switches", ["serial"]) == ["A"]
     expect (units_needing(crew, 1), units_needing(crew, 2)) == (1, 1)
@@ -114,7 +114,7 @@ test "a cancelled rework doesn't need the version of its wording" with scenarios
 
 test "cancelled reworks count toward the limit of 100" with scenarios {
   with_server(() => {
-    crew = line_with([("A", 1)])
+    crew = line_with(chain(), [("A", 1)])
     for number in 1..=100 {
       expect rework(crew, "A", "base").int_at("number") == number
       expect cancel(crew, "A", number) == "204"
@@ -127,7 +127,7 @@ test "cancelled reworks count toward the limit of 100" with scenarios {
 
 test "cancelling a required fix holds the unit again, whoever ordered it" with scenarios {
   with_server(() => {
-    crew = line_with([("B", 2), ("C", 3)])
+    crew = line_with(chain(), [("B", 2), ("C", 3)])
     _ = torque_fix(crew)
     _ = rework(crew, "C", "screw")
     kill()
@@ -149,7 +149,7 @@ test "cancelling a required fix holds the unit again, whoever ordered it" with s
 test "cancelling brings back no debt that was paid or waived, or that the unit never had"
     with scenarios {
   with_server(() => {
-    crew = line_with([("paid", 2), ("waived", 3), ("finished", 4)])
+    crew = line_with(chain(), [("paid", 2), ("waived", 3), ("finished", 4)])
     _ = torque_fix(crew)
     _ = record(crew, "paid", "reworks", 1)
     _ = waive(crew, "waived", "screw")
@@ -166,7 +166,7 @@ test "a fix that's required again is owed once, and its waiver outlasts the canc
     with scenarios {
   (is_waived, operations) = (each(false, true), each(chain(), sealed([])))
   with_server(() => {
-    crew = line_with([("B", 2)])
+    crew = line_with(chain(), [("B", 2)])
     _ = torque_fix(crew)
     _ = draft_and_release(crew, 2, operations, ["screw"])
     if is_waived { _ = waive(crew, "B", "screw") }
@@ -178,7 +178,7 @@ test "a fix that's required again is owed once, and its waiver outlasts the canc
 test "when a rework is recorded as two supervisors cancel it, just one of them succeeds"
     with scenarios {
   with_server(() => {
-    (day, night) = (line_with([("B", 2)]), scenes.hire_crew("night"))
+    (day, night) = (line_with(chain(), [("B", 2)]), scenes.hire_crew("night"))
     _ = torque_fix(day)
     outcomes = simulate(only: [], () => tasks.map_index(3, i => match i {
       0 => record(day, "B", "reworks", 1)

@@ -1,9 +1,8 @@
-// Helpers for the tests on a line of four stations, where each operation needs the one before.
-import json
+// Instructions and fixes for a line of four stations, where each operation needs the one before.
 import server/scenarios { Reply }
-import ./plan { CatchUpStations, Operation }
+import ./plan { CatchUpStations, Instruction, Operation }
 import ./samples { operation }
-import ./scenes { Crew, build, draft_and_release, open_line, rows, start_unit }
+import ./scenes { Crew, draft_and_release }
 
 // One operation at each of four stations, with these in a new wording.
 pub fn chain(reworded: [Text] = []) -> List<Operation> {
@@ -25,57 +24,13 @@ pub fn sealed(take catch_up_at: CatchUpStations) -> List<Operation> {
   [operation("seal", 1, [], catch_up_at)] + chain()
 }
 
-// Releases `chain`, and builds each of these units through its station.
-pub fn line_with(units: [(Str, Int)]) -> Crew {
-  crew = open_line(stations: 4)
-  _ = draft_and_release(crew, 0, chain())
-  for (serial, station) in units {
-    _ = start_unit(crew, serial)
-    _ = build(crew, serial, 1, station)
+pub fn with_torque(take listed: List<Operation>, torque: Instruction) -> List<Operation> {
+  for edit it in listed {
+    if it.id == "screw" { it.instruction = torque }
   }
 
-  crew
+  listed
 }
 
 pub fn torque_fix(crew: Crew) -> Reply { draft_and_release(crew, 1, chain(["screw"]), ["screw"]) }
-
-// Returns the status, followed by the code if it's a refusal.
-pub fn outcome(reply: Reply) -> Text {
-  if reply.status() < 400 {
-    "{reply.status()}"
-  } else {
-    "{reply.status()} " + reply.text_at("error")
-  }
-}
-
-pub fn record(crew: Crew, serial: Str, list: Str, number: Int) -> Text {
-  outcome(crew.operator.post("/units/{serial}/{list}/{number}/done", ""))
-}
-
-pub fn order_for(id: Str) -> Text {
-  json.object().put("operation", id).put("reason", "Checked").finish()
-}
-
-pub fn rework(crew: Crew, serial: Str, id: Str) -> Reply {
-  crew.supervisor.post("/units/{serial}/reworks", order_for(id))
-}
-
-pub fn cancel(crew: Crew, serial: Str, number: Int) -> Text {
-  outcome(crew.supervisor.post("/units/{serial}/reworks/{number}/cancel", ""))
-}
-
-pub fn waive(crew: Crew, serial: Str, id: Str) -> Reply {
-  crew.supervisor.post("/units/{serial}/waivers", order_for(id))
-}
-
-pub fn shown(crew: Crew, serial: Str, field: Str) -> Text {
-  crew.operator.get("/units/{serial}").json_at(field)
-}
-
-pub fn units_on_line(crew: Crew) -> List<Text> {
-  rows(crew.operator.get("/lines/pumps/units"), "units", ["serial"])
-}
-
-pub fn units_needing(crew: Crew, version: Int) -> Int {
-  crew.operator.get("/lines/pumps/versions/{version}").int_at("units_needing")
-}
+pub fn seal_fix(crew: Crew) -> Reply { draft_and_release(crew, 1, sealed([2]), ["seal"]) }

@@ -1,13 +1,16 @@
 // Work has to wait while the unit owes anything that it depends on.
 import tasks
 import server/scenarios { kill, start }
-import ./chain_line { cancel, chain, line_with, record, rework, shown, torque_fix, waive }
+import ./chain_line { chain, torque_fix }
 import ./samples { operation }
-import ./scenes { draft_and_release, draft_path, rows, scan_at, with_server }
+import ./scenes {
+  cancel, draft_and_release, draft_path, line_with, record, rework, rows, scan_at, shown, waive,
+  with_server,
+}
 
 test "a cover isn't recorded over a screw that's owed" with scenarios {
   with_server(() => {
-    crew = line_with([("A", 2)])
+    crew = line_with(chain(), [("A", 2)])
     _ = scan_at(crew, "A", 3)
     _ = torque_fix(crew)
     here = scan_at(crew, "A", 3)
@@ -29,7 +32,7 @@ test "a cover isn't recorded over a screw that's owed" with scenarios {
 
 test "the owed step itself can be recorded, but not work on top of it, however far" with scenarios {
   with_server(() => {
-    crew = line_with([("A", 1), ("B", 3)])
+    crew = line_with(chain(), [("A", 1), ("B", 3)])
     _ = scan_at(crew, "A", 2)
     _ = scan_at(crew, "B", 4)
     expect rows(torque_fix(crew), "held", ["serial", "operations"]) == ["A [screw]", "B [screw]"]
@@ -44,7 +47,7 @@ test "the owed step itself can be recorded, but not work on top of it, however f
 
 test "a cover's rework waits for a screw whose rework was cancelled" with scenarios {
   with_server(() => {
-    crew = line_with([("A", 3)])
+    crew = line_with(chain(), [("A", 3)])
     _ = draft_and_release(crew, 1, chain(["screw"]), ["screw", "cover"])
     expect rows(scan_at(crew, "A", 3), "reworks", ["number", "operation"]) == ["1 screw", "2 cover"]
     expect cancel(crew, "A", 1) == "204"
@@ -64,7 +67,7 @@ test "a cover's rework waits for a screw whose rework was cancelled" with scenar
 test "a unit that stays waits only for what its own version puts first" with scenarios {
   (owed, expected) = each(("seal", "204"), ("screw", "409 held"))
   with_server(() => {
-    crew = line_with([("A", 2)])
+    crew = line_with(chain(), [("A", 2)])
     _ = scan_at(crew, "A", 3)
     listed = [operation("seal", 1), operation("screw", 2), operation("cover", 3, after: ["seal"])]
     _ = draft_and_release(crew, 1, listed, [owed])
@@ -76,7 +79,7 @@ test "a unit that stays waits only for what its own version puts first" with sce
 test "a cover that's recorded as its screw's fix is released comes first, or is refused"
     with scenarios {
   with_server(() => {
-    crew = line_with([("A", 2)])
+    crew = line_with(chain(), [("A", 2)])
     _ = scan_at(crew, "A", 3)
     path = draft_path(crew, 1, chain(["screw"]), ["screw"])
     (cover, recorded) = simulate(

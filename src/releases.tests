@@ -3,8 +3,8 @@ import server/scenarios
 import ./names { Station }
 import ./samples { pump, pump_with_early_screw }
 import ./scenes {
-  Crew, build, scan_at, start_unit, draft_path, open_line, post_draft, draft_and_release, hire,
-  hire_crew, logged_in, with_server,
+  Crew, build, draft_and_release, draft_path, hire, hire_crew, logged_in, open_line, post_draft,
+  scan_at, start_unit, with_server,
 }
 
 test "an old version can still be read after a new one is released" with scenarios {

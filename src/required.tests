@@ -1,21 +1,17 @@
 // A required fix reaches every unit on the line, or holds it.
-import json
 import tasks
 import server/scenarios { Reply, kill, start }
-import ./chain_line {
-  chain, line_with, order_for, outcome, record, rework, sealed, shown, torque_fix, units_on_line,
-  waive,
-}
+import ./chain_line { chain, seal_fix, sealed, torque_fix }
 import ./samples { operation }
-import ./scenes { Crew, draft_and_release, draft_path, rows, scan_at, start_unit, with_server }
-
-fn seal_fix(crew: Crew) -> Reply { draft_and_release(crew, 1, sealed([2]), ["seal"]) }
-fn owing(impact: Reply, list: Str) -> List<Text> { rows(impact, list, ["serial", "operations"]) }
+import ./scenes {
+  done_by, draft_and_release, draft_path, line_with, outcome, owing, record, rework, rows, scan_at,
+  shown, start_unit, units_on_line, waive, with_server,
+}
 
 test "a unit whose screw is under its cover is held until a supervisor has it reworked"
     with scenarios {
   with_server(() => {
-    crew = line_with([("C", 3)])
+    crew = line_with(chain(), [("C", 3)])
     expect owing(torque_fix(crew), "held") == ["C [screw]"]
     expect outcome(scan_at(crew, "C", 4)) == "409 held"
     kill()
@@ -36,7 +32,7 @@ test "a unit whose screw is under its cover is held until a supervisor has it re
 test "a unit that missed a seal owes it until a version catches it up or drops it" with scenarios {
   is_dropped = each(false, true)
   with_server(() => {
-    crew = line_with([("A", 1), ("B", 2)])
+    crew = line_with(chain(), [("A", 1), ("B", 2)])
     fix = seal_fix(crew)
     expect rows(fix, "catches_up", ["serial"]) == ["A"] and shown(crew, "A", "owes") == "[]"
     expect rows(fix, "stays", ["serial"]) == ["B"] and owing(fix, "held") == ["B [seal]"]
@@ -51,7 +47,7 @@ test "a unit that missed a seal owes it until a version catches it up or drops i
 test "a debt outlasts a version without the operation, if the unit can't switch to it"
     with scenarios {
   with_server(() => {
-    crew = line_with([("B", 2)])
+    crew = line_with(chain(), [("B", 2)])
     _ = seal_fix(crew)
     next = draft_and_release(crew, 2, [operation("base", 1)])
     expect rows(next, "stays", ["serial"]) == ["B"] and owing(next, "held") == ["B [seal]"]
@@ -60,7 +56,7 @@ test "a debt outlasts a version without the operation, if the unit can't switch 
 
 test "a unit that stays owes even what's ahead, which no rework can pay" with scenarios {
   with_server(() => {
-    crew = line_with([("B", 2)])
+    crew = line_with(chain(), [("B", 2)])
     _ = draft_and_release(crew, 1, sealed([]), ["test", "screw"])
     expect rework(crew, "B", "screw").status() == 201
     expect record(crew, "B", "reworks", 1) == "204"
@@ -72,7 +68,7 @@ test "a unit that stays owes even what's ahead, which no rework can pay" with sc
 
 test "rework has to be in the wording of the latest version that required it" with scenarios {
   with_server(() => {
-    crew = line_with([("C", 3)])
+    crew = line_with(chain(), [("C", 3)])
     _ = torque_fix(crew)
     expect owing(draft_and_release(crew, 2, sealed([]), ["screw"]), "held") == ["C [screw]"]
     _ = rework(crew, "C", "screw")
@@ -83,7 +79,7 @@ test "rework has to be in the wording of the latest version that required it" wi
 
 test "a unit that was finished, or starts later, owes nothing" with scenarios {
   with_server(() => {
-    crew = line_with([("D", 4)])
+    crew = line_with(chain(), [("D", 4)])
     _ = seal_fix(crew)
     _ = start_unit(crew, "E")
     _ = rework(crew, "D", "test")
@@ -95,7 +91,7 @@ test "a unit that was finished, or starts later, owes nothing" with scenarios {
 
 test "a unit that's scanned as a fix is released is held, wherever that finds it" with scenarios {
   with_server(() => {
-    crew = line_with([("C", 3)])
+    crew = line_with(chain(), [("C", 3)])
     path = draft_path(crew, 1, chain(["screw"]), ["screw"])
     (fix, scanned) = simulate(only: [], () => {
       tasks.all(() => crew.supervisor.post("{path}/release", ""), () => scan_at(crew, "C", 4))
@@ -109,7 +105,7 @@ test "a unit that's scanned as a fix is released is held, wherever that finds it
 
 test "a held unit isn't finished until a supervisor waives what it owes" with scenarios {
   with_server(() => {
-    crew = line_with([("A", 3)])
+    crew = line_with(chain(), [("A", 3)])
     _ = scan_at(crew, "A", 4)
     expect owing(seal_fix(crew), "held") == ["A [seal]"]
     expect record(crew, "A", "steps", 4) == "204"
@@ -118,7 +114,7 @@ test "a held unit isn't finished until a supervisor waives what it owes" with sc
 
     expect units_on_line(crew) == ["A"]
 
-    expect crew.operator.post("/units/A/waivers", order_for("seal")).status() == 403
+    expect waive(done_by(crew, crew.operator), "A", "seal").status() == 403
     expect outcome(waive(crew, "A", "screw")) == "409 not_owed"
     waived = waive(crew, "A", "seal")
     expect (waived.status(), waived.body) == (201, `{"number":1}`)
@@ -137,7 +133,7 @@ test "a held unit isn't finished until a supervisor waives what it owes" with sc
 test "a waiver lasts until the operation is required again, and a scrapped unit gets none"
     with scenarios {
   with_server(() => {
-    crew = line_with([("A", 3)])
+    crew = line_with(chain(), [("A", 3)])
     _ = torque_fix(crew)
     expect waive(crew, "A", "screw").status() == 201
     expect owing(draft_and_release(crew, 2, chain(["screw"])), "held").is_empty()
@@ -152,11 +148,10 @@ test "a waiver lasts until the operation is required again, and a scrapped unit 
 
 test "a waiver needs a reason, ends one debt, and isn't repeated by a retry" with scenarios {
   with_server(() => {
-    var crew = line_with([("A", 4), ("B", 3)])
+    var crew = line_with(chain(), [("A", 4), ("B", 3)])
     _ = draft_and_release(crew, 1, chain(), ["screw", "base"])
     for reason in ["", " ", "x".repeat(201)] {
-      body = json.object().put("operation", "base").put("reason", reason).finish()
-      expect crew.supervisor.post("/units/B/waivers", body).status() == 400
+      expect waive(crew, "B", "base", reason).status() == 400
     }
 
     expect waive(crew, "C", "screw").status() == 404
@@ -172,7 +167,7 @@ test "a waiver needs a reason, ends one debt, and isn't repeated by a retry" wit
 
 test "when two supervisors waive the same debt, one waiver is kept" with scenarios {
   with_server(() => {
-    crews = [line_with([("C", 3)]), scenes.hire_crew("night")]
+    crews = [line_with(chain(), [("C", 3)]), scenes.hire_crew("night")]
     _ = torque_fix(crews[0])
     outcomes =
       simulate(only: [], () => tasks.map_index(2, i => outcome(waive(crews[i], "C", "screw"))))
@@ -186,7 +181,7 @@ test "when two supervisors waive the same debt, one waiver is kept" with scenari
 test "a torque fix reworks a screw that's in the open, and holds one that's covered"
     with scenarios {
   with_server(() => {
-    crew = line_with([("C", 3), ("A", 1), ("B", 2), ("D", 4)])
+    crew = line_with(chain(), [("C", 3), ("A", 1), ("B", 2), ("D", 4)])
     path = draft_path(crew, 1, chain(["screw"]), ["screw"])
     preview = crew.operator.get("{path}/impact")
     expect rows(preview, "switches", ["serial"]) == ["A", "B", "C"]
@@ -206,7 +201,7 @@ test "a torque fix reworks a screw that's in the open, and holds one that's cove
 
 test "a screw that was under way is held, and reworked by the next release" with scenarios {
   with_server(() => {
-    crew = line_with([("A", 1)])
+    crew = line_with(chain(), [("A", 1)])
     _ = scan_at(crew, "A", 2)
     fix = torque_fix(crew)
     expect owing(fix, "held") == ["A [screw]"] and owing(fix, "reworked").is_empty()
@@ -223,7 +218,7 @@ test "a screw that was under way is held, and reworked by the next release" with
 
 test "a release reworks all that a unit owes, in the order it was built, or none" with scenarios {
   with_server(() => {
-    crew = line_with([("A", 3), ("B", 3)])
+    crew = line_with(chain(), [("A", 3), ("B", 3)])
     _ = scan_at(crew, "B", 4)
     fix = draft_and_release(crew, 1, chain(["screw", "cover"]), ["cover", "screw"])
     expect owing(fix, "reworked") == ["A [cover,screw]"]
@@ -236,7 +231,7 @@ test "a release reworks all that a unit owes, in the order it was built, or none
 test "a release reworks a unit that catches up, and not one that stays" with scenarios {
   can_catch_up = each(true, false)
   with_server(() => {
-    crew = line_with([("B", 2)])
+    crew = line_with(chain(), [("B", 2)])
     fix = draft_and_release(crew, 1, sealed(if can_catch_up { [3] } else { [] }), ["screw"])
     expect owing(fix, if can_catch_up { "reworked" } else { "held" }) == ["B [screw]"]
     expect shown(crew, "B", "reworks.size") == if can_catch_up { "1" } else { "0" }
@@ -246,7 +241,7 @@ test "a release reworks a unit that catches up, and not one that stays" with sce
 test "an open rework in the old wording doesn't pay, and stops a release from ordering any"
     with scenarios {
   with_server(() => {
-    crew = line_with([("B", 2)])
+    crew = line_with(chain(), [("B", 2)])
     _ = rework(crew, "B", "screw")
     expect owing(draft_and_release(crew, 1, chain(), ["base", "screw"]), "held")
       == ["B [base,screw]"]
@@ -259,7 +254,7 @@ test "an open rework in the old wording doesn't pay, and stops a release from or
 
 test "a line lists its unfinished units, and what each owes" with scenarios {
   with_server(() => {
-    crew = line_with([("C", 3), ("A", 1), ("B", 2), ("D", 4)])
+    crew = line_with(chain(), [("C", 3), ("A", 1), ("B", 2), ("D", 4)])
     _ = torque_fix(crew)
     expect units_on_line(crew) == ["A", "B", "C"]
     expect crew.engineer.get("/lines/pumps/units").json_at("units.2")

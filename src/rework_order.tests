@@ -1,14 +1,11 @@
 // Work has to wait for the rework of anything that it depends on.
-import json
 import tasks
 import server/scenarios { kill, start }
 import ./plan { Operation, Prerequisites }
 import ./samples { operation }
-import ./scenes {
-  Crew, build, draft_and_release, open_line, rows, scan_at, start_unit, with_server,
-}
+import ./scenes { draft_and_release, line_with, record, rework, rows, scan_at, with_server }
 
-fn sealed_pump(take cover_after: Prerequisites = ["gasket"]) -> List<Operation> {
+fn gasket_pump(take cover_after: Prerequisites = ["gasket"]) -> List<Operation> {
   [
     operation("screw", 1),
     operation("label", 1),
@@ -18,131 +15,120 @@ fn sealed_pump(take cover_after: Prerequisites = ["gasket"]) -> List<Operation> 
   ]
 }
 
-// Starts the unit P1 on `sealed_pump`, builds it through one station, and scans it at another.
-fn line_with_unit(built_through: Int, scanned_at: Int) -> Crew {
-  crew = open_line(stations: 3)
-  _ = draft_and_release(crew, 0, sealed_pump())
-  _ = start_unit(crew, "P1")
-  _ = build(crew, "P1", 1, built_through)
-  expect scan_at(crew, "P1", scanned_at).status() == 200
-  crew
-}
-
-// Returns the rework's number.
-fn order_rework(crew: Crew, id: Str) -> Int {
-  body = json.object().put("operation", id).put("reason", "Loose").finish()
-  crew.supervisor.post("/units/P1/reworks", body).int_at("number")
-}
-
-// Returns the status, followed by the code if it's a refusal.
-fn record(crew: Crew, list: Str, number: Int) -> Text {
-  reply = crew.operator.post("/units/P1/{list}/{number}/done", "")
-  if reply.status() == 204 { "204" } else { "{reply.status()} " + reply.text_at("error") }
-}
-
 test "a cover waits for the rework of a screw that's under its gasket" with scenarios {
   with_server(() => {
-    crew = line_with_unit(built_through: 1, scanned_at: 2)
-    _ = order_rework(crew, "screw")
+    crew = line_with(gasket_pump(), [("P1", 1)])
+    expect scan_at(crew, "P1", 2).status() == 200
+    _ = rework(crew, "P1", "screw")
     scanned = scan_at(crew, "P1", 2)
     expect rows(scanned, "reworks", ["number"]) == ["1"]
     expect rows(scanned, "steps", ["number"]) == ["4"]
 
     before = crew.operator.get("/units/P1").body
-    expect record(crew, "steps", 4) == "409 rework_first"
+    expect record(crew, "P1", "steps", 4) == "409 rework_first"
     kill()
     start([])
-    expect record(crew, "steps", 4) == "409 rework_first"
+    expect record(crew, "P1", "steps", 4) == "409 rework_first"
     expect crew.operator.get("/units/P1").body == before
 
-    expect record(crew, "reworks", 1) == "204"
-    expect record(crew, "steps", 4) == "204"
+    expect record(crew, "P1", "reworks", 1) == "204"
+    expect record(crew, "P1", "steps", 4) == "204"
   })
 }
 
 test "a cover doesn't wait for the rework of a label, though the unit does" with scenarios {
   with_server(() => {
-    crew = line_with_unit(built_through: 1, scanned_at: 2)
-    _ = order_rework(crew, "label")
-    expect record(crew, "steps", 4) == "204"
+    crew = line_with(gasket_pump(), [("P1", 1)])
+    expect scan_at(crew, "P1", 2).status() == 200
+    _ = rework(crew, "P1", "label")
+    expect record(crew, "P1", "steps", 4) == "204"
     expect scan_at(crew, "P1", 3).text_at("error") == "work_left"
-    expect record(crew, "reworks", 1) == "204"
+    expect record(crew, "P1", "reworks", 1) == "204"
     expect scan_at(crew, "P1", 3).status() == 200
   })
 }
 
 test "a scan lists reworks in the order that the unit was built" with scenarios {
   with_server(() => {
-    crew = line_with_unit(built_through: 3, scanned_at: 3)
-    for index, id in ["cover", "label", "screw"] { expect order_rework(crew, id) == index + 1 }
+    crew = line_with(gasket_pump(), [("P1", 3)])
+    expect scan_at(crew, "P1", 3).status() == 200
+    for index, id in ["cover", "label", "screw"] {
+      expect rework(crew, "P1", id).int_at("number") == index + 1
+    }
+
     expect rows(scan_at(crew, "P1", 3), "reworks", ["number", "operation"])
       == ["3 screw", "2 label", "1 cover"]
     expect rows(crew.operator.get("/units/P1"), "reworks", ["number", "operation"])
       == ["1 cover", "2 label", "3 screw"]
 
-    expect record(crew, "reworks", 1) == "409 rework_first"
-    for number in [2, 3, 1] { expect record(crew, "reworks", number) == "204" }
+    expect record(crew, "P1", "reworks", 1) == "409 rework_first"
+    for number in [2, 3, 1] { expect record(crew, "P1", "reworks", number) == "204" }
     expect crew.operator.get("/units/P1").json_at("is_finished") == "true"
   })
 }
 
 test "a step's other refusals come before the one about rework" with scenarios {
   with_server(() => {
-    crew = line_with_unit(built_through: 0, scanned_at: 1)
-    expect record(crew, "steps", 1) == "204"
-    _ = order_rework(crew, "screw")
-    expect record(crew, "steps", 4) == "409 not_issued"
-    expect record(crew, "steps", 3) == "409 out_of_turn"
-    expect record(crew, "steps", 2) == "204"
-    expect record(crew, "steps", 3) == "409 rework_first"
+    crew = line_with(gasket_pump(), [("P1", 0)])
+    expect scan_at(crew, "P1", 1).status() == 200
+    expect record(crew, "P1", "steps", 1) == "204"
+    _ = rework(crew, "P1", "screw")
+    expect record(crew, "P1", "steps", 4) == "409 not_issued"
+    expect record(crew, "P1", "steps", 3) == "409 out_of_turn"
+    expect record(crew, "P1", "steps", 2) == "204"
+    expect record(crew, "P1", "steps", 3) == "409 rework_first"
   })
 }
 
 test "prerequisites come from the unit's version, and not from a step's wording" with scenarios {
   with_server(() => {
-    crew = line_with_unit(built_through: 1, scanned_at: 2)
-    _ = order_rework(crew, "label")
-    impact = draft_and_release(crew, 1, sealed_pump(cover_after: ["gasket", "label"]))
+    crew = line_with(gasket_pump(), [("P1", 1)])
+    expect scan_at(crew, "P1", 2).status() == 200
+    _ = rework(crew, "P1", "label")
+    impact = draft_and_release(crew, 1, gasket_pump(cover_after: ["gasket", "label"]))
     expect rows(impact, "switches", ["serial"]) == ["P1"]
     expect rows(scan_at(crew, "P1", 2), "steps", ["number", "version"]) == ["4 1"]
 
-    expect record(crew, "steps", 4) == "409 rework_first"
-    expect record(crew, "reworks", 1) == "204"
-    expect record(crew, "steps", 4) == "204"
+    expect record(crew, "P1", "steps", 4) == "409 rework_first"
+    expect record(crew, "P1", "reworks", 1) == "204"
+    expect record(crew, "P1", "steps", 4) == "204"
   })
 }
 
 test "a step doesn't wait for a prerequisite that only its wording's version has" with scenarios {
   with_server(() => {
-    crew = line_with_unit(built_through: 1, scanned_at: 2)
-    _ = order_rework(crew, "screw")
-    _ = draft_and_release(crew, 1, sealed_pump(cover_after: []))
-    expect record(crew, "steps", 4) == "204"
+    crew = line_with(gasket_pump(), [("P1", 1)])
+    expect scan_at(crew, "P1", 2).status() == 200
+    _ = rework(crew, "P1", "screw")
+    _ = draft_and_release(crew, 1, gasket_pump(cover_after: []))
+    expect record(crew, "P1", "steps", 4) == "204"
   })
 }
 
 test "a unit that stays on its version keeps that version's prerequisites" with scenarios {
   with_server(() => {
-    crew = line_with_unit(built_through: 1, scanned_at: 2)
-    _ = order_rework(crew, "screw")
+    crew = line_with(gasket_pump(), [("P1", 1)])
+    expect scan_at(crew, "P1", 2).status() == 200
+    _ = rework(crew, "P1", "screw")
     impact = draft_and_release(crew, 1, [operation("cover", 2)])
     expect rows(impact, "stays", ["serial"]) == ["P1"]
-    expect record(crew, "steps", 4) == "409 rework_first"
+    expect record(crew, "P1", "steps", 4) == "409 rework_first"
   })
 }
 
 test "a cover that's recorded as its screw's rework is ordered comes first, or is refused"
     with scenarios {
   with_server(() => {
-    crew = line_with_unit(built_through: 1, scanned_at: 2)
+    crew = line_with(gasket_pump(), [("P1", 1)])
+    expect scan_at(crew, "P1", 2).status() == 200
     (cover, recorded) = simulate(
       only: [],
       () => tasks.all(
         () => {
-          _ = order_rework(crew, "screw")
+          _ = rework(crew, "P1", "screw")
           crew.operator.get("/units/P1").json_at("steps.3")
         },
-        () => record(crew, "steps", 4),
+        () => record(crew, "P1", "steps", 4),
       ),
     )
 

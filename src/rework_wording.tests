@@ -1,18 +1,10 @@
 // A rework never repeats an instruction that a required fix has replaced, and the unit's record
 // says which wording it had.
 import server/scenarios { kill, start }
-import ./chain_line {
-  cancel, chain, line_with, outcome, record, rework, sealed, shown, units_needing,
-}
-import ./plan { Instruction, Operation }
-import ./scenes { Crew, draft_and_release, rows, scan_at, with_server }
-
-fn with_torque(take listed: List<Operation>, torque: Instruction) -> List<Operation> {
-  for edit it in listed {
-    if it.id == "screw" { it.instruction = torque }
-  }
-
-  listed
+import ./chain_line { chain, sealed, with_torque }
+import ./scenes {
+  Crew, cancel, draft_and_release, line_with, outcome, record, rework, rows, scan_at, shown,
+  units_needing, with_server,
 }
 
 fn reworks_listed(crew: Crew, station: Int) -> List<Text> {
@@ -22,7 +14,7 @@ fn reworks_listed(crew: Crew, station: Int) -> List<Text> {
 test "a finished unit that's recalled gets the fix's wording, and stays on its version"
     with scenarios {
   with_server(() => {
-    crew = line_with([("A", 4)])
+    crew = line_with(chain(), [("A", 4)])
     _ = draft_and_release(crew, 1, with_torque(chain(), "3 Nm"), ["screw"])
     _ = rework(crew, "A", "screw")
     expect reworks_listed(crew, 4) == ["1 2 3 Nm"]
@@ -38,7 +30,7 @@ test "a finished unit that's recalled gets the fix's wording, and stays on its v
 test "a rework has the wording of the latest version that required it, and not just the latest"
     with scenarios {
   with_server(() => {
-    crew = line_with([("A", 4)])
+    crew = line_with(chain(), [("A", 4)])
     _ = draft_and_release(crew, 1, with_torque(chain(), "3 Nm"), ["screw"])
     _ = draft_and_release(crew, 2, with_torque(chain(), "4 Nm"))
     _ = rework(crew, "A", "screw")
@@ -55,7 +47,7 @@ test "a rework has the wording of the latest version that required it, and not j
 
 test "rework frees a held unit that stayed, and cancelling it holds the unit again" with scenarios {
   with_server(() => {
-    crew = line_with([("A", 2)])
+    crew = line_with(chain(), [("A", 2)])
     fix = draft_and_release(crew, 1, with_torque(sealed([]), "3 Nm"), ["screw"])
     expect rows(fix, "stays", ["serial"]) == ["A"] and rows(fix, "held", ["serial"]) == ["A"]
 
@@ -72,7 +64,7 @@ test "rework frees a held unit that stayed, and cancelling it holds the unit aga
 
 test "a unit's record says which wording each rework had" with scenarios {
   with_server(() => {
-    crew = line_with([("C", 2), ("D", 2)])
+    crew = line_with(chain(), [("C", 2), ("D", 2)])
     _ = rework(crew, "C", "screw")
     impact = draft_and_release(crew, 1, with_torque(chain(), "3 Nm"))
     expect rows(impact, "switches", ["serial"]) == ["C", "D"]

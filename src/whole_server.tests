@@ -8,45 +8,34 @@ import server/scenarios
 import ./plan { Operation }
 import ./samples { pump, pump_with_early_screw, random_operations }
 import ./scenes {
-  Crew, build, draft_and_release, draft_path, hire_crew, logged_in, open_line, scan_at, start_unit,
-  with_server,
+  Crew, add_line, build, cancel, draft_and_release, draft_path, hire, hire_crew, logged_in,
+  open_line, record, rework, scan_at, start_unit, units_needing, waive, with_server,
 }
 import ./unit_views { UnitView, WorkView }
 
-// Returns the draft's path.
-fn add_draft(engineer: scenarios.TestClient, line: Str, based_on: Int) -> Text {
-  body = json.object()
-    .put("based_on", based_on)
-    .put("operations", pump())
-    .put("required", ["base", "motor"])
-  "/lines/{line}/drafts/" + engineer.post("/lines/{line}/drafts", body.finish()).text_at("id")
-}
-
-// Gives a shift its own line, and sends each route a request that works.
+// Gives a shift its own line and unit, both named after it, and sends each route a request that
+// works.
 fn set_up_shift(name: Str) -> Customer {
-  Crew { engineer, supervisor, operator } = hire_crew(name)
+  crew = add_line(hire_crew(name), name)
+  Crew { engineer, supervisor, operator, .. } = crew
   admin = logged_in("admin")
-  _ = scenes.hire(admin, "{name}-leaver", :operator)
+  _ = hire(admin, "{name}-leaver", :operator)
   _ = admin.delete("/people/{name}-leaver")
-  _ = engineer.post("/lines", json.object().put("name", name).put("stations", 6).finish())
-  _ = supervisor.post(add_draft(engineer, name, based_on: 0) + "/release", "")
-  _ = operator.get("/lines/{name}/versions/1")
-  _ = operator.post("/lines/{name}/units", json.object().put("serial", name).finish())
-  _ = operator.post("/units/{name}/scan", `{"station":1}`)
-  _ = operator.post("/units/{name}/steps/1/done", "")
-  _ = supervisor.post("/units/{name}/reworks", `{"operation":"base","reason":"Loose"}`)
-  _ = operator.post("/units/{name}/reworks/1/done", "")
-  _ = supervisor.post("/units/{name}/reworks", `{"operation":"base","reason":"A mistake"}`)
-  _ = supervisor.post("/units/{name}/reworks/2/cancel", "")
+  required: List<Text> = ["base", "motor"]
+  _ = draft_and_release(crew, 0, pump(), required)
+  _ = units_needing(crew, 1)
+  _ = start_unit(crew, name)
+  _ = build(crew, name, 1, 1)
+  _ = rework(crew, name, "base", "Loose")
+  _ = record(crew, name, "reworks", 1)
+  _ = rework(crew, name, "base", "A mistake")
+  _ = cancel(crew, name, 2)
 
   // The unit is held, since this release finds its motor under way.
-  for station in 2..=3 {
-    _ = operator.post("/units/{name}/scan", json.object().put("station", station).finish())
-  }
-
-  _ = supervisor.post(add_draft(engineer, name, based_on: 1) + "/release", "")
-  _ = supervisor.post("/units/{name}/waivers", `{"operation":"motor","reason":"Checked"}`)
-  _ = add_draft(engineer, name, based_on: 2)
+  for station in 2..=3 { _ = scan_at(crew, name, station) }
+  _ = draft_and_release(crew, 1, pump(), required)
+  _ = waive(crew, name, "motor")
+  _ = draft_path(crew, 2, pump(), required)
 
   operators_may = "/login /logout /lines/:line/units /units/:serial/scan"
     + " /units/:serial/steps/:number/done /units/:serial/reworks/:number/done"
