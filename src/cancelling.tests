@@ -3,8 +3,8 @@ import tasks
 import server/scenarios { kill, start }
 import ./chain_line { chain, sealed, torque_fix }
 import ./scenes {
-  cancel, draft_and_release, line_with, logged_in, outcome, record, rework, rows, scan_at, shown,
-  units_needing, units_on_line, waive, with_server,
+  cancel, done_by, draft_and_release, hire_crew, line_with, logged_in, outcome, record, rework,
+  rows, scan_at, scrap_unit, shown, unit_record, units_needing, units_on_line, waive, with_server,
 }
 
 test "a cancelled rework stays on record, and no longer keeps the unit" with scenarios {
@@ -19,7 +19,7 @@ test "a cancelled rework stays on record, and no longer keeps the unit" with sce
     expect (here.json_at("reworks"), here.json_at("steps")) == ("[]", "[]")
     expect rows(scan_at(crew, "A", 3), "steps", ["number"]) == ["3"]
     for _ in 0..2 {
-      unit = crew.operator.get("/units/A")
+      unit = unit_record(crew, "A")
       expect rows(unit, "reworks", ["number", "operation", "reason", "ordered.by", "cancelled.by"])
         == ["1 screw Checked day-supervisor day-supervisor"]
       expect unit.is_time_near("reworks.0.cancelled.at", 0s)
@@ -54,14 +54,14 @@ test "only a supervisor cancels a rework, and only once" with scenarios {
     crew = line_with(chain(), [("A", 2)])
     _ = rework(crew, "A", "screw")
     for other in [crew.operator, crew.engineer, logged_in("admin")] {
-      expect other.post("/units/A/reworks/1/cancel", "").status() == 403
+      expect cancel(done_by(crew, other), "A", 1) == "403 not_allowed"
     }
 
     for number in [Int.min_value(), 0, 2, Int.max_value()] {
       expect cancel(crew, "A", number) == "409 not_ordered"
     }
 
-    expect crew.supervisor.post("/units/B/reworks/1/cancel", "").status() == 404
+    expect cancel(crew, "B", 1) == "404 not_found"
     expect cancel(crew, "A", 1) == "204"
     expect cancel(crew, "A", 1) == "409 already_cancelled"
     expect record(crew, "A", "reworks", 1) == "409 already_cancelled"
@@ -84,7 +84,7 @@ test "it can be ordered again, but not cancelled once it's recorded or the unit 
     expect cancel(crew, "A", 2) == "409 already_recorded"
 
     _ = rework(crew, "A", "base")
-    _ = crew.supervisor.post("/units/A/scrap", "")
+    _ = scrap_unit(crew, "A")
     for number in 0..=4 { expect cancel(crew, "A", number) == "409 scrapped" }
     expect record(crew, "A", "reworks", 1) == "409 scrapped"
   })
@@ -178,7 +178,7 @@ test "a fix that's required again is owed once, and its waiver outlasts the canc
 test "when a rework is recorded as two supervisors cancel it, just one of them succeeds"
     with scenarios {
   with_server(() => {
-    (day, night) = (line_with(chain(), [("B", 2)]), scenes.hire_crew("night"))
+    (day, night) = (line_with(chain(), [("B", 2)]), hire_crew("night"))
     _ = torque_fix(day)
     outcomes = simulate(only: [], () => tasks.map_index(3, i => match i {
       0 => record(day, "B", "reworks", 1)
@@ -186,7 +186,7 @@ test "when a rework is recorded as two supervisors cancel it, just one of them s
       else => cancel(night, "B", 1)
     }))
 
-    unit = day.operator.get("/units/B")
+    unit = unit_record(day, "B")
     if outcomes[0] == "204" {
       expect outcomes[1..] == ["409 already_recorded", "409 already_recorded"]
       expect not unit.body.contains(`"cancelled"`) and unit.json_at("owes") == "[]"

@@ -1,11 +1,13 @@
 import server/scenarios
 import ./samples { operation, pump }
-import ./scenes { Crew, draft_and_release, draft_path, open_line, post_draft, with_server }
+import ./scenes {
+  Crew, add_line, draft_and_release, draft_path, open_line, post_draft, release_draft, with_server,
+}
 
 test "a draft is kept as it was written, until it's discarded" with scenarios {
   with_server(() => {
     crew = open_line()
-    path = "/lines/pumps/drafts/" + post_draft(crew, 0, pump()).text_at("id")
+    path = draft_path(crew, 0, pump())
     shown = crew.supervisor.get(path)
     expect shown.json_at("operations") == json.encode(pump())
     expect shown.text_at("drafted.by") == "day-engineer"
@@ -22,12 +24,12 @@ test "a draft belongs to its own line alone" with scenarios {
   with_server(() => {
     crew = open_line()
     id = post_draft(crew, 0, pump()).text_at("id")
-    _ = crew.engineer.post("/lines", `{"name":"pump","stations":6}`)
+    _ = add_line(crew, "pump")
     expect crew.supervisor.get("/lines/pump/drafts").int_at("drafts.size") == 0
 
     path = "/lines/pump/drafts/{id}"
     expect crew.supervisor.get(path).status() == 404
-    expect crew.supervisor.post("{path}/release", "").status() == 404
+    expect release_draft(crew, path).status() == 404
     expect crew.engineer.delete(path).status() == 404
     expect crew.supervisor.get("/lines/pumps/drafts").text_at("drafts.0.id") == id
   })
@@ -94,7 +96,7 @@ test "a draft and its version show what's required, which is nothing by default"
 
     path = draft_path(crew, 1, pump(), ["screw", "cover"])
     expect crew.operator.get(path).json_at("required") == `["screw","cover"]`
-    _ = crew.supervisor.post("{path}/release", "")
+    _ = release_draft(crew, path)
     expect crew.operator.get("/lines/pumps/versions/2").json_at("required") == `["screw","cover"]`
   })
 }
@@ -112,9 +114,10 @@ test "a draft requires up to 10 different operations of its own" with scenarios 
     expect post_draft(crew, 0, eleven, ids).status() == 400
     expect post_draft(crew, 0, eleven, ids[..10]).status() == 201
 
+    start_of_body = `{"based_on":0,"operations":` + json.encode(pump()) + `,"required":`
+    expect crew.engineer.post("/lines/pumps/drafts", start_of_body + "[]}").status() == 201
     for other in ["null", `"screw"`, "[1]", "[null]", `[""]`, `["Screw"]`] {
-      body = `{"based_on":0,"operations":` + json.encode(pump()) + `,"required":` + other + "}"
-      expect crew.engineer.post("/lines/pumps/drafts", body).status() == 400
+      expect crew.engineer.post("/lines/pumps/drafts", start_of_body + other + "}").status() == 400
     }
   })
 }

@@ -4,8 +4,8 @@ import server/scenarios { kill, start }
 import ./chain_line { chain, torque_fix }
 import ./samples { operation }
 import ./scenes {
-  cancel, draft_and_release, draft_path, line_with, record, rework, rows, scan_at, shown, waive,
-  with_server,
+  cancel, draft_and_release, draft_path, line_with, record, release_draft, rework, rows, scan_at,
+  shown, unit_record, waive, with_server,
 }
 
 test "a cover isn't recorded over a screw that's owed" with scenarios {
@@ -16,12 +16,12 @@ test "a cover isn't recorded over a screw that's owed" with scenarios {
     here = scan_at(crew, "A", 3)
     expect rows(here, "steps", ["number"]) == ["3"] and here.json_at("owes") == `["screw"]`
 
-    before = crew.operator.get("/units/A").body
+    before = unit_record(crew, "A").body
     expect record(crew, "A", "steps", 3) == "409 held"
     kill()
     start([])
     expect record(crew, "A", "steps", 3) == "409 held"
-    expect crew.operator.get("/units/A").body == before
+    expect unit_record(crew, "A").body == before
 
     _ = rework(crew, "A", "screw")
     expect record(crew, "A", "steps", 3) == "409 rework_first"
@@ -86,7 +86,7 @@ test "a cover that's recorded as its screw's fix is released comes first, or is 
       only: [],
       () => tasks.all(
         () => {
-          _ = crew.supervisor.post("{path}/release", "")
+          _ = release_draft(crew, path)
           shown(crew, "A", "steps.2")
         },
         () => record(crew, "A", "steps", 3),

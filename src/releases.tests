@@ -3,8 +3,9 @@ import server/scenarios
 import ./names { Station }
 import ./samples { pump, pump_with_early_screw }
 import ./scenes {
-  Crew, build, draft_and_release, draft_path, hire, hire_crew, logged_in, open_line, post_draft,
-  scan_at, start_unit, with_server,
+  Crew, build, done_by, draft_and_release, draft_path, hire, hire_crew, line_with, logged_in,
+  open_line, outcome, post_draft, preview_draft, record, release_draft, rework, scan_at, scrap_unit,
+  shown, start_unit, units_needing, with_server,
 }
 
 test "an old version can still be read after a new one is released" with scenarios {
@@ -32,7 +33,7 @@ test "a version keeps its draft's note, and says who drafted and released it, an
     body = json.object().put("based_on", 0).put("note", "First").put("operations", pump()).finish()
     draft = crew.engineer.post("/lines/pumps/drafts", body)
     scenarios.wait(2h)
-    _ = crew.supervisor.post("/lines/pumps/drafts/" + draft.text_at("id") + "/release", "")
+    _ = release_draft(crew, "/lines/pumps/drafts/" + draft.text_at("id"))
 
     version = crew.operator.get("/lines/pumps/versions/1")
     expect version.text_at("note") == "First"
@@ -46,9 +47,9 @@ test "an engineer can't release their own draft, and nobody can release it twice
   with_server(() => {
     crew = open_line()
     path = draft_path(crew, 0, pump())
-    expect crew.engineer.post("{path}/release", "").status() == 403
-    expect crew.supervisor.post("{path}/release", "").status() == 201
-    expect crew.supervisor.post("{path}/release", "").status() == 404
+    expect release_draft(done_by(crew, crew.engineer), path).status() == 403
+    expect release_draft(crew, path).status() == 201
+    expect release_draft(crew, path).status() == 404
   })
 }
 
@@ -64,14 +65,13 @@ test "an engineer who is made a supervisor needs another to release their draft"
     scenarios.start([])
 
     eve = hire(logged_in("admin"), spelling, :supervisor)
-    expect eve.get("{path}/impact").status() == 200
-    refused = eve.post("{path}/release", "")
-    expect (refused.status(), refused.text_at("error")) == (403, "own_draft")
+    expect preview_draft(done_by(crew, eve), path).status() == 200
+    expect outcome(release_draft(done_by(crew, eve), path)) == "403 own_draft"
     expect eve.get("/lines/pumps/drafts").int_at("drafts.size") == 1
     expect eve.get("/lines").int_at("items.0.version") == 1
-    expect eve.get("/units/P1").int_at("version") == 1
+    expect shown(crew, "P1", "version") == "1"
 
-    expect crew.supervisor.post("{path}/release", "").status() == 201
+    expect release_draft(crew, path).status() == 201
   })
 }
 
@@ -79,13 +79,13 @@ test "a release's other refusals come before the one for its author" with scenar
   with_server(() => {
     crew = open_line()
     path = draft_path(crew, 0, pump())
-    expect crew.engineer.post("{path}/release", "").text_at("error") == "not_allowed"
+    expect release_draft(done_by(crew, crew.engineer), path).text_at("error") == "not_allowed"
 
     // They can release what someone else wrote, which leaves their own draft stale.
     others = draft_path(hire_crew("night"), 0, pump())
-    promoted = hire(logged_in("admin"), "day-engineer", :supervisor)
-    expect promoted.post("{others}/release", "").status() == 201
-    expect promoted.post("{path}/release", "").text_at("error") == "stale_draft"
+    promoted = done_by(crew, hire(logged_in("admin"), "day-engineer", :supervisor))
+    expect release_draft(promoted, others).status() == 201
+    expect release_draft(promoted, path).text_at("error") == "stale_draft"
   })
 }
 
@@ -94,7 +94,7 @@ test "of two revisions of the same version, only one is released" with scenarios
     crew = open_line()
     paths = [draft_path(crew, 0, pump()), draft_path(crew, 0, pump_with_early_screw([]))]
     statuses = simulate(only: [], () => {
-      tasks.map_index(2, i => crew.supervisor.post("{paths[i]}/release", "").status())
+      tasks.map_index(2, i => release_draft(crew, paths[i]).status())
     })
 
     expect statuses.has(201) and statuses.has(409)
@@ -106,23 +106,16 @@ test "of two revisions of the same version, only one is released" with scenarios
 
 // Releases `pump`, and starts the units P0 to P6, each built as far as the station in its name.
 fn busy_line() -> Crew {
-  crew = open_line()
-  _ = draft_and_release(crew, 0, pump())
-  for last in 0..=6 {
-    _ = start_unit(crew, "P{last}")
-    _ = build(crew, "P{last}", 1, last)
-  }
-
-  crew
+  line_with(pump(), [("P0", 0), ("P1", 1), ("P2", 2), ("P3", 3), ("P4", 4), ("P5", 5), ("P6", 6)])
 }
 
 test "units between the screw's new station and its old one catch up" with scenarios {
   with_server(() => {
     crew = busy_line()
     path = draft_path(crew, 1, pump_with_early_screw([5]))
-    previewed = crew.engineer.get("{path}/impact")
-    expect crew.operator.get("/units/P1").int_at("version") == 1
-    expect crew.supervisor.post("{path}/release", "").body == previewed.body
+    previewed = preview_draft(crew, path)
+    expect shown(crew, "P1", "version") == "1"
+    expect release_draft(crew, path).body == previewed.body
 
     impact = json.decode<Impact>(previewed.body)
     expect impact.switches.map(it => copy it.serial) == ["P0", "P1", "P5"]
@@ -134,7 +127,7 @@ test "units between the screw's new station and its old one catch up" with scena
     expect build(crew, "P1", 2, 6) == ["screw@2", "motor@3", "cover@6"]
     expect build(crew, "P2", 3, 6) == ["motor@3", "screw@5", "cover@6"]
     expect build(crew, "P5", 6, 6) == ["cover@6"]
-    expect crew.operator.get("/units/P6").int_at("version") == 1
+    expect shown(crew, "P6", "version") == "1"
     expect start_unit(crew, "P7").int_at("version") == 2
   })
 }
@@ -162,7 +155,7 @@ test "an operator who is partway through a station keeps their instructions" wit
     scanned = scan_at(crew, "P4", 5)
     _ = draft_and_release(crew, 1, pump_with_early_screw([6]))
 
-    expect crew.operator.get("/units/P4").int_at("version") == 2
+    expect shown(crew, "P4", "version") == "2"
     expect scan_at(crew, "P4", 5).body == scanned.body
     expect build(crew, "P4", 5, 6) == ["screw@5", "cover@6"]
   })
@@ -171,18 +164,12 @@ test "an operator who is partway through a station keeps their instructions" wit
 test "each unit gets one screw, however a release falls among the scans" with scenarios {
   catch_up_at: List<Station> = if each(true, false) { [5] } else { [] }
   with_server(() => {
-    crew = open_line()
-    _ = draft_and_release(crew, 0, pump())
-    for i in 0..3 {
-      _ = start_unit(crew, "P{i}")
-      _ = build(crew, "P{i}", 1, i)
-    }
-
+    crew = line_with(pump(), [("P0", 0), ("P1", 1), ("P2", 2)])
     path = draft_path(crew, 1, pump_with_early_screw(catch_up_at))
     (released, work) = simulate(
       only: [],
       () => tasks.all(
-        () => crew.supervisor.post("{path}/release", ""),
+        () => release_draft(crew, path),
         () => tasks.map_index(3, i => build(crew, "P{i}", i + 1, 6)),
       ),
     )
@@ -199,14 +186,14 @@ test "an old version is needed until its last unit is done with it" with scenari
     _ = draft_and_release(crew, 1, pump_with_early_screw([]))
 
     // P2 and P3 stay. P4 switches, but is partway through a step in the old wording.
-    expect crew.engineer.get("/lines/pumps/versions/1").int_at("units_needing") == 3
-    expect crew.engineer.get("/lines/pumps/versions/2").int_at("units_needing") == 4
+    expect units_needing(crew, 1) == 3
+    expect units_needing(crew, 2) == 4
 
     _ = build(crew, "P4", 5, 5)
     _ = build(crew, "P3", 4, 6)
-    expect crew.engineer.get("/lines/pumps/versions/1").int_at("units_needing") == 1
-    _ = crew.supervisor.post("/units/P2/scrap", "")
-    expect crew.engineer.get("/lines/pumps/versions/1").int_at("units_needing") == 0
+    expect units_needing(crew, 1) == 1
+    _ = scrap_unit(crew, "P2")
+    expect units_needing(crew, 1) == 0
   })
 }
 
@@ -214,10 +201,10 @@ test "a release goes by where units are now, and not where its preview found the
   with_server(() => {
     crew = busy_line()
     path = draft_path(crew, 1, pump_with_early_screw([]))
-    expect crew.supervisor.get("{path}/impact").text_at("switches.1.serial") == "P1"
+    expect preview_draft(done_by(crew, crew.supervisor), path).text_at("switches.1.serial") == "P1"
 
     _ = scan_at(crew, "P1", 2)
-    expect crew.supervisor.post("{path}/release", "").text_at("stays.0.serial") == "P1"
+    expect release_draft(crew, path).text_at("stays.0.serial") == "P1"
     expect build(crew, "P1", 2, 6) == ["motor@3", "screw@5", "cover@6"]
   })
 }
@@ -225,15 +212,15 @@ test "a release goes by where units are now, and not where its preview found the
 test "a finished unit that's back for rework is treated as any other" with scenarios {
   with_server(() => {
     crew = busy_line()
-    _ = crew.supervisor.post("/units/P6/reworks", `{"operation":"screw","reason":"Loose"}`)
+    _ = rework(crew, "P6", "screw")
     impact = draft_and_release(crew, 1, pump_with_early_screw([5]))
     expect impact.text_at("switches.3.serial") == "P6"
-    expect crew.operator.get("/units/P6").int_at("version") == 2
+    expect shown(crew, "P6", "version") == "2"
 
     // Its rework is now all that needs the old version.
     expect scan_at(crew, "P6", 6).text_at("reworks.0.instruction") == "Fit the screw at station 5."
-    expect crew.engineer.get("/lines/pumps/versions/1").int_at("units_needing") == 1
-    expect crew.operator.post("/units/P6/reworks/1/done", "").status() == 204
-    expect crew.engineer.get("/lines/pumps/versions/1").int_at("units_needing") == 0
+    expect units_needing(crew, 1) == 1
+    expect record(crew, "P6", "reworks", 1) == "204"
+    expect units_needing(crew, 1) == 0
   })
 }

@@ -4,8 +4,9 @@ import server/scenarios { Reply, kill, start }
 import ./chain_line { chain, seal_fix, sealed, torque_fix }
 import ./samples { operation }
 import ./scenes {
-  done_by, draft_and_release, draft_path, line_with, outcome, owing, record, rework, rows, scan_at,
-  shown, start_unit, units_on_line, waive, with_server,
+  done_by, draft_and_release, draft_path, hire_crew, line_with, outcome, owing, preview_draft,
+  record, release_draft, rework, rows, scan_at, scrap_unit, shown, start_unit, unit_record,
+  units_needing, units_on_line, waive, with_server,
 }
 
 test "a unit whose screw is under its cover is held until a supervisor has it reworked"
@@ -94,7 +95,7 @@ test "a unit that's scanned as a fix is released is held, wherever that finds it
     crew = line_with(chain(), [("C", 3)])
     path = draft_path(crew, 1, chain(["screw"]), ["screw"])
     (fix, scanned) = simulate(only: [], () => {
-      tasks.all(() => crew.supervisor.post("{path}/release", ""), () => scan_at(crew, "C", 4))
+      tasks.all(() => release_draft(crew, path), () => scan_at(crew, "C", 4))
     })
 
     found_at = fix.int_at("switches.0.station")
@@ -110,8 +111,7 @@ test "a held unit isn't finished until a supervisor waives what it owes" with sc
     expect owing(seal_fix(crew), "held") == ["A [seal]"]
     expect record(crew, "A", "steps", 4) == "204"
     expect shown(crew, "A", "is_finished") == "false"
-    expect crew.operator.get("/lines/pumps/versions/1").int_at("units_needing") == 1
-
+    expect units_needing(crew, 1) == 1
     expect units_on_line(crew) == ["A"]
 
     expect waive(done_by(crew, crew.operator), "A", "seal").status() == 403
@@ -119,7 +119,7 @@ test "a held unit isn't finished until a supervisor waives what it owes" with sc
     waived = waive(crew, "A", "seal")
     expect (waived.status(), waived.body) == (201, `{"number":1}`)
     for _ in 0..2 {
-      unit = crew.operator.get("/units/A")
+      unit = unit_record(crew, "A")
       expect unit.json_at("is_finished") == "true" and units_on_line(crew).is_empty()
       expect rows(unit, "waivers", ["number", "operation", "reason", "waived.by"])
         == ["1 seal Checked day-supervisor"]
@@ -139,7 +139,7 @@ test "a waiver lasts until the operation is required again, and a scrapped unit 
     expect owing(draft_and_release(crew, 2, chain(["screw"])), "held").is_empty()
     expect owing(draft_and_release(crew, 3, chain(["screw"]), ["screw"]), "held") == ["A [screw]"]
 
-    _ = crew.supervisor.post("/units/A/scrap", "")
+    _ = scrap_unit(crew, "A")
     expect owing(draft_and_release(crew, 4, sealed([]), ["seal"]), "held").is_empty()
     expect shown(crew, "A", "owes") == `["screw"]` and units_on_line(crew).is_empty()
     expect outcome(waive(crew, "A", each("screw", "nut"))) == "409 scrapped"
@@ -167,13 +167,13 @@ test "a waiver needs a reason, ends one debt, and isn't repeated by a retry" wit
 
 test "when two supervisors waive the same debt, one waiver is kept" with scenarios {
   with_server(() => {
-    crews = [line_with(chain(), [("C", 3)]), scenes.hire_crew("night")]
+    crews = [line_with(chain(), [("C", 3)]), hire_crew("night")]
     _ = torque_fix(crews[0])
     outcomes =
       simulate(only: [], () => tasks.map_index(2, i => outcome(waive(crews[i], "C", "screw"))))
 
     expect outcomes.sorted() == ["201", "409 not_owed"]
-    expect rows(crews[0].operator.get("/units/C"), "waivers", ["waived.by"])
+    expect rows(unit_record(crews[0], "C"), "waivers", ["waived.by"])
       == [if outcomes[0] == "201" { "day-supervisor" } else { "night-supervisor" }]
   })
 }
@@ -183,13 +183,13 @@ test "a torque fix reworks a screw that's in the open, and holds one that's cove
   with_server(() => {
     crew = line_with(chain(), [("C", 3), ("A", 1), ("B", 2), ("D", 4)])
     path = draft_path(crew, 1, chain(["screw"]), ["screw"])
-    preview = crew.operator.get("{path}/impact")
+    preview = preview_draft(done_by(crew, crew.operator), path)
     expect rows(preview, "switches", ["serial"]) == ["A", "B", "C"]
     expect preview.json_at("reworked") == `[{"serial":"B","operations":["screw"]}]`
     expect preview.json_at("held") == `[{"serial":"C","operations":["screw"]}]`
     expect shown(crew, "B", "reworks") == "[]" and shown(crew, "C", "owes") == "[]"
 
-    expect crew.supervisor.post("{path}/release", "").body == preview.body
+    expect release_draft(crew, path).body == preview.body
     scanned = scan_at(crew, "B", 2)
     expect rows(scanned, "reworks", ["number", "version", "reason", "instruction"])
       == ["1 2 required Fit the screw with care."]
@@ -222,7 +222,7 @@ test "a release reworks all that a unit owes, in the order it was built, or none
     _ = scan_at(crew, "B", 4)
     fix = draft_and_release(crew, 1, chain(["screw", "cover"]), ["cover", "screw"])
     expect owing(fix, "reworked") == ["A [cover,screw]"]
-    expect rows(crew.operator.get("/units/A"), "reworks", ["number", "operation"])
+    expect rows(unit_record(crew, "A"), "reworks", ["number", "operation"])
       == ["1 screw", "2 cover"]
     expect owing(fix, "held") == ["B [cover,screw]"] and shown(crew, "B", "reworks") == "[]"
   })

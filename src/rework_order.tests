@@ -3,7 +3,9 @@ import tasks
 import server/scenarios { kill, start }
 import ./plan { Operation, Prerequisites }
 import ./samples { operation }
-import ./scenes { draft_and_release, line_with, record, rework, rows, scan_at, with_server }
+import ./scenes {
+  draft_and_release, line_with, record, rework, rows, scan_at, shown, unit_record, with_server,
+}
 
 fn gasket_pump(take cover_after: Prerequisites = ["gasket"]) -> List<Operation> {
   [
@@ -24,12 +26,12 @@ test "a cover waits for the rework of a screw that's under its gasket" with scen
     expect rows(scanned, "reworks", ["number"]) == ["1"]
     expect rows(scanned, "steps", ["number"]) == ["4"]
 
-    before = crew.operator.get("/units/P1").body
+    before = unit_record(crew, "P1").body
     expect record(crew, "P1", "steps", 4) == "409 rework_first"
     kill()
     start([])
     expect record(crew, "P1", "steps", 4) == "409 rework_first"
-    expect crew.operator.get("/units/P1").body == before
+    expect unit_record(crew, "P1").body == before
 
     expect record(crew, "P1", "reworks", 1) == "204"
     expect record(crew, "P1", "steps", 4) == "204"
@@ -58,12 +60,12 @@ test "a scan lists reworks in the order that the unit was built" with scenarios 
 
     expect rows(scan_at(crew, "P1", 3), "reworks", ["number", "operation"])
       == ["3 screw", "2 label", "1 cover"]
-    expect rows(crew.operator.get("/units/P1"), "reworks", ["number", "operation"])
+    expect rows(unit_record(crew, "P1"), "reworks", ["number", "operation"])
       == ["1 cover", "2 label", "3 screw"]
 
     expect record(crew, "P1", "reworks", 1) == "409 rework_first"
     for number in [2, 3, 1] { expect record(crew, "P1", "reworks", number) == "204" }
-    expect crew.operator.get("/units/P1").json_at("is_finished") == "true"
+    expect shown(crew, "P1", "is_finished") == "true"
   })
 }
 
@@ -126,13 +128,13 @@ test "a cover that's recorded as its screw's rework is ordered comes first, or i
       () => tasks.all(
         () => {
           _ = rework(crew, "P1", "screw")
-          crew.operator.get("/units/P1").json_at("steps.3")
+          shown(crew, "P1", "steps.3")
         },
         () => record(crew, "P1", "steps", 4),
       ),
     )
 
     expect recorded == if cover.contains(`"done"`) { "204" } else { "409 rework_first" }
-    expect crew.operator.get("/units/P1").json_at("steps.3") == cover
+    expect shown(crew, "P1", "steps.3") == cover
   })
 }

@@ -4,7 +4,7 @@ import server/scenarios { kill, start }
 import ./chain_line { chain, sealed, with_torque }
 import ./scenes {
   Crew, cancel, draft_and_release, line_with, outcome, record, rework, rows, scan_at, shown,
-  units_needing, with_server,
+  unit_record, units_needing, with_server,
 }
 
 fn reworks_listed(crew: Crew, station: Int) -> List<Text> {
@@ -41,7 +41,7 @@ test "a rework has the wording of the latest version that required it, and not j
     _ = draft_and_release(crew, 3, with_torque(chain(), "5 Nm"), ["screw"])
     _ = rework(crew, "A", "screw")
     expect reworks_listed(crew, 4) == ["2 4 5 Nm"]
-    expect rows(crew.operator.get("/units/A"), "reworks", ["number", "version"]) == ["1 2", "2 4"]
+    expect rows(unit_record(crew, "A"), "reworks", ["number", "version"]) == ["1 2", "2 4"]
   })
 }
 

@@ -187,6 +187,6 @@ pub fn waive(crew: Crew, serial: Str, id: Str, reason: Str = "Checked") -> Reply
   crew.supervisor.post("/units/{serial}/waivers", decision(id, reason))
 }
 
-pub fn scrap(crew: Crew, serial: Str) -> Text {
+pub fn scrap_unit(crew: Crew, serial: Str) -> Text {
   outcome(crew.supervisor.post("/units/{serial}/scrap", ""))
 }

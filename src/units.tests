@@ -1,7 +1,10 @@
 import tasks
 import server/scenarios
 import ./samples { pump, pump_with_early_screw }
-import ./scenes { build, draft_and_release, open_line, scan_at, start_unit, with_server }
+import ./scenes {
+  add_line, build, done_by, draft_and_release, line_with, open_line, record, rework, rows, scan_at,
+  scrap_unit, shown, start_unit, unit_record, units_on_line, with_server,
+}
 
 test "a unit is built by scanning it at each station" with scenarios {
   with_server(() => {
@@ -11,104 +14,89 @@ test "a unit is built by scanning it at each station" with scenarios {
     expect start_unit(crew, "P1").status() == 201
     expect build(crew, "P1", 1, 6) == ["base@1", "motor@3", "screw@5", "cover@6"]
 
-    record = crew.engineer.get("/units/P1")
-    expect record.json_at("is_finished") == "true"
-    expect record.text_at("steps.3.done.by") == "day-operator"
+    built = unit_record(done_by(crew, crew.engineer), "P1")
+    expect built.json_at("is_finished") == "true"
+    expect built.text_at("steps.3.done.by") == "day-operator"
     expect start_unit(crew, "P1").text_at("error") == "taken"
   })
 }
 
 test "a scan shows only the work that's left, and only at the right station" with scenarios {
   with_server(() => {
-    var crew = open_line()
-    _ = draft_and_release(crew, 0, pump())
-    _ = start_unit(crew, "P1")
+    var crew = line_with(pump(), [("P1", 0)])
     expect scan_at(crew, "P2", 1).status() == 404
     expect scan_at(crew, "P1", 2).text_at("error") == "wrong_station"
 
     crew.operator = crew.operator.with_header("idempotency-key", "same")
     expect scan_at(crew, "P1", 1).text_at("steps.0.instruction") == "Fit the base at station 1."
     expect scan_at(crew, "P1", 2).text_at("error") == "work_left"
-    expect crew.supervisor.post("/units/P1/steps/1/done", "").status() == 204
+    expect record(done_by(crew, crew.supervisor), "P1", "steps", 1) == "204"
     expect scan_at(crew, "P1", 1).int_at("steps.size") == 0
   })
 }
 
 test "when two people record the same step, only one succeeds" with scenarios {
   with_server(() => {
-    crew = open_line()
-    _ = draft_and_release(crew, 0, pump())
-    _ = start_unit(crew, "P1")
+    crew = line_with(pump(), [("P1", 0)])
     _ = scan_at(crew, "P1", 1)
     people = [crew.operator, crew.supervisor]
-    statuses = simulate(only: [], () => {
-      tasks.map_index(2, i => people[i].post("/units/P1/steps/1/done", "").status())
+    outcomes = simulate(only: [], () => {
+      tasks.map_index(2, i => record(done_by(crew, people[i]), "P1", "steps", 1))
     })
 
-    expect statuses.has(204) and statuses.has(409)
+    expect outcomes.sorted() == ["204", "409 already_recorded"]
   })
 }
 
 test "rework holds a unit until it's done, even across a release" with scenarios {
   with_server(() => {
-    crew = open_line()
-    _ = draft_and_release(crew, 0, pump())
-    _ = start_unit(crew, "P1")
-    _ = build(crew, "P1", 1, 5)
-    order = `{"operation":"screw","reason":"Cross-threaded"}`
-    expect crew.operator.post("/units/P1/reworks", order).status() == 403
-    expect crew.supervisor.post("/units/P1/reworks", order).int_at("number") == 1
+    crew = line_with(pump(), [("P1", 5)])
+    expect rework(done_by(crew, crew.operator), "P1", "screw").status() == 403
+    expect rework(crew, "P1", "screw").int_at("number") == 1
     _ = draft_and_release(crew, 1, pump_with_early_screw([]))
 
     expect scan_at(crew, "P1", 6).text_at("error") == "work_left"
     expect scan_at(crew, "P1", 5).text_at("reworks.0.instruction") == "Fit the screw at station 5."
-    expect crew.operator.post("/units/P1/reworks/1/done", "").status() == 204
+    expect record(crew, "P1", "reworks", 1) == "204"
     expect scan_at(crew, "P1", 5).int_at("reworks.size") == 0
     expect build(crew, "P1", 6, 6) == ["cover@6"]
-    expect crew.operator.get("/units/P1").text_at("reworks.0.ordered.by") == "day-supervisor"
+    expect unit_record(crew, "P1").text_at("reworks.0.ordered.by") == "day-supervisor"
   })
 }
 
 test "a scrapped unit keeps its record, and takes no more part in anything" with scenarios {
   with_server(() => {
-    crew = open_line()
-    _ = draft_and_release(crew, 0, pump())
-    _ = start_unit(crew, "P1")
+    crew = line_with(pump(), [("P1", 0)])
     _ = scan_at(crew, "P1", 1)
-    expect crew.operator.post("/units/P1/scrap", "").status() == 403
-    expect crew.supervisor.post("/units/P1/scrap", "").status() == 204
+    expect scrap_unit(done_by(crew, crew.operator), "P1") == "403 not_allowed"
+    expect scrap_unit(crew, "P1") == "204"
 
     expect scan_at(crew, "P1", 1).text_at("error") == "scrapped"
-    expect crew.operator.post("/units/P1/steps/1/done", "").text_at("error") == "scrapped"
+    expect record(crew, "P1", "steps", 1) == "409 scrapped"
     expect not draft_and_release(crew, 1, pump_with_early_screw([])).body.contains("P1")
-    expect crew.operator.get("/units/P1").text_at("scrapped.by") == "day-supervisor"
+    expect unit_record(crew, "P1").text_at("scrapped.by") == "day-supervisor"
   })
 }
 
 test "a full line takes no new unit and no finished one back, until a unit leaves" with scenarios {
   set_time_limit(120s)
   with_server(() => {
-    crew = open_line()
-    _ = draft_and_release(crew, 0, pump())
-    _ = start_unit(crew, "finished")
-    _ = build(crew, "finished", 1, 6)
+    crew = line_with(pump(), [("finished", 6)])
     for number in 1..=500 { expect start_unit(crew, "P{number}").status() == 201 }
 
-    order = `{"operation":"base","reason":"Loose"}`
     expect start_unit(crew, "P501").text_at("error") == "line_full"
-    expect crew.supervisor.post("/units/finished/reworks", order).text_at("error") == "line_full"
-    expect crew.supervisor.get("/units/finished").int_at("reworks.size") == 0
-
-    expect crew.operator.get("/lines/pumps/units").int_at("units.size") == 500
+    expect rework(crew, "finished", "base").text_at("error") == "line_full"
+    expect shown(crew, "finished", "reworks") == "[]"
+    expect units_on_line(crew).size == 500
 
     // A unit that's already on the line takes no more room.
     _ = build(crew, "P1", 1, 1)
-    expect crew.supervisor.post("/units/P1/reworks", order).status() == 201
+    expect rework(crew, "P1", "base").status() == 201
 
-    _ = crew.supervisor.post("/units/P2/scrap", "")
+    _ = scrap_unit(crew, "P2")
     statuses = simulate(only: [], () => {
       tasks.all(
-        () => crew.supervisor.post("/units/finished/reworks", order).status(),
+        () => rework(crew, "finished", "base").status(),
         () => start_unit(crew, "P501").status(),
       )
     })
@@ -119,42 +107,32 @@ test "a full line takes no new unit and no finished one back, until a unit leave
 
 test "a serial number is never used again, on any line" with scenarios {
   with_server(() => {
-    crew = open_line()
-    _ = draft_and_release(crew, 0, pump())
-    _ = start_unit(crew, "P1")
-    _ = crew.supervisor.post("/units/P1/scrap", "")
+    crew = line_with(pump(), [("P1", 0)])
+    _ = scrap_unit(crew, "P1")
 
-    _ = crew.engineer.post("/lines", `{"name":"fans","stations":6}`)
-    body = json.object().put("based_on", 0).put("operations", pump()).finish()
-    id = crew.engineer.post("/lines/fans/drafts", body).text_at("id")
-    _ = crew.supervisor.post("/lines/fans/drafts/{id}/release", "")
+    fans = add_line(crew, "fans")
+    _ = draft_and_release(fans, 0, pump())
     expect start_unit(crew, "P1").text_at("error") == "taken"
-    expect crew.operator.post("/lines/fans/units", `{"serial":"P1"}`).text_at("error") == "taken"
-    expect crew.operator.post("/lines/fans/units", `{"serial":"p1"}`).status() == 201
+    expect start_unit(fans, "P1").text_at("error") == "taken"
+    expect start_unit(fans, "p1").status() == 201
   })
 }
 
 test "a rework needs a reason of up to 200 bytes, and a retry doesn't order another"
     with scenarios {
   with_server(() => {
-    crew = open_line()
-    _ = draft_and_release(crew, 0, pump())
-    _ = start_unit(crew, "P1")
-    _ = build(crew, "P1", 1, 1)
+    crew = line_with(pump(), [("P1", 1)])
     for reason in ["", " ", "x".repeat(201)] {
-      order = json.object().put("operation", "base").put("reason", reason).finish()
-      expect crew.supervisor.post("/units/P1/reworks", order).status() == 400
+      expect rework(crew, "P1", "base", reason).status() == 400
     }
 
-    supervisor = crew.supervisor.with_header("idempotency-key", "once")
-    order = json.object().put("operation", "base").put("reason", "x".repeat(200)).finish()
-    expect supervisor.post("/units/P1/reworks", order).int_at("number") == 1
-    expect crew.operator.post("/units/P1/reworks/1/done", "").status() == 204
-    expect supervisor.post("/units/P1/reworks", order).int_at("number") == 1
+    retrying = done_by(crew, crew.supervisor.with_header("idempotency-key", "once"))
+    longest = "x".repeat(200)
+    expect rework(retrying, "P1", "base", longest).int_at("number") == 1
+    expect record(crew, "P1", "reworks", 1) == "204"
+    expect rework(retrying, "P1", "base", longest).int_at("number") == 1
 
-    record = crew.operator.get("/units/P1")
-    expect record.int_at("reworks.size") == 1
-    expect record.text_at("reworks.0.reason") == "x".repeat(200)
-    expect record.text_at("reworks.0.done.by") == "day-operator"
+    expect rows(unit_record(crew, "P1"), "reworks", ["reason", "done.by"])
+      == ["{longest} day-operator"]
   })
 }

@@ -8,8 +8,9 @@ import server/scenarios
 import ./plan { Operation }
 import ./samples { pump, pump_with_early_screw, random_operations }
 import ./scenes {
-  Crew, add_line, build, cancel, draft_and_release, draft_path, hire, hire_crew, logged_in,
-  open_line, record, rework, scan_at, start_unit, units_needing, waive, with_server,
+  Crew, add_line, build, cancel, done_by, draft_and_release, draft_path, hire, hire_crew, line_with,
+  logged_in, open_line, record, release_draft, rework, scan_at, start_unit, unit_record,
+  units_needing, waive, with_server,
 }
 import ./unit_views { UnitView, WorkView }
 
@@ -67,19 +68,15 @@ test "no sequence of requests breaks a rule" (seed: request_search.Seed) with sc
 
 test "whatever fails, a release is all or nothing and recorded work is kept" with scenarios {
   with_server(() => {
-    crew = open_line()
-    _ = draft_and_release(crew, 0, pump())
-    for serial in ["P1", "P2"] {
-      _ = start_unit(crew, serial)
-      _ = build(crew, serial, 1, 2)
-    }
-
+    crew = line_with(pump(), [("P1", 2), ("P2", 2)])
     _ = scan_at(crew, "P1", 3)
-    path = draft_path(crew, 1, pump_with_early_screw([4])) + "/release"
-    supervisor = crew.supervisor.with_header("idempotency-key", "release")
+    path = draft_path(crew, 1, pump_with_early_screw([4]))
+    retrying = done_by(crew, crew.supervisor.with_header("idempotency-key", "release"))
+
+    // `record` won't do here, since a request may get no reply at all.
     (released, recorded) = simulate(
       () => tasks.all(
-        () => supervisor.post(path, ""),
+        () => release_draft(retrying, path),
         () => crew.operator.post("/units/P1/steps/2/done", ""),
       )
     )
@@ -90,13 +87,13 @@ test "whatever fails, a release is all or nothing and recorded work is kept" wit
     if released.end is :status(201) { expect version == 2 }
     if recorded.end is :status(204) { expect units[0].steps[1].done is not none }
 
-    expect supervisor.post(path, "").int_at("version") == 2
+    expect release_draft(retrying, path).int_at("version") == 2
     expect build(crew, "P2", 3, 6) == ["motor@3", "screw@4", "cover@6"]
   })
 }
 
 fn record_of(crew: Crew, serial: Str) -> UnitView {
-  json.decode<UnitView>(crew.operator.get("/units/{serial}").body)
+  json.decode<UnitView>(unit_record(crew, serial).body)
 }
 
 // A physical unit. Its operator does all that a scan says at once, and records it later.
@@ -112,7 +109,7 @@ fn Workpiece.is_built(self) -> Bool { @station == 6 and @unrecorded.is_empty() }
 fn Workpiece.advance(edit self, crew: Crew, versions: [List<Operation>]) {
   if not @unrecorded.is_empty() {
     number = @unrecorded.remove(0)
-    expect crew.operator.post("/units/{@serial}/steps/{number}/done", "").status() == 204
+    expect record(crew, @serial, "steps", number) == "204"
     return
   }
 
