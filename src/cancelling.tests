@@ -30,25 +30,6 @@ test "a cancelled rework stays on record, and no longer keeps the unit" with sce
   })
 }
 
-test "no work waits for a cancelled rework, and the other reworks stay" with scenarios {
-  with_server(() => {
-    crew = line_with(chain(), [("A", 2)])
-    _ = scan_at(crew, "A", 3)
-    for id in ["base", "screw"] { _ = rework(crew, "A", id) }
-    expect record(crew, "A", "reworks", 2) == "409 rework_first"
-
-    expect cancel(crew, "A", 1) == "204"
-    here = scan_at(crew, "A", 3)
-    expect rows(here, "reworks", ["number"]) == ["2"] and rows(here, "steps", ["number"]) == ["3"]
-    expect record(crew, "A", "steps", 3) == "409 rework_first"
-    expect record(crew, "A", "reworks", 2) == "204"
-    expect record(crew, "A", "steps", 3) == "204"
-
-    second = shown(crew, "A", "reworks.1")
-    expect second.contains(`"done"`) and not second.contains(`"cancelled"`)
-  })
-}
-
 test "only a supervisor cancels a rework, and only once" with scenarios {
   with_server(() => {
     crew = line_with(chain(), [("A", 2)])

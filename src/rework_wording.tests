@@ -1,9 +1,10 @@
 // A rework never repeats an instruction that a required fix has replaced, and the unit's record
 // says which wording it had.
 import server/scenarios { kill, start }
-import ./chain_line { chain, sealed, with_torque }
+import ./chain_line { chain, sealed, torque_fix, with_torque }
+import ./samples { by_ann, pump_after, pump_plan }
 import ./scenes {
-  Crew, cancel, draft_and_release, line_with, outcome, record, rework, rows, scan_at, shown,
+  Crew, cancel, draft_and_release, line_with, outcome, owing, record, rework, rows, scan_at, shown,
   unit_record, units_needing, with_server,
 }
 
@@ -78,4 +79,23 @@ test "a unit's record says which wording each rework had" with scenarios {
       start([])
     }
   })
+}
+
+test "rework has to be in the wording of the latest version that required it" with scenarios {
+  with_server(() => {
+    crew = line_with(chain(), [("C", 3)])
+    _ = torque_fix(crew)
+    expect owing(draft_and_release(crew, 2, sealed([]), ["screw"]), "held") == ["C [screw]"]
+    _ = rework(crew, "C", "screw")
+    expect rows(scan_at(crew, "C", 3), "reworks", ["version"]) == ["3"]
+    expect (shown(crew, "C", "version"), shown(crew, "C", "owes")) == ("2", "[]")
+  })
+}
+
+test "a rework keeps the wording of the unit's version when it was ordered" {
+  var unit = pump_after(1)
+  unit.switch_to(pump_plan(), 2)
+  unit.order_rework("base", "loose", by_ann())
+  unit.switch_to(pump_plan(), 3)
+  expect (unit.steps[0].version, unit.reworks[0].version, unit.version) == (1, 2, 3)
 }

@@ -82,3 +82,13 @@ pub fn held_pump() -> Unit {
   unit.owe(Plan(6, pump(), ["base", "motor"]), 2)
   unit
 }
+
+// At station 3, with the motor issued, one rework of the base done and another still open.
+pub fn busy_pump() -> Unit {
+  var unit = pump_after(2)
+  unit.scan(3)
+  unit.order_rework("base", "loose", by_ann())
+  unit.sign_off_rework(pump_plan(), 1, by_ann())
+  unit.order_rework("base", "still loose", by_ann())
+  unit
+}

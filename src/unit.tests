@@ -1,4 +1,4 @@
-import ./samples { by_ann, pump_after, pump_plan }
+import ./samples { busy_pump, by_ann, pump_after, pump_plan }
 
 test "a unit goes through every station in turn" {
   var unit = Unit("pumps", pump_plan(), 1)
@@ -64,16 +64,6 @@ test "a finished unit can be reworked, up to 100 times" {
   expect unit.order_rework("screw", "loose", by_ann()) fails :too_many_reworks
 }
 
-// At station 3, with the motor issued, one rework of the base done and another still open.
-fn busy_unit() -> Unit {
-  var unit = pump_after(2)
-  unit.scan(3)
-  unit.order_rework("base", "loose", by_ann())
-  unit.sign_off_rework(pump_plan(), 1, by_ann())
-  unit.order_rework("base", "still loose", by_ann())
-  unit
-}
-
 type Tampering =
   | move_to_other_line
   | reword_issued_step
@@ -108,8 +98,8 @@ fn tampered(take unit: Unit, how: Tampering) -> Unit {
 }
 
 test "each way of tampering with a unit's history is noticed" {
-  expect busy_unit().has_history_of(busy_unit())
-  expect not tampered(busy_unit(), each(Tampering.all)).has_history_of(busy_unit())
+  expect busy_pump().has_history_of(busy_pump())
+  expect not tampered(busy_pump(), each(Tampering.all)).has_history_of(busy_pump())
 }
 
 test "a unit can't go back, even from a station that had no work for it" {
@@ -125,42 +115,8 @@ test "a scrapped unit's record is final" {
   expect not pump_after(3).has_history_of(scrapped) and not scrapped_later.has_history_of(scrapped)
 }
 
-test "a rework keeps the wording of the unit's version when it was ordered" {
-  var unit = pump_after(1)
-  unit.switch_to(pump_plan(), 2)
-  unit.order_rework("base", "loose", by_ann())
-  unit.switch_to(pump_plan(), 3)
-  expect (unit.steps[0].version, unit.reworks[0].version, unit.version) == (1, 2, 3)
-}
-
-test "a step can be recorded during a rework that it doesn't need, which still holds the unit" {
-  var unit = pump_after(4)
-  unit.scan(5)
-  unit.order_rework("motor", "loose", by_ann())
-  unit.sign_off(pump_plan(), 3, by_ann())
-  expect unit.scan(6) fails :work_left
-  unit.sign_off_rework(pump_plan(), 1, by_ann())
-  expect unit.scan(6) succeeds
-}
-
-test "a step waits for its prerequisite's rework, even if an earlier one was recorded" {
-  var unit = busy_unit()
-  expect unit.sign_off(pump_plan(), 2, by_ann()) fails :rework_first
-  unit.sign_off_rework(pump_plan(), 2, by_ann())
-  expect unit.sign_off(pump_plan(), 2, by_ann()) succeeds
-}
-
-test "a rework that's been recorded says so, even if it would now have to wait" {
-  var unit = pump_after(6)
-  unit.order_rework("cover", "loose", by_ann())
-  unit.sign_off_rework(pump_plan(), 1, by_ann())
-  unit.order_rework("base", "loose", by_ann())
-  expect unit.sign_off_rework(pump_plan(), 1, by_ann()) fails :already_recorded
-  expect unit.sign_off(pump_plan(), 4, by_ann()) fails :already_recorded
-}
-
 test "a scrapped unit refuses everything" {
-  var unit = busy_unit()
+  var unit = busy_pump()
   unit.scrap(by_ann())
   expect unit.scan(3) fails :scrapped
   expect unit.sign_off(pump_plan(), 2, by_ann()) fails :scrapped

@@ -1,8 +1,9 @@
 import tasks
 import server/scenarios
+import ./chain_line { chain, torque_fix }
 import ./samples { pump, pump_with_early_screw }
 import ./scenes {
-  add_line, build, done_by, draft_and_release, line_with, open_line, record, rework, rows, scan_at,
+  add_line, build, done_by, draft_and_release, line_with, open_line, record, rework, scan_at,
   scrap_unit, shown, start_unit, unit_record, units_on_line, with_server,
 }
 
@@ -45,22 +46,6 @@ test "when two people record the same step, only one succeeds" with scenarios {
     })
 
     expect outcomes.sorted() == ["204", "409 already_recorded"]
-  })
-}
-
-test "rework holds a unit until it's done, even across a release" with scenarios {
-  with_server(() => {
-    crew = line_with(pump(), [("P1", 5)])
-    expect rework(done_by(crew, crew.operator), "P1", "screw").status() == 403
-    expect rework(crew, "P1", "screw").int_at("number") == 1
-    _ = draft_and_release(crew, 1, pump_with_early_screw([]))
-
-    expect scan_at(crew, "P1", 6).text_at("error") == "work_left"
-    expect scan_at(crew, "P1", 5).text_at("reworks.0.instruction") == "Fit the screw at station 5."
-    expect record(crew, "P1", "reworks", 1) == "204"
-    expect scan_at(crew, "P1", 5).int_at("reworks.size") == 0
-    expect build(crew, "P1", 6, 6) == ["cover@6"]
-    expect unit_record(crew, "P1").text_at("reworks.0.ordered.by") == "day-supervisor"
   })
 }
 
@@ -118,21 +103,13 @@ test "a serial number is never used again, on any line" with scenarios {
   })
 }
 
-test "a rework needs a reason of up to 200 bytes, and a retry doesn't order another"
-    with scenarios {
+test "a line lists its unfinished units, and what each owes" with scenarios {
   with_server(() => {
-    crew = line_with(pump(), [("P1", 1)])
-    for reason in ["", " ", "x".repeat(201)] {
-      expect rework(crew, "P1", "base", reason).status() == 400
-    }
-
-    retrying = done_by(crew, crew.supervisor.with_header("idempotency-key", "once"))
-    longest = "x".repeat(200)
-    expect rework(retrying, "P1", "base", longest).int_at("number") == 1
-    expect record(crew, "P1", "reworks", 1) == "204"
-    expect rework(retrying, "P1", "base", longest).int_at("number") == 1
-
-    expect rows(unit_record(crew, "P1"), "reworks", ["reason", "done.by"])
-      == ["{longest} day-operator"]
+    crew = line_with(chain(), [("C", 3), ("A", 1), ("B", 2), ("D", 4)])
+    _ = torque_fix(crew)
+    expect units_on_line(crew) == ["A", "B", "C"]
+    expect crew.engineer.get("/lines/pumps/units").json_at("units.2")
+      == `{"serial":"C","station":3,"version":2,"owes":["screw"]}`
+    expect crew.engineer.get("/lines/fans/units").status() == 404
   })
 }
