@@ -3,8 +3,9 @@ import tasks
 import server/scenarios { kill, start }
 import ./chain_line { chain, sealed, torque_fix }
 import ./scenes {
-  cancel, done_by, draft_and_release, hire_crew, line_with, logged_in, outcome, record, rework,
-  rows, scan_at, scrap_unit, shown, unit_record, units_needing, units_on_line, waive, with_server,
+  cancel, done_by, draft_and_release, hire_crew, line_with, logged_in, outcome, owing, record,
+  rework, rows, scan_at, scrap_unit, shown, unit_record, units_needing, units_on_line, waive,
+  with_server,
 }
 
 test "a cancelled rework stays on record, and no longer keeps the unit" with scenarios {
@@ -177,5 +178,32 @@ test "when a rework is recorded as two supervisors cancel it, just one of them s
         == if outcomes[1] == "204" { "day-supervisor" } else { "night-supervisor" }
       expect not unit.json_at("reworks").contains(`"done"`) and unit.json_at("owes") == `["screw"]`
     }
+  })
+}
+
+test "cancelling doesn't undo what a release did while the rework was open" with scenarios {
+  with_server(() => {
+    crew = line_with(chain(), [("A", 4)])
+    _ = rework(crew, "A", "test")
+    fix = draft_and_release(crew, 1, chain(["screw"]), ["screw", "cover"])
+    expect owing(fix, "held") == ["A [cover,screw]"]
+
+    expect cancel(crew, "A", 1) == "204"
+    expect (shown(crew, "A", "version"), shown(crew, "A", "is_finished")) == ("2", "false")
+    expect shown(crew, "A", "owes") == `["cover","screw"]`
+  })
+}
+
+test "a retried cancellation doesn't bring back a debt that's been waived since" with scenarios {
+  with_server(() => {
+    crew = line_with(chain(), [("A", 2)])
+    expect owing(torque_fix(crew), "reworked") == ["A [screw]"]
+    retrying = done_by(crew, crew.supervisor.with_header("idempotency-key", "once"))
+    expect cancel(retrying, "A", 1) == "204"
+    expect outcome(waive(crew, "A", "screw")) == "201"
+
+    expect cancel(retrying, "A", 1) == "204"
+    expect shown(crew, "A", "owes") == "[]"
+    expect cancel(crew, "A", 1) == "409 already_cancelled"
   })
 }

@@ -1,12 +1,12 @@
 // Work waits for its prerequisites, while any of them has an open rework or is owed.
 import tasks
 import server/scenarios { kill, start }
-import ./chain_line { chain, torque_fix }
+import ./chain_line { chain, sealed, torque_fix, with_torque }
 import ./plan { Operation, Prerequisites }
 import ./samples { busy_pump, by_ann, operation, pump_after, pump_plan }
 import ./scenes {
-  cancel, draft_and_release, draft_path, line_with, record, release_draft, rework, rows, scan_at,
-  shown, unit_record, waive, with_server,
+  cancel, draft_and_release, draft_path, line_with, outcome, record, release_draft, rework, rows,
+  scan_at, shown, unit_record, waive, with_server,
 }
 
 fn gasket_pump(take cover_after: Prerequisites = ["gasket"]) -> List<Operation> {
@@ -277,5 +277,41 @@ test "a cover that's recorded as its screw's fix is released comes first, or is 
 
     expect recorded == if cover.contains(`"done"`) { "204" } else { "409 held" }
     expect shown(crew, "A", "steps.2") == cover
+  })
+}
+
+test "a cover waits until the last of its owed prerequisites is waived" with scenarios {
+  with_server(() => {
+    crew = line_with(chain(), [("A", 2)])
+    _ = scan_at(crew, "A", 3)
+    _ = draft_and_release(crew, 1, chain(["screw"]), ["screw", "base"])
+    expect shown(crew, "A", "owes") == `["base","screw"]`
+
+    _ = waive(crew, "A", "screw")
+    expect record(crew, "A", "steps", 3) == "409 held"
+    _ = waive(crew, "A", "base")
+    expect record(crew, "A", "steps", 3) == "204"
+  })
+}
+
+test "a fix's rework doesn't wait for a prerequisite that only the fix's version has"
+    with scenarios {
+  with_server(() => {
+    crew = line_with(with_torque(chain(), "9 Nm"), [("A", 2)])
+    var listed = with_torque(sealed([]), "3 Nm")
+    listed[2].after = ["base", "seal"]  // This is the screw.
+    fix = draft_and_release(crew, 1, listed, ["screw", "seal"])
+    expect rows(fix, "stays", ["serial", "obstacle.reason", "obstacle.operation"])
+      == ["A out_of_order screw"]
+    expect shown(crew, "A", "owes") == `["screw","seal"]`
+
+    _ = rework(crew, "A", "screw")
+    expect rows(scan_at(crew, "A", 2), "reworks", ["number", "instruction"]) == ["1 3 Nm"]
+    expect record(crew, "A", "reworks", 1) == "204"
+
+    expect outcome(rework(crew, "A", "seal")) == "409 not_done"
+    expect outcome(scan_at(crew, "A", 3)) == "409 held"
+    _ = waive(crew, "A", "seal")
+    expect outcome(scan_at(crew, "A", 3)) == "200"
   })
 }

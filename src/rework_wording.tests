@@ -2,10 +2,10 @@
 // says which wording it had.
 import server/scenarios { kill, start }
 import ./chain_line { chain, sealed, torque_fix, with_torque }
-import ./samples { by_ann, pump_after, pump_plan }
+import ./samples { by_ann, operation, pump_after, pump_plan }
 import ./scenes {
-  Crew, cancel, draft_and_release, line_with, outcome, owing, record, rework, rows, scan_at, shown,
-  unit_record, units_needing, with_server,
+  Crew, add_line, cancel, draft_and_release, line_with, outcome, owing, record, rework, rows,
+  scan_at, shown, unit_record, units_needing, with_server,
 }
 
 fn reworks_listed(crew: Crew, station: Int) -> List<Text> {
@@ -98,4 +98,46 @@ test "a rework keeps the wording of the unit's version when it was ordered" {
   unit.order_rework("base", "loose", by_ann())
   unit.switch_to(pump_plan(), 3)
   expect (unit.steps[0].version, unit.reworks[0].version, unit.version) == (1, 2, 3)
+}
+
+test "a recalled unit gets the fix's wording, even if a later version dropped the operation"
+    with scenarios {
+  with_server(() => {
+    crew = line_with(with_torque(chain(), "9 Nm"), [("A", 4)])
+    _ = draft_and_release(crew, 1, with_torque(chain(), "3 Nm"), ["screw"])
+    _ = draft_and_release(crew, 2, [operation("base", 1)])
+    expect outcome(rework(crew, "A", "screw")) == "201"
+    expect reworks_listed(crew, 4) == ["1 2 3 Nm"]
+    expect [1, 2, 3].map(version => units_needing(crew, version)) == [1, 1, 0]
+  })
+}
+
+test "a rework doesn't take the wording of another line's fix" with scenarios {
+  with_server(() => {
+    crew = line_with(with_torque(chain(), "9 Nm"), [("A", 4)])
+    other = add_line(crew, "pump", stations: 4)
+    _ = draft_and_release(other, 0, with_torque(chain(), "9 Nm"))
+    _ = draft_and_release(other, 1, with_torque(chain(), "3 Nm"), ["screw"])
+    _ = draft_and_release(crew, 1, with_torque(chain(), "4 Nm"))
+    _ = rework(crew, "A", "screw")
+    expect reworks_listed(crew, 4) == ["1 1 9 Nm"]
+  })
+}
+
+test "a recalled unit's rework keeps the fix's wording when the unit switches" with scenarios {
+  with_server(() => {
+    crew = line_with(with_torque(chain(), "9 Nm"), [("A", 4)])
+    _ = draft_and_release(crew, 1, with_torque(chain(), "3 Nm"), ["screw"])
+    _ = rework(crew, "A", "screw")
+    impact = draft_and_release(crew, 2, with_torque(chain(), "4 Nm"))
+    expect rows(impact, "switches", ["serial"]) == ["A"]
+    expect owing(impact, "reworked").is_empty() and owing(impact, "held").is_empty()
+    expect reworks_listed(crew, 4) == ["1 2 3 Nm"]
+    expect [1, 2, 3].map(version => units_needing(crew, version)) == [0, 1, 1]
+
+    expect cancel(crew, "A", 1) == "204"
+    expect (shown(crew, "A", "is_finished"), shown(crew, "A", "version")) == ("true", "3")
+    expect shown(crew, "A", "owes") == "[]"
+    expect [1, 2, 3].map(version => units_needing(crew, version)) == [0, 0, 0]
+  })
 }

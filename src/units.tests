@@ -3,8 +3,8 @@ import server/scenarios
 import ./chain_line { chain, torque_fix }
 import ./samples { pump, pump_with_early_screw }
 import ./scenes {
-  add_line, build, done_by, draft_and_release, line_with, open_line, record, rework, scan_at,
-  scrap_unit, shown, start_unit, unit_record, units_on_line, with_server,
+  add_line, build, done_by, draft_and_release, line_with, open_line, outcome, record, rework,
+  scan_at, scrap_unit, shown, start_unit, unit_record, units_on_line, with_server,
 }
 
 test "a unit is built by scanning it at each station" with scenarios {
@@ -60,6 +60,16 @@ test "a scrapped unit keeps its record, and takes no more part in anything" with
     expect record(crew, "P1", "steps", 1) == "409 scrapped"
     expect not draft_and_release(crew, 1, pump_with_early_screw([])).body.contains("P1")
     expect unit_record(crew, "P1").text_at("scrapped.by") == "day-supervisor"
+  })
+}
+
+test "a finished unit can be scrapped, once, and still shows that it was finished" with scenarios {
+  with_server(() => {
+    crew = line_with(chain(), [("A", 4)])
+    expect scrap_unit(crew, "A") == "204"
+    expect shown(crew, "A", "is_finished") == "true"
+    expect outcome(rework(crew, "A", "screw")) == "409 scrapped"
+    expect scrap_unit(crew, "A") == "409 scrapped"
   })
 }
 
