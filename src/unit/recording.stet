@@ -1,0 +1,115 @@
+// Recording a step or a rework, and what that has to wait for.
+part of unit
+
+// Something that the operation depends on is waiting for rework.
+pub spec fn must_wait(unit: Unit, plan: Plan, id: Text) -> Bool {
+  any rework in unit.reworks {
+    is_outstanding(rework) and plan.depends_on(id, rework.operation)
+  }
+}
+
+fn Unit.is_held_up(self, plan: Plan, id: Text) -> Bool {
+  claim result == must_wait(self, plan, id)
+
+  var waiting = Set<Text>()
+  for index, rework in @reworks {
+    invariant every other: Text {
+      waiting.has(other) == any i in 0..index {
+        is_outstanding(@reworks[i]) and @reworks[i].operation == other
+      }
+    }
+
+    if rework.is_open() { waiting.add(rework.operation) }
+  }
+
+  not waiting.is_empty() and plan.dependents_of(waiting).has(id)
+}
+
+// The unit owes something that the operation depends on.
+pub spec fn rests_on_debt(unit: Unit, plan: Plan, id: Text) -> Bool {
+  any debt in unit.debts { plan.depends_on(id, debt.operation) }
+}
+
+// Nothing that the operation depends on is still to be put right.
+spec fn is_ready_for(unit: Unit, plan: Plan, id: Text) -> Bool {
+  not must_wait(unit, plan, id) and not rests_on_debt(unit, plan, id)
+}
+
+// Fails if something that the operation depends on is waiting for rework, or is owed.
+fn Unit.check_is_ready_for(self, plan: Plan, id: Text) {
+  claim succeeds == is_ready_for(self, plan, id)
+
+  if @is_held_up(plan, id) { fail Refusal.rework_first }
+  if @is_held() and plan.dependents_of(Set.of(@owes())).has(id) { fail Refusal.held }
+}
+
+// The unit was ready then for each step or rework that's been recorded since `earlier`.
+pub spec fn records_in_order(earlier: Unit, later: Unit, plan: Plan) -> Bool {
+  (every i in earlier.sign_offs.size..later.sign_offs.size {
+    is_ready_for(earlier, plan, later.steps[i].operation)
+  })
+    and every i, rework in later.reworks {
+      if rework.done is not none and earlier.reworks.get(i)?.done is none {
+        is_ready_for(earlier, plan, rework.operation)
+      }
+    }
+}
+
+pub spec fn Unit.can_sign_off(self, plan: Plan, number: Int) -> Bool {
+  @scrapped is none
+    and number == @sign_offs.size + 1
+    and number <= @issued
+    and is_ready_for(self, plan, @steps[number - 1].operation)
+}
+
+// Records that a step is done. Steps are numbered from 1, and `plan` is that of the unit's version.
+pub fn Unit.sign_off(edit self, plan: Plan, number: Int, stamp: Stamp) {
+  claim succeeds == (old self).can_sign_off(plan, number)
+  claim if fails { self == old self }
+  claim if succeeds {
+    @sign_offs == old @sign_offs + [stamp] and @steps[number - 1].station == @reached
+  }
+
+  claim self == Unit { ..old self, sign_offs: @sign_offs }
+
+  if @is_scrapped() { fail Refusal.scrapped }
+  if number < 1 or number > @issued { fail Refusal.not_issued }
+  if number <= @sign_offs.size { fail Refusal.already_recorded }
+  if number > @sign_offs.size + 1 { fail Refusal.out_of_turn }
+  @check_is_ready_for(plan, @steps[number - 1].operation)
+
+  @sign_offs.push(stamp)
+}
+
+pub spec fn Unit.can_sign_off_rework(self, plan: Plan, number: Int) -> Bool {
+  @scrapped is none
+    and @reworks.get(number - 1) is some(rework)
+    and is_outstanding(rework)
+    and is_ready_for(self, plan, rework.operation)
+}
+
+// Records that a rework is done. `plan` is that of the unit's version.
+pub fn Unit.sign_off_rework(edit self, plan: Plan, number: Int, stamp: Stamp) {
+  claim succeeds == (old self).can_sign_off_rework(plan, number)
+  claim if succeeds {
+    @reworks == (old @reworks).with_item_at(number - 1, Rework {
+      ..(old @reworks)[number - 1],
+      done: stamp,
+    })
+  }
+
+  claim stays_bound(old self, self)
+  claim self == Unit { ..old self, reworks: @reworks, debts_in_rework: @debts_in_rework }
+  claim if fails { self == old self }
+
+  @check_is_open(number)
+  @check_is_ready_for(plan, @reworks[number - 1].operation)
+
+  @reworks[number - 1].done = stamp
+  rework = @reworks[number - 1]
+  @debts_in_rework.retain(debt => not debt.is_paid_by(rework.operation, rework.version))
+}
+
+fn Unit.has_recorded(self, id: Str) -> Bool {
+  @steps[..@sign_offs.size].any(step => step.operation == id)
+}
