@@ -21,8 +21,7 @@ pub fn untracked_debt(state: State, unit: Unit, number: Int) -> Debt? {
 
   operation = rework.operation
   version = try state.last_to_require(unit.line, operation, 1, rework.version)
-  is_owed_since = unit.debts.any(debt => debt.operation == operation and debt.version >= version)
-  if is_owed_since or unit.is_getting(operation, version) { return none }
+  if unit.owes_or_gets(operation, version) { return none }
 
   Debt { operation, version }
 }

@@ -52,9 +52,9 @@ fn Story.advance(edit self) {
   open = @open_reworks().sorted_by(number => @unit.place_of(@unit.reworks[number - 1].operation))
   stamp = @stamp()
   if open.first() is some(number) {
-    @unit.sign_off_rework(plan, number, stamp) catch :held {}
+    @unit.record_rework(plan, number, stamp) catch :held {}
   } else if @unit.sign_offs.size < @unit.issued {
-    @unit.sign_off(plan, @unit.sign_offs.size + 1, stamp) catch :held {}
+    @unit.record_step(plan, @unit.sign_offs.size + 1, stamp) catch :held {}
   } else if @unit.reached < @unit.last_station and not @unit.is_held() {
     @unit.scan(@unit.reached + 1)
   }

@@ -147,26 +147,26 @@ test "a step can be recorded during a rework that it doesn't need, which still h
   var unit = pump_after(4)
   unit.scan(5)
   unit.order_rework("motor", "loose", by_ann())
-  unit.sign_off(pump_plan(), 3, by_ann())
+  unit.record_step(pump_plan(), 3, by_ann())
   expect unit.scan(6) fails :work_left
-  unit.sign_off_rework(pump_plan(), 1, by_ann())
+  unit.record_rework(pump_plan(), 1, by_ann())
   expect unit.scan(6) succeeds
 }
 
 test "a step waits for its prerequisite's rework, even if an earlier one was recorded" {
   var unit = busy_pump()
-  expect unit.sign_off(pump_plan(), 2, by_ann()) fails :rework_first
-  unit.sign_off_rework(pump_plan(), 2, by_ann())
-  expect unit.sign_off(pump_plan(), 2, by_ann()) succeeds
+  expect unit.record_step(pump_plan(), 2, by_ann()) fails :rework_first
+  unit.record_rework(pump_plan(), 2, by_ann())
+  expect unit.record_step(pump_plan(), 2, by_ann()) succeeds
 }
 
 test "a rework that's been recorded says so, even if it would now have to wait" {
   var unit = pump_after(6)
   unit.order_rework("cover", "loose", by_ann())
-  unit.sign_off_rework(pump_plan(), 1, by_ann())
+  unit.record_rework(pump_plan(), 1, by_ann())
   unit.order_rework("base", "loose", by_ann())
-  expect unit.sign_off_rework(pump_plan(), 1, by_ann()) fails :already_recorded
-  expect unit.sign_off(pump_plan(), 4, by_ann()) fails :already_recorded
+  expect unit.record_rework(pump_plan(), 1, by_ann()) fails :already_recorded
+  expect unit.record_step(pump_plan(), 4, by_ann()) fails :already_recorded
 }
 
 test "no work waits for a cancelled rework, and the other reworks stay" with scenarios {

@@ -8,7 +8,7 @@ import ./plan { Plan }
 import ./routing { Obstacle, continues, has_each_once, is_in_order }
 import ./stamp { Stamp }
 import ./state { database, Draft, State, Version, keeps_units_bound }
-import ./unit { Unit, can_switch, is_bound_to, is_outstanding, keeps_history, stays_bound }
+import ./unit { Unit, can_switch, is_bound_to, is_open, keeps_history, stays_bound }
 
 pub fn add_routes(edit router: http.Router<Text>) {
   router.with(http.Options { cpu: 10s }, group => {
@@ -97,7 +97,7 @@ fn Impact.apply(edit self, serial: Str, edit unit: Unit, plan: Plan, released: S
   claim (old unit).reworks.is_prefix_of(unit.reworks)
   claim every i in (old unit).reworks.size..unit.reworks.size {
     rework = unit.reworks[i]
-    rework.version == @version and plan.operations.has(rework.operation) and is_outstanding(rework)
+    rework.version == @version and plan.operations.has(rework.operation) and is_open(rework)
   }
 
   claim every id in plan.required { is_bound_to(unit, id, @version) }
@@ -203,7 +203,7 @@ fn switch_units(
         and now.sign_offs == was.sign_offs
         and was.reworks.is_prefix_of(now.reworks)
         and every i in was.reworks.size..now.reworks.size {
-          is_outstanding(now.reworks[i]) and now.reworks[i].version == number
+          is_open(now.reworks[i]) and now.reworks[i].version == number
         }
     }
   }

@@ -69,7 +69,7 @@ pub fn pump_after(last: Int) -> Unit {
   for station in 1..=last {
     unit.scan(station)
     for index in unit.sign_offs.size..unit.issued {
-      unit.sign_off(pump_plan(), index + 1, by_ann())
+      unit.record_step(pump_plan(), index + 1, by_ann())
     }
   }
 
@@ -88,7 +88,7 @@ pub fn busy_pump() -> Unit {
   var unit = pump_after(2)
   unit.scan(3)
   unit.order_rework("base", "loose", by_ann())
-  unit.sign_off_rework(pump_plan(), 1, by_ann())
+  unit.record_rework(pump_plan(), 1, by_ann())
   unit.order_rework("base", "still loose", by_ann())
   unit
 }

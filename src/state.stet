@@ -7,9 +7,7 @@ import ./names { Station }
 import ./plan { Plan }
 import ./routing { has_each_once, is_at_allowed_station, is_in_order }
 import ./stamp { Stamp }
-import ./unit {
-  Rework, Unit, is_bound_to, is_outstanding, needs_version, records_in_order, stays_bound,
-}
+import ./unit { Rework, Unit, is_bound_to, is_open, needs_version, records_in_order, stays_bound }
 
 // A release goes through all of a line's unfinished units in one change, which the store holds to
 // about a second and 64 MiB. This many fit, with the largest plan and the longest records.
@@ -231,9 +229,7 @@ spec fn cancels_no_old_fix(before: State, after: State) -> Bool {
   every serial: Text {
     if before.units.row(serial) is some(earlier) and after.units.row(serial) is some(later) {
       every i, was in earlier.reworks {
-        if not was.is_tracked
-            and is_outstanding(was)
-            and later.reworks.get(i)?.cancelled is not none {
+        if not was.is_tracked and is_open(was) and later.reworks.get(i)?.cancelled is not none {
           every number in 1..=was.version {
             if before.requires(earlier.line, number, was.operation) {
               is_bound_to(later, was.operation, number)
@@ -284,7 +280,7 @@ pub State is saved_state.Stored {
 
     history_stays = units.all_changes(before.units, (_, was, now) => {
       earlier = was else return true
-      now is some(later) and later.has_history_of(earlier)
+      now is some(later) and later.keeps_history(earlier)
     })
 
     kept_history_stays =

@@ -146,7 +146,7 @@ test "a cancellation is never changed or lost, and never takes the place of a re
   var cancelled = pump_in_rework(), by_bo = pump_in_rework(), recorded = pump_in_rework()
   cancelled.cancel_rework(1, by_ann())
   by_bo.cancel_rework(1, Stamp { ..by_ann(), by: "bo" })
-  recorded.sign_off_rework(samples.pump_plan(), 1, by_ann())
+  recorded.record_rework(samples.pump_plan(), 1, by_ann())
 
   var state = factory()
   rule = "work that was issued or recorded never changes"

@@ -1,5 +1,8 @@
 // One unit's instructions, and its progress through them. This file has the type and its main
 // claim, that history is kept. Each part has one idea, with its spec functions beside its code.
+//
+// A spec function and a method of the same name are a pair, and the method claims to agree with the
+// spec. They're written apart so that one slip can't change both.
 part unit/debts, unit/moving, unit/recording, unit/rework, unit/switching
 
 import server/store
@@ -11,7 +14,7 @@ import ./routing {
 import ./stamp { Stamp }
 
 // The first `issued` of `steps` have been shown to an operator by a scan, and may be under way.
-// `sign_offs` has an entry for each of those that's done, in the same order.
+// `sign_offs` says who recorded each of those that's done, and when, in the same order.
 pub type Unit {
   pub readonly line: Text,
   pub readonly last_station: Station,
@@ -39,7 +42,9 @@ pub type Unit {
   // and owes nothing.
   claim every method {
     @reached == old @reached
-      or (@reached == (old @reached) + 1 and is_clear(old self) and (old @debts).is_empty())
+      or (@reached == (old @reached) + 1
+        and not has_work_here(old self)
+        and (old @debts).is_empty())
   }
 
 pub Unit is store.Row, Equal
@@ -58,7 +63,7 @@ pub spec fn keeps_history(earlier: Unit, later: Unit) -> Bool {
     and every i, was in earlier.reworks {
       now = later.reworks[i]
       now
-        == if is_outstanding(was) {
+        == if is_open(was) {
           Rework { ..was, done: now.done, cancelled: now.cancelled }
         } else {
           was
@@ -66,8 +71,7 @@ pub spec fn keeps_history(earlier: Unit, later: Unit) -> Bool {
     }
 }
 
-// Whether everything that had been issued or recorded for `earlier` is still here, as it was.
-pub fn Unit.has_history_of(self, earlier: Unit) -> Bool {
+pub fn Unit.keeps_history(self, earlier: Unit) -> Bool {
   claim result == keeps_history(earlier, self)
 
   @line == earlier.line

@@ -34,21 +34,21 @@ fn tampered(take unit: Unit, how: Tampering) -> Unit {
 }
 
 test "each way of tampering with a unit's history is noticed" {
-  expect busy_pump().has_history_of(busy_pump())
-  expect not tampered(busy_pump(), each(Tampering.all)).has_history_of(busy_pump())
+  expect busy_pump().keeps_history(busy_pump())
+  expect not tampered(busy_pump(), each(Tampering.all)).keeps_history(busy_pump())
 }
 
 test "a unit can't go back, even from a station that had no work for it" {
-  expect pump_after(4).has_history_of(pump_after(3))
-  expect not pump_after(3).has_history_of(pump_after(4))
+  expect pump_after(4).keeps_history(pump_after(3))
+  expect not pump_after(3).keeps_history(pump_after(4))
 }
 
 test "a scrapped unit's record is final" {
   var scrapped = pump_after(3), scrapped_later = pump_after(4)
   scrapped.scrap(by_ann())
   scrapped_later.scrap(by_ann())
-  expect scrapped.has_history_of(pump_after(3)) and scrapped.has_history_of(scrapped)
-  expect not pump_after(3).has_history_of(scrapped) and not scrapped_later.has_history_of(scrapped)
+  expect scrapped.keeps_history(pump_after(3)) and scrapped.keeps_history(scrapped)
+  expect not pump_after(3).keeps_history(scrapped) and not scrapped_later.keeps_history(scrapped)
 }
 
 // The unit as it's read from the data of a build that couldn't cancel a rework.

@@ -4,7 +4,7 @@ import ./plan { Plan }
 import ./routing { has_each_once, is_in_order }
 import ./stamp { Stamp }
 import ./state { State }
-import ./unit { Rework, Unit, Waiver, is_clear, is_outstanding, is_owed, rests_on_debt }
+import ./unit { Rework, Unit, Waiver, has_work_here, is_open, is_owed, waits_for_debt }
 
 // A unit's whole record.
 pub data UnitView {
@@ -132,7 +132,7 @@ spec fn lists_steps_left(listed: [StepToDo], state: State, unit: Unit) -> Bool {
 // The same for the unit's open reworks, which are in the order that it first had their operations.
 spec fn lists_reworks_left(listed: [ReworkToDo], state: State, unit: Unit) -> Bool {
   (every i, rework in unit.reworks {
-    is_outstanding(rework) == any item in listed { item.number == i + 1 }
+    is_open(rework) == any item in listed { item.number == i + 1 }
   })
     and (every i in 0..listed.size {
       every j in 0..i {
@@ -162,12 +162,12 @@ pub spec fn WorkView.shows(self, state: State, serial: Str, unit: Unit) -> Bool 
 // Nothing is listed only if there's nothing left to do.
 pub spec fn WorkView.shows_a_way_on(self, unit: Unit, plan: Plan) -> Bool {
   if @reworks.size > 0 {
-    unit.can_sign_off_rework(plan, @reworks[0].number)
-      or rests_on_debt(unit, plan, @reworks[0].operation)
+    unit.can_record_rework(plan, @reworks[0].number)
+      or waits_for_debt(unit, plan, @reworks[0].operation)
   } else if @steps.size > 0 {
-    unit.can_sign_off(plan, @steps[0].number) or rests_on_debt(unit, plan, @steps[0].operation)
+    unit.can_record_step(plan, @steps[0].number) or waits_for_debt(unit, plan, @steps[0].operation)
   } else {
-    is_clear(unit)
+    not has_work_here(unit)
   }
 }
 
@@ -210,7 +210,7 @@ fn reworks_to_do(state: State, unit: Unit) -> List<ReworkToDo> {
   }
 
   prove every i, rework in unit.reworks {
-    is_outstanding(rework) == any item in reworks { item.number == i + 1 }
+    is_open(rework) == any item in reworks { item.number == i + 1 }
   }
 
   reworks.sort_by(rework => unit.place_of(rework.operation))

@@ -126,7 +126,7 @@ fn scan_unit(edit state: State, serial: Str, station: Station) -> WorkView {
 fn record_step(caller: SignedIn<Text>, request: Request, serial: Str, number: Int) -> Response {
   database.write(request, caller, (state, tx) => {
     access.permit(tx, :build)
-    _ = change_unit(edit state, serial, (it, plan) => it.sign_off(plan, number, Stamp(tx)))
+    _ = change_unit(edit state, serial, (it, plan) => it.record_step(plan, number, Stamp(tx)))
     http.empty(204)
   })
 }
@@ -170,7 +170,7 @@ fn order_on_unit(edit state: State, serial: Str, order: Decision, stamp: Stamp) 
 fn record_rework(caller: SignedIn<Text>, request: Request, serial: Str, number: Int) -> Response {
   database.write(request, caller, (state, tx) => {
     access.permit(tx, :build)
-    _ = change_unit(edit state, serial, (it, plan) => it.sign_off_rework(plan, number, Stamp(tx)))
+    _ = change_unit(edit state, serial, (it, plan) => it.record_rework(plan, number, Stamp(tx)))
     http.empty(204)
   })
 }

@@ -31,18 +31,23 @@ pub spec fn gets(unit: Unit, id: Text, version: Int) -> Bool {
     }
 }
 
-pub fn Unit.is_getting(self, id: Text, version: Int) -> Bool {
+fn Unit.gets(self, id: Text, version: Int) -> Bool {
   claim result == gets(self, id, version)
 
   @steps.any(step => step.version >= version and step.operation == id)
     or @reworks.any(it => it.version >= version and it.operation == id and it.done is not none)
 }
 
+// The unit owes or gets the operation, in this version's wording or a later one.
+pub fn Unit.owes_or_gets(self, id: Text, version: Int) -> Bool {
+  @debts.any(debt => debt.operation == id and debt.version >= version) or @gets(id, version)
+}
+
 // The unit owed the operation in this version's wording or a later one, and its rework is open.
 pub spec fn is_in_rework(unit: Unit, id: Text, version: Int) -> Bool {
   (any debt in unit.debts_in_rework { debt.operation == id and debt.version >= version })
     and any rework in unit.reworks {
-      rework.operation == id and rework.version >= version and is_outstanding(rework)
+      rework.operation == id and rework.version >= version and is_open(rework)
     }
 }
 
@@ -107,7 +112,7 @@ pub fn Unit.owe(edit self, plan: Plan, version: Int) {
   for operation in plan.required {
     @debts.retain(debt => debt.operation != operation)
     @debts_in_rework.retain(debt => debt.operation != operation)
-    if not @is_getting(operation, version) { @debts.push(Debt { operation, version }) }
+    if not @gets(operation, version) { @debts.push(Debt { operation, version }) }
   }
 }
 
@@ -116,7 +121,7 @@ pub fn Unit.can_rework_debts(self, plan: Plan) -> Bool {
   claim result
     == (@debts.size > 0 and @reworks.size + @debts.size <= 100 and every debt in @debts {
       (any i in 0..@sign_offs.size { @steps[i].operation == debt.operation })
-        and (every it in @reworks { it.operation != debt.operation or not is_outstanding(it) })
+        and (every it in @reworks { it.operation != debt.operation or not is_open(it) })
         and every i in 0..@issued {
           is_owed(self, @steps[i].operation)
             or not plan.depends_on(@steps[i].operation, debt.operation)
@@ -138,7 +143,7 @@ pub fn Unit.rework_debts(edit self, stamp: Stamp) {
   require every debt in @debts { debt.version <= @version }
   claim @debts.is_empty() and every debt in old @debts {
     @debts_in_rework.has(debt) and any rework in @reworks {
-      rework.operation == debt.operation and rework.version == @version and is_outstanding(rework)
+      rework.operation == debt.operation and rework.version == @version and is_open(rework)
     }
   }
 

@@ -5,7 +5,7 @@ test "a release can rework what a unit owes only if that leaves it within 100 re
   var unit = pump_after(3)
   for number in 1..=had {
     unit.order_rework("motor", "loose", by_ann())
-    unit.sign_off_rework(pump_plan(), number, by_ann())
+    unit.record_rework(pump_plan(), number, by_ann())
   }
 
   fix = Plan(6, samples.pump(), ["motor", "base"])
@@ -22,7 +22,7 @@ test "a debt is kept until its rework is recorded, or a newer debt takes its pla
   expect unit.debts_in_rework
     == [Debt { operation: "base", version: 2 }, Debt { operation: "motor", version: 2 }]
 
-  unit.sign_off_rework(pump_plan(), 1, by_ann())
+  unit.record_rework(pump_plan(), 1, by_ann())
   expect unit.debts_in_rework == [Debt { operation: "motor", version: 2 }]
 
   unit.owe(Plan(6, samples.pump(), ["motor"]), 4)

@@ -1,15 +1,14 @@
 // How a unit moves down the line, and how it leaves it.
 part of unit
 
-// Every step up to the unit's station has been recorded, and no rework is open.
-pub spec fn is_clear(unit: Unit) -> Bool {
-  (every i, step in unit.steps {
-    if step.station <= unit.reached { i < unit.sign_offs.size }
-  }) and every rework in unit.reworks { not is_outstanding(rework) }
+// A step at or before the unit's station hasn't been recorded, or a rework is open.
+pub spec fn has_work_here(unit: Unit) -> Bool {
+  (any i, step in unit.steps { step.station <= unit.reached and i >= unit.sign_offs.size })
+    or any rework in unit.reworks { is_open(rework) }
 }
 
 fn Unit.has_work_here(self) -> Bool {
-  claim result == not is_clear(self)
+  claim result == has_work_here(self)
 
   @sign_offs.size < @issued or @reworks.any(rework => rework.is_open())
 }
@@ -20,7 +19,7 @@ fn Unit.has_work_here(self) -> Bool {
 pub fn Unit.scan(edit self, station: Station) {
   spec may_move_on = station == (old @reached) + 1
     and station <= (old @last_station)
-    and is_clear(old self)
+    and not has_work_here(old self)
     and (old @debts).is_empty()
   claim succeeds == (@scrapped is none and (station == old @reached or may_move_on))
   claim if fails { self == old self }
@@ -39,7 +38,7 @@ pub fn Unit.scan(edit self, station: Station) {
 }
 
 pub fn Unit.is_finished(self) -> Bool {
-  claim result == (@reached == @last_station and is_clear(self) and @debts.is_empty())
+  claim result == (@reached == @last_station and not has_work_here(self) and @debts.is_empty())
   claim if result { @sign_offs.size == @steps.size }
 
   @reached == @last_station and not @has_work_here() and not @is_held()
@@ -59,7 +58,7 @@ pub fn Unit.scrap(edit self, stamp: Stamp) {
 
 pub fn Unit.is_on_line(self) -> Bool {
   claim result
-    == (@scrapped is none and (@reached < @last_station or not is_clear(self) or @debts.size > 0))
+    == (@scrapped is none and (@reached < @last_station or has_work_here(self) or @debts.size > 0))
 
   not @is_finished() and not @is_scrapped()
 }

@@ -2,45 +2,47 @@
 part of unit
 
 // Something that the operation depends on is waiting for rework.
-pub spec fn must_wait(unit: Unit, plan: Plan, id: Text) -> Bool {
-  any rework in unit.reworks {
-    is_outstanding(rework) and plan.depends_on(id, rework.operation)
-  }
+pub spec fn waits_for_rework(unit: Unit, plan: Plan, id: Text) -> Bool {
+  any rework in unit.reworks { is_open(rework) and plan.depends_on(id, rework.operation) }
 }
 
-fn Unit.is_held_up(self, plan: Plan, id: Text) -> Bool {
-  claim result == must_wait(self, plan, id)
+fn Unit.waits_for_rework(self, plan: Plan, id: Text) -> Bool {
+  claim result == waits_for_rework(self, plan, id)
 
-  var waiting = Set<Text>()
+  var open = Set<Text>()
   for index, rework in @reworks {
     invariant every other: Text {
-      waiting.has(other) == any i in 0..index {
-        is_outstanding(@reworks[i]) and @reworks[i].operation == other
-      }
+      open.has(other)
+        == any i in 0..index { is_open(@reworks[i]) and @reworks[i].operation == other }
     }
 
-    if rework.is_open() { waiting.add(rework.operation) }
+    if rework.is_open() { open.add(rework.operation) }
   }
 
-  not waiting.is_empty() and plan.dependents_of(waiting).has(id)
+  not open.is_empty() and plan.dependents_of(open).has(id)
 }
 
 // The unit owes something that the operation depends on.
-pub spec fn rests_on_debt(unit: Unit, plan: Plan, id: Text) -> Bool {
+pub spec fn waits_for_debt(unit: Unit, plan: Plan, id: Text) -> Bool {
   any debt in unit.debts { plan.depends_on(id, debt.operation) }
+}
+
+fn Unit.waits_for_debt(self, plan: Plan, id: Text) -> Bool {
+  claim result == waits_for_debt(self, plan, id)
+
+  @is_held() and plan.dependents_of(Set.of(@owes())).has(id)
 }
 
 // Nothing that the operation depends on is still to be put right.
 spec fn is_ready_for(unit: Unit, plan: Plan, id: Text) -> Bool {
-  not must_wait(unit, plan, id) and not rests_on_debt(unit, plan, id)
+  not waits_for_rework(unit, plan, id) and not waits_for_debt(unit, plan, id)
 }
 
-// Fails if something that the operation depends on is waiting for rework, or is owed.
 fn Unit.check_is_ready_for(self, plan: Plan, id: Text) {
   claim succeeds == is_ready_for(self, plan, id)
 
-  if @is_held_up(plan, id) { fail Refusal.rework_first }
-  if @is_held() and plan.dependents_of(Set.of(@owes())).has(id) { fail Refusal.held }
+  if @waits_for_rework(plan, id) { fail Refusal.rework_first }
+  if @waits_for_debt(plan, id) { fail Refusal.held }
 }
 
 // The unit was ready then for each step or rework that's been recorded since `earlier`.
@@ -55,7 +57,7 @@ pub spec fn records_in_order(earlier: Unit, later: Unit, plan: Plan) -> Bool {
     }
 }
 
-pub spec fn Unit.can_sign_off(self, plan: Plan, number: Int) -> Bool {
+pub spec fn Unit.can_record_step(self, plan: Plan, number: Int) -> Bool {
   @scrapped is none
     and number == @sign_offs.size + 1
     and number <= @issued
@@ -63,8 +65,8 @@ pub spec fn Unit.can_sign_off(self, plan: Plan, number: Int) -> Bool {
 }
 
 // Records that a step is done. Steps are numbered from 1, and `plan` is that of the unit's version.
-pub fn Unit.sign_off(edit self, plan: Plan, number: Int, stamp: Stamp) {
-  claim succeeds == (old self).can_sign_off(plan, number)
+pub fn Unit.record_step(edit self, plan: Plan, number: Int, stamp: Stamp) {
+  claim succeeds == (old self).can_record_step(plan, number)
   claim if fails { self == old self }
   claim if succeeds {
     @sign_offs == old @sign_offs + [stamp] and @steps[number - 1].station == @reached
@@ -81,16 +83,16 @@ pub fn Unit.sign_off(edit self, plan: Plan, number: Int, stamp: Stamp) {
   @sign_offs.push(stamp)
 }
 
-pub spec fn Unit.can_sign_off_rework(self, plan: Plan, number: Int) -> Bool {
+pub spec fn Unit.can_record_rework(self, plan: Plan, number: Int) -> Bool {
   @scrapped is none
     and @reworks.get(number - 1) is some(rework)
-    and is_outstanding(rework)
+    and is_open(rework)
     and is_ready_for(self, plan, rework.operation)
 }
 
 // Records that a rework is done. `plan` is that of the unit's version.
-pub fn Unit.sign_off_rework(edit self, plan: Plan, number: Int, stamp: Stamp) {
-  claim succeeds == (old self).can_sign_off_rework(plan, number)
+pub fn Unit.record_rework(edit self, plan: Plan, number: Int, stamp: Stamp) {
+  claim succeeds == (old self).can_record_rework(plan, number)
   claim if succeeds {
     @reworks == (old @reworks).with_item_at(number - 1, Rework {
       ..(old @reworks)[number - 1],

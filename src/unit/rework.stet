@@ -14,12 +14,10 @@ pub data Rework {
   is_tracked: Bool = false,  // It's false if it was ordered before units kept `debts_in_rework`.
 }
 
-pub spec fn is_outstanding(rework: Rework) -> Bool {
-  rework.done is none and rework.cancelled is none
-}
+pub spec fn is_open(rework: Rework) -> Bool { rework.done is none and rework.cancelled is none }
 
 pub fn Rework.is_open(self) -> Bool {
-  claim result == is_outstanding(self)
+  claim result == is_open(self)
 
   @done is none and @cancelled is none
 }
@@ -42,7 +40,7 @@ fn Unit.check_is_open(self, number: Int) {
 pub fn Unit.order_rework(edit self, operation: Str, reason: Str, stamp: Stamp, fix: Int? = none) {
   spec wording = if fix is some(later) and later > old @version { later } else { old @version }
   spec has_had_it = any i in 0..(old @sign_offs).size { (old @steps)[i].operation == operation }
-  spec is_waiting = any it in old @reworks { it.operation == operation and is_outstanding(it) }
+  spec is_waiting = any it in old @reworks { it.operation == operation and is_open(it) }
   claim succeeds
     == (@scrapped is none and has_had_it and not is_waiting and (old @reworks).size < 100)
   claim if succeeds {
@@ -64,7 +62,7 @@ pub fn Unit.order_rework(edit self, operation: Str, reason: Str, stamp: Stamp, f
       == ((old @debts_in_rework).has(debt) or ((old @debts).has(debt) and not @debts.has(debt)))
   }
 
-  claim if succeeds { not is_clear(self) }
+  claim if succeeds { has_work_here(self) }
   claim self
     == Unit { ..old self, reworks: @reworks, debts: @debts, debts_in_rework: @debts_in_rework }
   claim if fails { self == old self }
@@ -84,7 +82,7 @@ pub fn Unit.order_rework(edit self, operation: Str, reason: Str, stamp: Stamp, f
 // is that debt, if the rework is too old for the unit to have kept it.
 pub fn Unit.cancel_rework(edit self, number: Int, stamp: Stamp, untracked: Debt? = none) {
   claim succeeds
-    == (@scrapped is none and (old @reworks).get(number - 1) is some(it) and is_outstanding(it))
+    == (@scrapped is none and (old @reworks).get(number - 1) is some(it) and is_open(it))
   claim if succeeds {
     @reworks == (old @reworks).with_item_at(number - 1, Rework {
       ..(old @reworks)[number - 1],

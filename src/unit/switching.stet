@@ -48,7 +48,7 @@ pub fn Unit.switch_to(edit self, plan: Plan, version: Int) {
   @steps = routing.route(@steps[..@issued], @reached, plan, version)
   @version = version
   @debts = @debts.filter(debt => {
-    plan.operations.has(debt.operation) and not @is_getting(debt.operation, debt.version)
+    plan.operations.has(debt.operation) and not @gets(debt.operation, debt.version)
   })
 }
 
@@ -56,7 +56,7 @@ pub fn Unit.switch_to(edit self, plan: Plan, version: Int) {
 pub spec fn needs_version(unit: Unit, version: Int) -> Bool {
   unit.version == version
     or (any i in unit.sign_offs.size..unit.steps.size { unit.steps[i].version == version })
-    or any rework in unit.reworks { is_outstanding(rework) and rework.version == version }
+    or any rework in unit.reworks { is_open(rework) and rework.version == version }
 }
 
 // The unit's own version, and any other whose wording is on work that's still to be done.

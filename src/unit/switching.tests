@@ -5,13 +5,13 @@ test "a unit needs an old version until the last work in its wording is recorded
   unit.order_rework("base", "loose", by_ann())
   unit.switch_to(pump_plan(), 2)
   expect unit.versions_needed() == [2, 1]
-  unit.sign_off_rework(pump_plan(), 1, by_ann())
+  unit.record_rework(pump_plan(), 1, by_ann())
   expect unit.versions_needed() == [2]
 
   unit.scan(2)
   unit.scan(3)
   unit.switch_to(pump_plan(), 3)
   expect unit.versions_needed() == [3, 2]
-  unit.sign_off(pump_plan(), 2, by_ann())
+  unit.record_step(pump_plan(), 2, by_ann())
   expect unit.versions_needed() == [3]
 }
