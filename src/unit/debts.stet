@@ -59,8 +59,15 @@ pub spec fn is_bound_to(unit: Unit, id: Text, version: Int) -> Bool {
     or any debt in unit.debts { debt.operation == id and debt.version >= version }
 }
 
-// The unit is still bound to all that it was, except what has been waived since, and what's missing
-// from a version that it has switched to.
+// The unit is still bound to all that it was.
+spec fn stays_fully_bound(earlier: Unit, later: Unit) -> Bool {
+  every id: Text, version: Int {
+    if is_bound_to(earlier, id, version) { is_bound_to(later, id, version) }
+  }
+}
+
+// The same, except for what has been waived since, and what's missing from a version that the unit
+// has switched to.
 pub spec fn stays_bound(earlier: Unit, later: Unit) -> Bool {
   every id: Text, version: Int {
     if is_bound_to(earlier, id, version) {
@@ -103,10 +110,7 @@ pub fn Unit.owe(edit self, plan: Plan, version: Int) {
   }
 
   claim every id in plan.required { is_bound_to(self, id, version) }
-  claim every id: Text, since: Int {
-    if is_bound_to(old self, id, since) { is_bound_to(self, id, since) }
-  }
-
+  claim stays_fully_bound(old self, self)
   claim self == Unit { ..old self, debts: @debts, debts_in_rework: @debts_in_rework }
 
   for operation in plan.required {
@@ -147,10 +151,7 @@ pub fn Unit.rework_debts(edit self, stamp: Stamp) {
     }
   }
 
-  claim every id: Text, since: Int {
-    if is_bound_to(old self, id, since) { is_bound_to(self, id, since) }
-  }
-
+  claim stays_fully_bound(old self, self)
   claim (old @reworks).is_prefix_of(@reworks)
   claim every i in (old @reworks).size..@reworks.size {
     operation = @reworks[i].operation
