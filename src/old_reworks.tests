@@ -68,7 +68,7 @@ fn Story.open_reworks(self) -> List<Int> {
 // gives, so that it tells nothing.
 fn Story.rework(edit self, id: Str) {
   stamp = @stamp()
-  @unit.order_rework(id, "required", stamp)
+  @unit.order_rework(id, @unit.version, "required", stamp)
 }
 
 fn Story.waive(edit self, id: Str) {

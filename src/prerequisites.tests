@@ -146,7 +146,7 @@ test "a cover that's recorded as its screw's rework is ordered comes first, or i
 test "a step can be recorded during a rework that it doesn't need, which still holds the unit" {
   var unit = pump_after(4)
   unit.scan(5)
-  unit.order_rework("motor", "loose", by_ann())
+  unit.order_rework("motor", version: 1, "loose", by_ann())
   unit.record_step(pump_plan(), 3, by_ann())
   expect unit.scan(6) fails :work_left
   unit.record_rework(pump_plan(), 1, by_ann())
@@ -162,9 +162,9 @@ test "a step waits for its prerequisite's rework, even if an earlier one was rec
 
 test "a rework that's been recorded says so, even if it would now have to wait" {
   var unit = pump_after(6)
-  unit.order_rework("cover", "loose", by_ann())
+  unit.order_rework("cover", version: 1, "loose", by_ann())
   unit.record_rework(pump_plan(), 1, by_ann())
-  unit.order_rework("base", "loose", by_ann())
+  unit.order_rework("base", version: 1, "loose", by_ann())
   expect unit.record_rework(pump_plan(), 1, by_ann()) fails :already_recorded
   expect unit.record_step(pump_plan(), 4, by_ann()) fails :already_recorded
 }

@@ -2,7 +2,7 @@
 // says which wording it had.
 import server/scenarios { kill, start }
 import ./chain_line { chain, sealed, torque_fix, with_torque }
-import ./samples { by_ann, operation, pump_after, pump_plan }
+import ./samples { operation }
 import ./scenes {
   Crew, add_line, cancel, draft_and_release, line_with, outcome, owing, record, rework, rows,
   scan_at, shown, unit_record, units_needing, with_server,
@@ -92,14 +92,6 @@ test "rework has to be in the wording of the latest version that required it" wi
   })
 }
 
-test "a rework keeps the wording of the unit's version when it was ordered" {
-  var unit = pump_after(1)
-  unit.switch_to(pump_plan(), 2)
-  unit.order_rework("base", "loose", by_ann())
-  unit.switch_to(pump_plan(), 3)
-  expect (unit.steps[0].version, unit.reworks[0].version, unit.version) == (1, 2, 3)
-}
-
 test "a recalled unit gets the fix's wording, even if a later version dropped the operation"
     with scenarios {
   with_server(() => {
@@ -121,6 +113,18 @@ test "a rework doesn't take the wording of another line's fix" with scenarios {
     _ = draft_and_release(crew, 1, with_torque(chain(), "4 Nm"))
     _ = rework(crew, "A", "screw")
     expect reworks_listed(crew, 4) == ["1 1 9 Nm"]
+  })
+}
+
+test "a rework keeps the wording of the unit's version when it was ordered" with scenarios {
+  with_server(() => {
+    crew = line_with(chain(), [("A", 1)])
+    _ = draft_and_release(crew, 1, chain())
+    _ = rework(crew, "A", "base")
+    _ = draft_and_release(crew, 2, chain())
+    expect (shown(crew, "A", "steps.0.version"), shown(crew, "A", "reworks.0.version"))
+      == ("1", "2")
+    expect shown(crew, "A", "version") == "3"
   })
 }
 

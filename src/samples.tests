@@ -87,8 +87,8 @@ pub fn held_pump() -> Unit {
 pub fn busy_pump() -> Unit {
   var unit = pump_after(2)
   unit.scan(3)
-  unit.order_rework("base", "loose", by_ann())
+  unit.order_rework("base", version: 1, "loose", by_ann())
   unit.record_rework(pump_plan(), 1, by_ann())
-  unit.order_rework("base", "still loose", by_ann())
+  unit.order_rework("base", version: 1, "still loose", by_ann())
   unit
 }

@@ -7,7 +7,9 @@ import ./names { Station }
 import ./plan { Plan }
 import ./routing { has_each_once, is_at_allowed_station, is_in_order }
 import ./stamp { Stamp }
-import ./unit { Rework, Unit, is_bound_to, is_open, needs_version, records_in_order, stays_bound }
+import ./unit {
+  Refusal, Rework, Unit, is_bound_to, is_open, needs_version, records_in_order, stays_bound,
+}
 
 // A release goes through all of a line's unfinished units in one change, which the store holds to
 // about a second and 64 MiB. This many fit, with the largest plan and the longest records.
@@ -91,6 +93,24 @@ pub fn State.is_overfull(self, line: Str) -> Bool {
 
 pub fn State.count_units_needing(self, line: Str, version: Int) -> Int {
   @units.count_by(it => it.needs, (line, version))
+}
+
+// Saves an edit of a unit and returns the result, or fails with 409 if the unit refuses it. The
+// edit is given the plan of the version that the unit is on.
+pub fn State.change_unit(
+  edit self,
+  serial: Str,
+  change: fn(edit Unit, Plan) fails Refusal,
+) -> Unit {
+  var changed = error.found(@units.get(serial))
+  @versions.read((changed.line, changed.version), version => {
+    change(edit changed, version.plan) catch refusal {
+      fail error.conflict("{refusal.words}", code: "{refusal}")
+    }
+  }) else panic("a version is never removed")
+
+  @units.put(serial, changed)
+  changed
 }
 
 // The line's version with this number gives the operation this wording.

@@ -84,7 +84,7 @@ test "work that was issued or recorded never changes" {
 test "no unit joins a line that's full" {
   var state = factory(), reworked = pump_after(6)
   state.units.insert("finished", reworked)
-  reworked.order_rework("screw", "loose", by_ann())
+  reworked.order_rework("screw", version: 1, "loose", by_ann())
   for number in 2..500 { state.units.insert("P{number}", pump_after(0)) }
   expect broken_in(state, :supervisor, it => it.units.put("finished", reworked)) is none
 
@@ -125,7 +125,7 @@ test "a held unit never moves on" {
 // At station 3, with a rework of the base that's still open.
 fn pump_in_rework() -> Unit {
   var unit = pump_after(3)
-  unit.order_rework("base", "loose", by_ann())
+  unit.order_rework("base", version: 1, "loose", by_ann())
   unit
 }
 

@@ -7,7 +7,7 @@ import server/verbs { Verbs }
 import ./access
 import ./names { Name, Station }
 import ./old_reworks
-import ./plan { Plan }
+import ./reworks
 import ./stamp { Stamp }
 import ./state { database, State }
 import ./unit { Unit }
@@ -24,24 +24,6 @@ pub fn add_routes(edit router: http.Router<Text>) {
   router.write("POST /units/:serial/reworks/:number/cancel", cancel_rework)
   router.write("POST /units/:serial/waivers", waive)
   router.write("POST /units/:serial/scrap", scrap)
-}
-
-// Saves an edit of a unit and returns the result, or fails with 409 if the unit refuses it. The
-// edit is given the plan of the version that the unit is on.
-fn change_unit(
-  edit state: State,
-  serial: Str,
-  change: fn(edit Unit, Plan) fails unit.Refusal,
-) -> Unit {
-  var changed = error.found(state.units.get(serial))
-  state.versions.read((changed.line, changed.version), version => {
-    change(edit changed, version.plan) catch refusal {
-      fail error.conflict("{refusal.words}", code: "{refusal}")
-    }
-  }) else panic("a version is never removed")
-
-  state.units.put(serial, changed)
-  changed
 }
 
 fn check_not_overfull(state: State, line: Str) {
@@ -119,14 +101,14 @@ fn scan_unit(edit state: State, serial: Str, station: Station) -> WorkView {
       and result.shows_a_way_on(saved, version.plan)
   }
 
-  arrived = change_unit(edit state, serial, (it, _) => it.scan(station))
+  arrived = state.change_unit(serial, (it, _) => it.scan(station))
   WorkView(state, serial, arrived)
 }
 
 fn record_step(caller: SignedIn<Text>, request: Request, serial: Str, number: Int) -> Response {
   database.write(request, caller, (state, tx) => {
     access.permit(tx, :build)
-    _ = change_unit(edit state, serial, (it, plan) => it.record_step(plan, number, Stamp(tx)))
+    _ = state.change_unit(serial, (it, plan) => it.record_step(plan, number, Stamp(tx)))
     http.empty(204)
   })
 }
@@ -141,36 +123,16 @@ data Numbered is Json { number: Int }
 fn order_rework(caller: SignedIn<Text>, request: Request, serial: Str, new: Decision) -> Response {
   database.write(request, caller, (state, tx) => {
     access.permit(tx, :rework)
-    changed = order_on_unit(edit state, serial, new, Stamp(tx))
+    changed = reworks.order_on_unit(edit state, serial, new.operation, new.reason, Stamp(tx))
     check_not_overfull(state, changed.line)  // Rework puts a finished unit back on its line.
     Created(Numbered { number: changed.reworks.size }).respond()
   })
 }
 
-fn order_on_unit(edit state: State, serial: Str, order: Decision, stamp: Stamp) -> Unit {
-  // The wording is that of the unit's own version, or else of one that required the operation.
-  claim if succeeds {
-    result.reworks.last() is some(rework)
-      and rework.operation == order.operation
-      and rework.version >= result.version
-      and (rework.version == result.version
-        or state.requires(result.line, rework.version, rework.operation))
-  }
-
-  found = error.found(state.units.get(serial))
-  current = state.current_version(found.line)
-  fix = state.last_to_require(found.line, order.operation, found.version, current)
-  change_unit(
-    edit state,
-    serial,
-    (it, _) => it.order_rework(order.operation, order.reason, stamp, fix),
-  )
-}
-
 fn record_rework(caller: SignedIn<Text>, request: Request, serial: Str, number: Int) -> Response {
   database.write(request, caller, (state, tx) => {
     access.permit(tx, :build)
-    _ = change_unit(edit state, serial, (it, plan) => it.record_rework(plan, number, Stamp(tx)))
+    _ = state.change_unit(serial, (it, plan) => it.record_rework(plan, number, Stamp(tx)))
     http.empty(204)
   })
 }
@@ -185,14 +147,13 @@ fn cancel_rework(caller: SignedIn<Text>, request: Request, serial: Str, number: 
 
 pub fn cancel_on_unit(edit state: State, serial: Str, number: Int, stamp: Stamp) {
   untracked = old_reworks.untracked_debt(state, error.found(state.units.get(serial)), number)
-  _ = change_unit(edit state, serial, (it, _) => it.cancel_rework(number, stamp, untracked))
+  _ = state.change_unit(serial, (it, _) => it.cancel_rework(number, stamp, untracked))
 }
 
 fn waive(caller: SignedIn<Text>, request: Request, serial: Str, new: Decision) -> Response {
   database.write(request, caller, (state, tx) => {
     access.permit(tx, :waive)
-    changed =
-      change_unit(edit state, serial, (it, _) => it.waive(new.operation, new.reason, Stamp(tx)))
+    changed = state.change_unit(serial, (it, _) => it.waive(new.operation, new.reason, Stamp(tx)))
     Created(Numbered { number: changed.waivers.size }).respond()
   })
 }
@@ -200,7 +161,7 @@ fn waive(caller: SignedIn<Text>, request: Request, serial: Str, new: Decision) -
 fn scrap(caller: SignedIn<Text>, request: Request, serial: Str) -> Response {
   database.write(request, caller, (state, tx) => {
     access.permit(tx, :scrap)
-    _ = change_unit(edit state, serial, (it, _) => it.scrap(Stamp(tx)))
+    _ = state.change_unit(serial, (it, _) => it.scrap(Stamp(tx)))
     http.empty(204)
   })
 }

@@ -175,7 +175,7 @@ pub fn Unit.rework_debts(edit self, stamp: Stamp) {
       (old @debts).has(debt) and not owed[..index].has(debt.operation)
     }
 
-    @order_rework(operation, "required", stamp) catch _ {
+    @order_rework(operation, @version, "required", stamp) catch _ {
       panic("`can_rework_debts` is asked first")
     }
   }

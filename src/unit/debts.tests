@@ -4,7 +4,7 @@ test "a release can rework what a unit owes only if that leaves it within 100 re
   (had, can_rework) = each((98, true), (99, false))
   var unit = pump_after(3)
   for number in 1..=had {
-    unit.order_rework("motor", "loose", by_ann())
+    unit.order_rework("motor", version: 1, "loose", by_ann())
     unit.record_rework(pump_plan(), number, by_ann())
   }
 

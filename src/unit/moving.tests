@@ -27,7 +27,7 @@ test "a scrapped unit refuses everything" {
   unit.scrap(by_ann())
   expect unit.scan(3) fails :scrapped
   expect unit.record_step(pump_plan(), 2, by_ann()) fails :scrapped
-  expect unit.order_rework("base", "loose", by_ann()) fails :scrapped
+  expect unit.order_rework("base", version: 1, "loose", by_ann()) fails :scrapped
   expect unit.record_rework(pump_plan(), 2, by_ann()) fails :scrapped
   expect unit.scrap(by_ann()) fails :scrapped
 }

@@ -34,26 +34,24 @@ fn Unit.check_is_open(self, number: Int) {
   if @reworks[number - 1].cancelled is not none { fail Refusal.already_cancelled }
 }
 
-// Has an operation done again where the unit is now, and keeps the unit there until it is. Rework
-// is kept apart from `steps`, so a switch can't move it or lose it. `fix` is the latest version
-// that required the operation, which only matters if it's later than the unit's own.
-pub fn Unit.order_rework(edit self, operation: Str, reason: Str, stamp: Stamp, fix: Int? = none) {
-  spec wording = if fix is some(later) and later > old @version { later } else { old @version }
+// Has an operation done again in the wording of `version`, and keeps the unit where it is until
+// then. Rework is kept apart from `steps`, so a switch can't move it or lose it.
+pub fn Unit.order_rework(edit self, operation: Str, version: Int, reason: Str, stamp: Stamp) {
+  proved require version >= @version
   spec has_had_it = any i in 0..(old @sign_offs).size { (old @steps)[i].operation == operation }
   spec is_waiting = any it in old @reworks { it.operation == operation and is_open(it) }
   claim succeeds
     == (@scrapped is none and has_had_it and not is_waiting and (old @reworks).size < 100)
   claim if succeeds {
     @reworks
-      == old @reworks
-        + [Rework { operation, version: wording, reason, ordered: stamp, is_tracked: true }]
+      == old @reworks + [Rework { operation, version, reason, ordered: stamp, is_tracked: true }]
   }
 
   // It ends a debt for the operation, unless its wording is too old for that.
   claim if succeeds {
     every debt: Debt {
       @debts.has(debt)
-        == ((old @debts).has(debt) and (debt.operation != operation or debt.version > wording))
+        == ((old @debts).has(debt) and (debt.operation != operation or debt.version > version))
     }
   }
 
@@ -72,7 +70,6 @@ pub fn Unit.order_rework(edit self, operation: Str, reason: Str, stamp: Stamp, f
   if @has_open_rework(operation) { fail Refusal.already_ordered }
   if @reworks.size >= max_reworks { fail Refusal.too_many_reworks }
 
-  version = max(@version, fix else @version)
   @reworks.push(Rework { operation, version, reason, ordered: stamp, is_tracked: true })
   @debts_in_rework += @debts.filter(debt => debt.is_paid_by(operation, version))
   @debts.retain(debt => not debt.is_paid_by(operation, version))
