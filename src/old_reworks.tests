@@ -5,7 +5,7 @@ import ./plan { Operation, Plan, Required }
 import ./stamp { Stamp }
 import ./state { Version }
 import ./unit { as_old_data }
-import ./units
+import ./reworks
 import ./samples
 
 // One unit on a line. `tick` is how far the clock moves between one change and the next.
@@ -79,7 +79,7 @@ fn Story.waive(edit self, id: Str) {
 fn Story.debts_after_cancelling(self, saved: Unit, number: Int) -> List<Debt> {
   var state = copy @state
   state.units.put("A", saved)
-  units.cancel_on_unit(edit state, "A", number, samples.by_ann())
+  reworks.cancel_on_unit(edit state, "A", number, samples.by_ann())
   (state.units.get("A") else panic("it's stored")).debts
 }
 

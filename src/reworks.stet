@@ -1,5 +1,6 @@
 // The changes to a unit's rework that depend on its line's versions, which a Unit can't see.
 import error
+import ./old_reworks
 import ./stamp { Stamp }
 import ./state { State }
 import ./unit { Unit }
@@ -29,4 +30,9 @@ pub fn order_on_unit(
 
   version = wording_version(state, error.found(state.units.get(serial)), operation)
   state.change_unit(serial, (it, _) => it.order_rework(operation, version, reason, stamp))
+}
+
+pub fn cancel_on_unit(edit state: State, serial: Str, number: Int, stamp: Stamp) {
+  assumed_debt = old_reworks.assumed_debt(state, error.found(state.units.get(serial)), number)
+  _ = state.change_unit(serial, (it, _) => it.cancel_rework(number, assumed_debt, stamp))
 }

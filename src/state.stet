@@ -8,7 +8,8 @@ import ./plan { Plan }
 import ./routing { has_each_once, is_at_allowed_station, is_in_order }
 import ./stamp { Stamp }
 import ./unit {
-  Refusal, Rework, Unit, is_bound_to, is_open, needs_version, records_in_order, stays_bound,
+  Refusal, Rework, Unit, is_bound_to, is_open, needs_version, predates_cancelling, records_in_order,
+  stays_bound,
 }
 
 // A release goes through all of a line's unfinished units in one change, which the store holds to
@@ -249,7 +250,9 @@ spec fn cancels_no_old_fix(before: State, after: State) -> Bool {
   every serial: Text {
     if before.units.row(serial) is some(earlier) and after.units.row(serial) is some(later) {
       every i, was in earlier.reworks {
-        if not was.is_tracked and is_open(was) and later.reworks.get(i)?.cancelled is not none {
+        if predates_cancelling(was)
+            and is_open(was)
+            and later.reworks.get(i)?.cancelled is not none {
           every number in 1..=was.version {
             if before.requires(earlier.line, number, was.operation) {
               is_bound_to(later, was.operation, number)

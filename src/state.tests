@@ -133,7 +133,7 @@ test "only a supervisor cancels a rework" {
   (rule, role) = ("only a supervisor cancels a rework", each(access.Role.all))
   var state = factory(), cancelled = pump_in_rework()
   state.units.put("P1", pump_in_rework())
-  cancelled.cancel_rework(1, by_ann())
+  cancelled.cancel_rework(1, assumed_debt: none, by_ann())
   broken = broken_in(state, role, it => it.units.put(each("P1", "new"), cancelled))
   expect if role is :supervisor { broken is none } else { broken == rule }
 
@@ -144,8 +144,8 @@ test "only a supervisor cancels a rework" {
 
 test "a cancellation is never changed or lost, and never takes the place of a record" {
   var cancelled = pump_in_rework(), by_bo = pump_in_rework(), recorded = pump_in_rework()
-  cancelled.cancel_rework(1, by_ann())
-  by_bo.cancel_rework(1, Stamp { ..by_ann(), by: "bo" })
+  cancelled.cancel_rework(1, assumed_debt: none, by_ann())
+  by_bo.cancel_rework(1, assumed_debt: none, Stamp { ..by_ann(), by: "bo" })
   recorded.record_rework(samples.pump_plan(), 1, by_ann())
 
   var state = factory()

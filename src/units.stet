@@ -6,7 +6,6 @@ import server/rules
 import server/verbs { Verbs }
 import ./access
 import ./names { Name, Station }
-import ./old_reworks
 import ./reworks
 import ./stamp { Stamp }
 import ./state { database, State }
@@ -140,14 +139,9 @@ fn record_rework(caller: SignedIn<Text>, request: Request, serial: Str, number: 
 fn cancel_rework(caller: SignedIn<Text>, request: Request, serial: Str, number: Int) -> Response {
   database.write(request, caller, (state, tx) => {
     access.permit(tx, :cancel)
-    cancel_on_unit(edit state, serial, number, Stamp(tx))
+    reworks.cancel_on_unit(edit state, serial, number, Stamp(tx))
     http.empty(204)
   })
-}
-
-pub fn cancel_on_unit(edit state: State, serial: Str, number: Int, stamp: Stamp) {
-  untracked = old_reworks.untracked_debt(state, error.found(state.units.get(serial)), number)
-  _ = state.change_unit(serial, (it, _) => it.cancel_rework(number, stamp, untracked))
 }
 
 fn waive(caller: SignedIn<Text>, request: Request, serial: Str, new: Decision) -> Response {

@@ -11,7 +11,19 @@ pub data Rework {
   ordered: Stamp,
   done: Stamp? = none,
   cancelled: Stamp? = none,
-  is_tracked: Bool = false,  // It's false if it was ordered before units kept `debts_in_rework`.
+  // Read this through `predates_cancelling`. It keeps its stored name, since the store would index
+  // every unit again after a rename.
+  is_tracked: Bool = false,
+}
+
+// The rework is from before cancelling existed, so its unit kept no note of the debt that it ended.
+// old_reworks.stet has the rule for those.
+pub spec fn predates_cancelling(rework: Rework) -> Bool { not rework.is_tracked }
+
+pub fn Rework.predates_cancelling(self) -> Bool {
+  claim result == predates_cancelling(self)
+
+  not @is_tracked
 }
 
 pub spec fn is_open(rework: Rework) -> Bool { rework.done is none and rework.cancelled is none }
@@ -75,9 +87,9 @@ pub fn Unit.order_rework(edit self, operation: Str, version: Int, reason: Str, s
   @debts.retain(debt => not debt.is_paid_by(operation, version))
 }
 
-// Takes back an open rework. If it was to pay a debt, the unit owes that again. `untracked`
-// is that debt, if the rework is too old for the unit to have kept it.
-pub fn Unit.cancel_rework(edit self, number: Int, stamp: Stamp, untracked: Debt? = none) {
+// Takes back an open rework. If it was to pay a debt, the unit owes that again. The unit doesn't
+// know that debt for a rework from before cancelling existed, so pass `old_reworks.assumed_debt`.
+pub fn Unit.cancel_rework(edit self, number: Int, assumed_debt: Debt?, stamp: Stamp) {
   claim succeeds
     == (@scrapped is none and (old @reworks).get(number - 1) is some(it) and is_open(it))
   claim if succeeds {
@@ -92,7 +104,7 @@ pub fn Unit.cancel_rework(edit self, number: Int, stamp: Stamp, untracked: Debt?
       is_its_own = debt.operation == @reworks[number - 1].operation
       was_in_rework = (old @debts_in_rework).has(debt)
       @debts.has(debt)
-          == ((old @debts).has(debt) or (was_in_rework and is_its_own) or untracked == debt)
+          == ((old @debts).has(debt) or (was_in_rework and is_its_own) or assumed_debt == debt)
         and @debts_in_rework.has(debt) == (was_in_rework and not is_its_own)
     }
   }
@@ -109,7 +121,7 @@ pub fn Unit.cancel_rework(edit self, number: Int, stamp: Stamp, untracked: Debt?
   operation = @reworks[number - 1].operation
   @debts += @debts_in_rework.filter(debt => debt.operation == operation)
   @debts_in_rework.retain(debt => debt.operation != operation)
-  if untracked is some(debt) { @debts.push(debt) }
+  if assumed_debt is some(debt) { @debts.push(debt) }
 }
 
 // The unit has the first operation before it ever has the second.
