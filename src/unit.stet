@@ -3,7 +3,7 @@
 //
 // A spec function and a method of the same name are a pair, and the method claims to agree with the
 // spec. They're written apart so that one slip can't change both.
-part unit/debts, unit/moving, unit/recording, unit/rework, unit/switching
+part unit/debts, unit/moving, unit/old_reworks, unit/recording, unit/rework, unit/switching
 
 import server/store
 import ./names { Station }

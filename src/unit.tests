@@ -50,9 +50,3 @@ test "a scrapped unit's record is final" {
   expect scrapped.keeps_history(pump_after(3)) and scrapped.keeps_history(scrapped)
   expect not pump_after(3).keeps_history(scrapped) and not scrapped_later.keeps_history(scrapped)
 }
-
-// The unit as it's read from the data of a build that couldn't cancel a rework.
-pub fn as_old_data(unit: Unit) -> Unit {
-  reworks = unit.reworks.map(rework => Rework { ..rework, is_tracked: false })
-  Unit { ..unit, reworks, debts_in_rework: [] }
-}

@@ -16,16 +16,6 @@ pub data Rework {
   is_tracked: Bool = false,
 }
 
-// The rework is from before cancelling existed, so its unit kept no note of the debt that it ended.
-// old_reworks.stet has the rule for those.
-pub spec fn predates_cancelling(rework: Rework) -> Bool { not rework.is_tracked }
-
-pub fn Rework.predates_cancelling(self) -> Bool {
-  claim result == predates_cancelling(self)
-
-  not @is_tracked
-}
-
 pub spec fn is_open(rework: Rework) -> Bool { rework.done is none and rework.cancelled is none }
 
 pub fn Rework.is_open(self) -> Bool {
@@ -88,7 +78,7 @@ pub fn Unit.order_rework(edit self, operation: Str, version: Int, reason: Str, s
 }
 
 // Takes back an open rework. If it was to pay a debt, the unit owes that again. The unit doesn't
-// know that debt for a rework from before cancelling existed, so pass `old_reworks.assumed_debt`.
+// know that debt for a rework from before cancelling existed, so pass the one that's assumed.
 pub fn Unit.cancel_rework(edit self, number: Int, assumed_debt: Debt?, stamp: Stamp) {
   claim succeeds
     == (@scrapped is none and (old @reworks).get(number - 1) is some(it) and is_open(it))
