@@ -1,6 +1,6 @@
 // These tests break each rule in `State.rules` on purpose. The routes never do, so nothing else
 // would notice if a rule were weakened or removed.
-import ./samples { by_ann, held_pump, pump, pump_after }
+import /src/samples { by_ann, held_pump, pump, pump_after }
 
 fn a_draft() -> Draft {
   Draft { based_on: 0, note: "", drafted: by_ann(), plan: Plan(6, pump()) }
