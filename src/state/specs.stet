@@ -22,6 +22,7 @@ pub spec fn has_its_wording(unit: Unit, versions: store.Table<(Text, Int), Versi
     }
 }
 
+// Every stored unit agrees with the stored versions.
 pub spec fn State.is_valid(self) -> Bool {
   every serial: Text {
     if @units.row(serial) is some(unit) {
@@ -30,7 +31,9 @@ pub spec fn State.is_valid(self) -> Bool {
   }
 }
 
-// No version comes after its line's current one.
+// No version comes after its line's current one, so a search that stops there misses no fix. It's
+// apart from `is_valid` so that each proof assumes only what it needs: those about a unit's steps
+// don't depend on how versions are numbered, and the one about wording needs no fact about units.
 spec fn State.ends_at_current(self) -> Bool {
   every line: Text, number: Int {
     if @versions.row((line, number)) is not none { number <= @versions.count_in(:under(line)) }
