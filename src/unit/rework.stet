@@ -39,7 +39,7 @@ fn Unit.check_is_open(self, number: Int) {
 // Has an operation done again in the wording of `version`, and keeps the unit where it is until
 // then. Rework is kept apart from `steps`, so a switch can't move it or lose it.
 pub fn Unit.order_rework(edit self, operation: Str, version: Int, reason: Str, stamp: Stamp) {
-  proved require version >= @version
+  require version >= @version
   spec has_had_it = any i in 0..(old @sign_offs).size { (old @steps)[i].operation == operation }
   spec is_waiting = any it in old @reworks { it.operation == operation and is_open(it) }
   claim succeeds
