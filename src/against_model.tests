@@ -299,7 +299,7 @@ fn ModelLine.outcome_of_first(self, index: Int, id: Str) -> Text {
 }
 
 // The run above seldom has several reworks open on one unit.
-test "however reworks pile up, they're done in order and a scan shows a way on" (seed: u64)
+test "however reworks pile up, they're done in order and the first listed needn't wait" (seed: u64)
     with scenarios {
   set_time_limit(120s)
   with_server(() => {

@@ -10,10 +10,10 @@ pub type Position = Int where 0 <= it <= 100
 pub data Step { operation: Text, station: Station, version: Int, is_catch_up: Bool }
 
 // Why a unit can't follow a plan.
-pub data Obstacle { reason: Reason, operation: Text }
+pub data Obstacle { reason: ObstacleKind, operation: Text }
 pub Obstacle is Json
 
-pub type Reason =
+pub type ObstacleKind =
   | dropped       // The unit has had the operation, and the plan doesn't have it.
   | out_of_order  // The unit had the operation before one that the plan puts first.
   | no_catch_up   // The unit needs the operation, and no station ahead can do it in a valid order.

@@ -15,7 +15,8 @@ import ./unit {
 }
 
 // A release goes through all of a line's unfinished units in one change, which the store holds to
-// about a second and 64 MiB. This many fit, with the largest plan and the longest records.
+// about a second and 64 MiB. This many fit with the largest plan and the most reworks, but waivers
+// have no limit, and enough of them make a release too large. README.md has the figures.
 const max_units_on_line = 500
 
 pub data Line { stations: Station }

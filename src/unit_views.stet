@@ -90,6 +90,13 @@ pub fn UnitView.new(serial: Str, unit: Unit) -> UnitView {
   }
 }
 
+// A unit in its line's list.
+pub data UnitSummary { serial: Text, station: Int, version: Int, owes: List<Text> }
+
+pub fn UnitSummary.new(take serial: Text, unit: Unit) -> UnitSummary {
+  UnitSummary { serial, station: unit.reached, version: unit.version, owes: unit.owes() }
+}
+
 // The reply to a scan, which is what's left to do at the unit's station. Rework comes first.
 pub data WorkView {
   serial: Text,
@@ -158,9 +165,9 @@ pub spec fn WorkView.shows(self, state: State, serial: Str, unit: Unit) -> Bool 
     and every id: Text { @owes.has(id) == is_owed(unit, id) }
 }
 
-// The first thing listed can be recorded, unless it depends on something that the unit owes.
+// The first thing listed can be recorded, unless it waits for a debt, which takes a supervisor.
 // Nothing is listed only if there's nothing left to do.
-pub spec fn WorkView.shows_a_way_on(self, unit: Unit, plan: Plan) -> Bool {
+pub spec fn WorkView.first_waits_only_for_debt(self, unit: Unit, plan: Plan) -> Bool {
   if @reworks.size > 0 {
     unit.can_record_rework(plan, @reworks[0].number)
       or waits_for_debt(unit, plan, @reworks[0].operation)
@@ -173,12 +180,18 @@ pub spec fn WorkView.shows_a_way_on(self, unit: Unit, plan: Plan) -> Bool {
 
 // The unit's steps are in an order that its version allows, so the earliest open rework depends on
 // no other.
-pub proof fn no_unit_is_stuck(view: WorkView, state: State, serial: Str, unit: Unit, plan: Plan) {
+pub proof fn first_never_waits_for_rework(
+  view: WorkView,
+  state: State,
+  serial: Str,
+  unit: Unit,
+  plan: Plan,
+) {
   require view.shows(state, serial, unit), unit.scrapped is none
   require has_each_once(unit.steps, plan), is_in_order(unit.steps, plan)
 
-  about view.shows(state, serial, unit), view.shows_a_way_on(unit, plan)
-  claim view.shows_a_way_on(unit, plan)
+  about view.shows(state, serial, unit), view.first_waits_only_for_debt(unit, plan)
+  claim view.first_waits_only_for_debt(unit, plan)
 
   if view.reworks.size > 0 {
     first = view.reworks[0].operation

@@ -10,7 +10,7 @@ import ./reworks
 import ./stamp { Stamp }
 import ./state { database, State }
 import ./unit { Unit }
-import ./unit_views { UnitView, WorkView }
+import ./unit_views { UnitSummary, UnitView, WorkView }
 
 pub fn add_routes(edit router: http.Router<Text>) {
   router.write("POST /lines/:line/units", start)
@@ -52,21 +52,13 @@ fn start(caller: SignedIn<Text>, request: Request, line: Str, new: NewUnit) -> R
 }
 
 data UnitList is Json { units: List<UnitSummary> }
-data UnitSummary { serial: Text, station: Int, version: Int, owes: List<Text> }
 
 fn list(_: SignedIn<Text>, request: Request, line: Str) -> UnitList {
   database.read(request, state => {
     _ = error.found(state.lines.get(line))
-    units = state.units.all_with_key(it => it.on_line, line).map(row => {
-      found = row.value()
-      UnitSummary {
-        serial: row.key(),
-        station: found.reached,
-        version: found.version,
-        owes: found.owes(),
-      }
-    })
-
+    units = state.units
+      .all_with_key(it => it.on_line, line)
+      .map(row => UnitSummary(row.key(), row.value()))
     UnitList { units }
   })
 }
@@ -93,11 +85,11 @@ fn scan_unit(edit state: State, serial: Str, station: Station) -> WorkView {
       and result.shows(state, serial, saved)
   }
 
-  // They can go on by doing the first thing that they're shown, unless it waits for a debt.
+  // They can record the first thing that they're shown, unless it waits for a debt.
   claim if succeeds and (old state).is_valid() {
     state.units.row(serial) is some(saved)
       and state.versions.row((saved.line, saved.version)) is some(version)
-      and result.shows_a_way_on(saved, version.plan)
+      and result.first_waits_only_for_debt(saved, version.plan)
   }
 
   arrived = state.change_unit(serial, (it, _) => it.scan(station))

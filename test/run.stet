@@ -190,12 +190,15 @@ fn cancel_reworks(supervisor: web.Client) {
   Console.print("Cancelling every unit's reworks took {Clock.monotonic() - began}.")
 }
 
-// The unit owes the whole fix, and has a rework of each operation that's open but too old to pay.
-// Each of those has to wait until the ones before it have been done again in the latest wording.
+// `require_fix` has left the unit with two rounds of reworks, each with one for every operation of
+// the fix. Version 3's round was cancelled. Version 4's is open, but too stale to pay what's owed
+// to version 5. Each of those has to wait until the operations before it have been done again in
+// the latest wording, which makes a third round.
 fn pay_debts(supervisor: web.Client, serial: Str) {
   began = Clock.monotonic()
+  first_stale = most_required + 1  // Reworks are numbered from 1, and the cancelled round is first.
   for index in 0..most_required {
-    stale = most_required + index + 1
+    stale = first_stale + index
     if not record_rework(supervisor, serial, stale) { panic("a rework waited for no debt") }
     if index + 1 < most_required and record_rework(supervisor, serial, stale + 1) {
       panic("a rework was recorded over a debt")
@@ -209,7 +212,8 @@ fn pay_debts(supervisor: web.Client, serial: Str) {
   Console.print("Paying a unit's debts took {Clock.monotonic() - began}.")
   record = supervisor.get_json<json.Tree>("/units/{serial}")
   versions = record.at("reworks").items().map(it => it.at("version").int())
-  if versions != List.filled_by(3 * most_required, index => 3 + index / most_required) {
+  rounds = [3, 4, 5].flat_map(version => List.filled(most_required, version))
+  if versions != rounds {
     panic("the reworks should have the wording of each release in turn")
   }
 
