@@ -11,8 +11,8 @@ pub data Rework {
   ordered: Stamp,
   done: Stamp? = none,
   cancelled: Stamp? = none,
-  // Read this through `predates_cancelling`. It keeps its stored name, since the store would index
-  // every unit again after a rename.
+  // This is true of every rework but those from before cancelling existed, so read it through
+  // `predates_cancelling`. It keeps its name, since a rename has the store index every unit again.
   is_tracked: Bool = false,
 }
 
